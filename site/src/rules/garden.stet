@@ -1,0 +1,46 @@
+// Where everything grows. The garden is the same each season, so a good route can be learned.
+import ./flower { Flower }
+import ./plane { point }
+import ./species { supply_of }
+
+pub const width = 1920.0
+pub const height = 1200.0
+pub const ground = 1130.0
+pub const nest_site = point(960, 560)
+
+// These are in the order that they open.
+const plan = [
+  Flower(:trumpet, point(1290, 690), :right),
+  Flower(:trumpet, point(360, 770), :left),
+  Flower(:trumpet, point(1640, 900), :right),
+  Flower(:sage, point(660, 830), :left),
+  Flower(:sage, point(1170, 950), :right),
+  Flower(:sage, point(230, 970), :left),
+  Flower(:fuchsia, point(600, 370), :left),
+  Flower(:fuchsia, point(1350, 330), :right),
+  Flower(:columbine, point(1410, 860), :right),
+  Flower(:columbine, point(540, 610), :left),
+  Flower(:heliconia, point(1690, 520), :right),
+  Flower(:heliconia, point(200, 470), :left),
+]
+
+pub fn open_on(day: Int) -> List<Flower> {
+  claim result.sum(flower => flower.given) == 0
+
+  plan.filter(flower => supply_of(flower.species).opens_on_day <= day)
+}
+
+pub fn in_bud_on(day: Int) -> List<Flower> {
+  plan.filter(flower => supply_of(flower.species).opens_on_day > day)
+}
+
+// How hard the breeze blows.
+pub table wind_on(day: Int) -> F64 {
+  1     => 0.6
+  2     => 0.8
+  3..=4 => 1.0
+  else  => 1.7
+}
+
+expect [1, 2, 3, 4, 5].map(day => open_on(day).size) == [6, 8, 10, 12, 12]
+expect [1, 2, 3, 4, 5].map(day => in_bud_on(day).size) == [6, 4, 2, 0, 0]
