@@ -3,6 +3,7 @@ import ./ledger { Sips }
 
 pub const max_hunger = 40
 const hunger_at_dawn = 30
+pub const sips_to_thrive = 300
 
 // How many sips a chick has room for.
 pub type Hunger = Int where 0 <= it <= max_hunger
@@ -15,6 +16,12 @@ pub table Name | label: Str {
 pub data Chick { hunger: Hunger = hunger_at_dawn, fed_before: Sips = 0, fed_today: Sips = 0 }
 
 pub fn Chick.fed_in_all(self) -> Int { @fed_before + @fed_today }
+
+// A chick hatches at one gram, and each sip adds a hundredth.
+pub fn Chick.grams(self) -> F64 { 1.0 + F64(@fed_in_all()) / 100.0 }
+
+// This goes from 0 for a hatchling to 1 for a chick that's fully grown.
+pub fn Chick.growth(self) -> F64 { min(F64(@fed_in_all()) / F64(sips_to_thrive), 1.0) }
 
 pub data Brood { pip: Chick, fig: Chick }
 
