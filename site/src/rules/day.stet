@@ -1,0 +1,145 @@
+// One day, from dawn to dusk. Nectar changes hands here and nowhere else.
+import ./bird { Steering }
+import ./brood { Brood, Name, Reach }
+import ./ledger { Ledger, Load }
+import ./route { Mark, Route }
+import ./step { Step, steps }
+import ./world { World }
+
+pub const length_ms = 80_000
+
+// Each of these is the time for one sip.
+const sipping_ms = 110
+const true_sipping_ms = 65
+const feeding_ms = 70
+const hover_burn_ms = 1200
+const dart_burn_ms = 2400
+const digestion_ms = 1200
+
+const mark_ms = 60
+
+pub data Mouthful { chick: Name, time_ms: Int }
+
+pub type Day {
+  pub readonly number: Int,
+  pub readonly world: World,
+  pub readonly ledger: Ledger,
+  pub readonly brood: Brood,
+  pub readonly elapsed_ms: Int = 0,
+  pub readonly route: Route = Route {},
+  pub readonly mouthfuls: List<Mouthful> = [],
+}
+  // The ledger agrees with what the flowers gave and with what the chicks got.
+  claim @ledger.sipped == @world.flowers.sum(flower => flower.given)
+  claim @ledger.fed == @brood.pip.fed_today + @brood.fig.fed_today
+
+pub fn Day.new(number: Int, carried: Load, brood: Brood) -> Day {
+  require brood.pip.fed_today == 0 and brood.fig.fed_today == 0
+
+  Day { number, world: World(number, brood), ledger: Ledger(carried), brood }
+}
+
+pub fn Day.is_over(self) -> Bool { @elapsed_ms >= length_ms }
+
+// This goes from 0 at dawn to 1 at dusk.
+pub fn Day.progress(self) -> F64 { F64(@elapsed_ms) / F64(length_ms) }
+
+pub fn Day.reach(self) -> Reach { @world.nest.reach(@brood, @world.bird) }
+
+pub fn Day.advance(edit self, ms: Int, steering: Steering) {
+  for step in steps(@elapsed_ms, min(@elapsed_ms + ms, length_ms)) { @take_step(step, steering) }
+}
+
+fn Day.take_step(edit self, step: Step, steering: Steering) {
+  // A flower loses nectar, and she gains it, only with her bill in its tube and lined up.
+  claim every i in 0..@world.flowers.size {
+    @world.flowers[i].nectar >= (old @world.flowers)[i].nectar or is_in_line(@world, i)
+  }
+
+  claim if @ledger.sipped != old @ledger.sipped or @ledger.carried > old @ledger.carried {
+    @world.docked is some(i) and is_in_line(@world, i)
+  }
+
+  @elapsed_ms = step.end_ms
+  @world.move(steering, @ledger.is_empty(), @brood, step)
+  @refill(step)
+  @sip(step)
+  @feed(step)
+  @burn(step)
+  @digest(step)
+  @mark_route(step)
+}
+
+spec fn is_in_line(world: World, index: Int) -> Bool {
+  flower = world.flowers.get(index) else return false
+  flower.tube().holds(world.bird.bill()) and flower.tube().is_lined_up(world.bird.bill())
+}
+
+fn Day.refill(edit self, step: Step) {
+  claim @world.flowers.size == old @world.flowers.size and @ledger == old @ledger
+  claim every i, flower in old @world.flowers { @world.flowers[i].nectar >= flower.nectar }
+
+  for edit flower in @world.flowers { flower.refill(step) }
+}
+
+fn Day.sip(edit self, step: Step) {
+  claim every i, flower in old @world.flowers {
+    @world.flowers[i].nectar == flower.nectar or is_in_line(@world, i)
+  }
+
+  claim @ledger == old @ledger or (@world.docked is some(i) and is_in_line(@world, i))
+
+  // What she gains is just what the flowers lose.
+  claim @ledger.carried + @world.flowers.sum(flower => flower.nectar)
+    == old (@ledger.carried + @world.flowers.sum(flower => flower.nectar))
+
+  index = @world.docked else return
+  bill = @world.bird.bill()
+  edit flower = @world.flowers[index]
+  if @ledger.is_full() or not flower.flows_to(bill) { return }
+
+  // A bill that's very nearly true drinks faster.
+  is_true = flower.tube().skew(bill) <= flower.species.tolerance / 2.0
+  if not step.has_beat(if is_true { true_sipping_ms } else { sipping_ms }) { return }
+
+  flower.nectar -= 1
+  flower.given += 1
+  @ledger.sip()
+  @route.note_sip(:flower(index), step.end_ms)
+}
+
+fn Day.feed(edit self, step: Step) {
+  // A chick never has to watch from within reach while a fuller one is fed.
+  claim if old (@reach().pip and @brood.pip.hunger > @brood.fig.hunger) {
+    @brood.fig == old @brood.fig
+  }
+
+  claim if old (@reach().fig and @brood.fig.hunger > @brood.pip.hunger) {
+    @brood.pip == old @brood.pip
+  }
+
+  if @ledger.is_empty() or not step.has_beat(feeding_ms) { return }
+  name = @brood.next_to_feed(@reach()) else return
+  @ledger.feed()
+  @brood.feed(name)
+  @world.nest.jolt(@brood)
+  @route.note_sip(:nest, step.end_ms)
+  @mouthfuls.push(Mouthful { chick: name, time_ms: step.end_ms })
+}
+
+// With nothing left to burn she only slows down, so she can always reach a flower.
+fn Day.burn(edit self, step: Step) {
+  period = if @world.bird.is_darting() { dart_burn_ms } else { hover_burn_ms }
+  if step.has_beat(period) and not @ledger.is_empty() { @ledger.burn() }
+}
+
+fn Day.digest(edit self, step: Step) {
+  if not step.has_beat(digestion_ms) { return }
+  @brood.pip.digest()
+  @brood.fig.digest()
+}
+
+fn Day.mark_route(edit self, step: Step) {
+  if not step.has_beat(mark_ms) { return }
+  @route.marks.push(Mark { at: @world.bird.tip, carried: @ledger.carried, time_ms: step.end_ms })
+}

@@ -1,0 +1,52 @@
+// A player for tests, who steers with a pointer and can only react ten times a second.
+import ./bird { Steering }
+import ./day { Day }
+import ./plane { distance }
+
+const reaction_ms = 100
+
+fn into_flower(day: Day, index: Int) -> Steering {
+  tube = day.world.flowers[index].tube()
+  tip = day.world.bird.tip
+  if day.world.docked == index {
+    return :toward(tube.point_at(min(tube.locate(tip).depth + 10.0, tube.length - 6.0)))
+  }
+
+  is_in_front = distance(tip, tube.point_at(-24)) < 20.0
+  :toward(tube.point_at(if is_in_front { 5.0 } else { -28.0 }))
+}
+
+pub fn drain(edit day: Day, index: Int) {
+  while not day.is_over() and not day.ledger.is_full() and day.world.flowers[index].nectar > 0 {
+    day.advance(reaction_ms, into_flower(day, index))
+  }
+}
+
+pub fn go_home(edit day: Day) {
+  while not day.is_over()
+      and day.ledger.carried > 3
+      and day.brood.pip.hunger + day.brood.fig.hunger > 0 {
+    day.advance(reaction_ms, :toward(day.world.nest.feeding_spot(day.brood)))
+  }
+}
+
+fn best_flower(day: Day) -> Int {
+  tip = day.world.bird.tip
+  worth =
+    day.world.flowers.map(flower => F64(flower.nectar) / (distance(tip, flower.home) + 1200.0))
+  var best = 0
+  for index, value in worth {
+    if value > worth[best] { best = index }
+  }
+
+  best
+}
+
+// Forages until dusk, and dithers for a while before each flower.
+pub fn play(edit day: Day, dither_ms: Int = 0) {
+  while not day.is_over() {
+    day.advance(dither_ms + reaction_ms, :hover)
+    drain(edit day, best_flower(day))
+    if day.ledger.carried >= 36 { go_home(edit day) }
+  }
+}

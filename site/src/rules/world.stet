@@ -1,0 +1,78 @@
+// Everything that moves: the bird, the blossoms and the nest. Moving never spills any nectar.
+import ./bird { Bird, Focus, Steering }
+import ./brood { Brood }
+import ./docking
+import ./flower { Flower, breeze }
+import ./garden
+import ./nest { Nest }
+import ./plane { distance, point }
+import ./route { Site }
+import ./step { Step }
+
+// She turns to face a flower or the nest from this far away.
+const notice_distance = 130.0
+
+pub data World {
+  bird: Bird,
+  flowers: List<Flower>,
+  nest: Nest,
+  wind: F64,
+  // The flower that she has entered by its mouth.
+  docked: Int? = none,
+}
+
+pub fn World.new(day: Int, brood: Brood) -> World {
+  World {
+    bird: Bird { tip: garden.nest_site + point(-110, -150) },
+    flowers: garden.open_on(day),
+    nest: Nest(brood),
+    wind: garden.wind_on(day),
+  }
+}
+
+// What she's in, or else the nearest thing that's close enough to notice.
+pub fn World.nearby(self, brood: Brood) -> Site? {
+  if @docked is some(index) { return :flower(index) }
+  if distance(@bird.tip, @nest.feeding_spot(brood)) < notice_distance { return :nest }
+
+  var nearest: Site? = none
+  var least_gap = notice_distance
+  for index, flower in @flowers {
+    gap = distance(@bird.tip, flower.tube().mouth)
+    if gap < least_gap { (nearest, least_gap) = (:flower(index), gap) }
+  }
+
+  nearest
+}
+
+pub fn World.focus(self, brood: Brood) -> Focus? {
+  match try @nearby(brood) {
+    :flower(index) => docking.focus_on(@flowers[index], @bird.tip, @docked == index)
+    :nest => @nest.focus(brood, @bird)
+  }
+}
+
+pub fn World.move(edit self, steering: Steering, is_tired: Bool, brood: Brood, step: Step) {
+  claim holds_same_nectar(@flowers, old @flowers)
+
+  @bird.fly(steering, @focus(brood), is_tired, step.seconds())
+  @nest.bob(brood, step)
+  for edit flower in @flowers {
+    downdraft = @bird.downdraft(flower.tube().mouth, step.clock())
+    flower.sway(breeze(flower.home, step.clock()) * @wind + downdraft, step.seconds())
+  }
+
+  if @docked is none {
+    @docked = @flowers.find_where(flower => docking.can_enter(@bird, flower))
+  }
+
+  if @docked is some(index) and not docking.hold(edit @bird, edit @flowers[index]) {
+    @docked = none
+  }
+}
+
+spec fn holds_same_nectar(flowers: [Flower], others: [Flower]) -> Bool {
+  flowers.size == others.size
+    and flowers.sum(flower => flower.given) == others.sum(flower => flower.given)
+    and every i in 0..flowers.size { flowers[i].nectar == others[i].nectar }
+}
