@@ -1,0 +1,131 @@
+// The hills, hedges and leaves behind the game. They're painted once, on sheets of their own. The
+// sheets are coarse, so they blur as the camera leans in, like the background of a photograph.
+import browser
+import math { pi, tau }
+import random { Rng }
+import ../rules/camera { Camera }
+import ../rules/garden
+import ../rules/plane { Point, direction, mix, point }
+import ./brush { Pen, dot, hex, leaf, line, polygon }
+
+// The sheets run this far past each side of the garden, to fill a wide screen.
+const margin = 1080.0
+const left = -margin
+const width = garden.width + 2.0 * margin
+
+// `nearness` is the share of the camera's movement that the sheet follows.
+pub type Sheet { canvas: HTMLCanvasElement, nearness: F64 }
+
+pub fn make_sheets() -> List<Sheet> {
+  var rng = random.new(7)
+  [
+    make_sheet(0.45, pen => paint_hills(pen, edit rng)),
+    make_sheet(0.7, pen => paint_hedges(pen, edit rng)),
+    make_sheet(1.0, pen => {
+      paint_meadow(pen, edit rng)
+      paint_canopy(pen, edit rng)
+    }),
+  ]
+}
+
+fn make_sheet(nearness: F64, paint: fn(Pen)) -> Sheet {
+  canvas = document.create_element("canvas")
+  canvas.width = width * nearness
+  canvas.height = garden.height * nearness
+  if canvas.get_context("2d") is some(pen) {
+    pen.scale(nearness, nearness)
+    pen.translate(margin, 0)
+    paint(pen)
+  }
+
+  Sheet { canvas, nearness }
+}
+
+pub fn Sheet.paint(self, pen: Pen, camera: Camera) {
+  distant = camera.for_backdrop(@nearness)
+  corner = distant.to_screen(point(left, 0))
+  pen.draw_image(
+    @canvas,
+    corner.x,
+    corner.y,
+    width * distant.scale(),
+    garden.height * distant.scale(),
+  )
+}
+
+fn between(edit rng: Rng, low: F64, high: F64) -> F64 { mix(low, high, rng.float()) }
+
+fn anywhere(edit rng: Rng) -> F64 { between(edit rng, left, left + width) }
+
+fn ridge(x: F64, level: F64) -> F64 {
+  level + 46.0 * (x / 310.0 + level).sin() + 18.0 * (x / 117.0 + 2.0 * level).sin()
+}
+
+fn paint_ridge(pen: Pen, level: F64, color: Str) {
+  var outline: List<Point> = [point(left + width, garden.height), point(left, garden.height)]
+  for i in 0..=200 {
+    x = left + width * F64(i) / 200.0
+    outline.push(point(x, ridge(x, level)))
+  }
+
+  polygon(pen, outline, color)
+}
+
+fn paint_hills(pen: Pen, edit rng: Rng) {
+  paint_ridge(pen, 625.0, "#c4d5d2")
+  paint_ridge(pen, 712.0, "#b3cfc0")
+  for _ in 0..240 {
+    x = anywhere(edit rng)
+    dot(pen, point(x, ridge(x, 712.0) + 6.0), between(edit rng, 9.0, 27.0), "#b3cfc0")
+  }
+
+  paint_ridge(pen, 796.0, "#b9d3a8")
+}
+
+fn paint_hedges(pen: Pen, edit rng: Rng) {
+  for (level, shade, sunlit) in [(915.0, 0x92bd94, 0xaed0a0), (1030.0, 0x69a27e, 0x8bba88)] {
+    paint_ridge(pen, level, hex(shade).css())
+    for _ in 0..1700 {
+      x = anywhere(edit rng)
+      depth = rng.float() * rng.float()
+      color = hex(shade).mix(hex(sunlit), rng.float() * (1.0 - depth))
+      stalk = point(x, ridge(x, level) + 190.0 * depth)
+      leaf(pen, stalk, between(edit rng, -pi, 0.0), between(edit rng, 26.0, 54.0), color.css())
+    }
+  }
+}
+
+fn paint_meadow(pen: Pen, edit rng: Rng) {
+  for row, color in ["#4c8b66", "#357355", "#225943"] {
+    soil = garden.ground + 30.0 * F64(row)
+    pen.fill_style = color
+    pen.fill_rect(left, soil - 10.0, width, 90.0)
+    for _ in 0..800 {
+      (root, lean) = (point(anywhere(edit rng), soil + 8.0), between(edit rng, -0.45, 0.45))
+      leaf(pen, root, lean - pi / 2.0, between(edit rng, 35.0, 90.0), color, breadth: 0.09)
+    }
+
+    for _ in 0..36 {
+      paint_daisy(pen, point(anywhere(edit rng), soil - between(edit rng, 20.0, 60.0)))
+    }
+  }
+}
+
+fn paint_daisy(pen: Pen, at: Point) {
+  for petal in 0..6 {
+    dot(pen, at + direction(F64(petal) * tau / 6.0) * 4.6, 2.7, "#eef4dccc")
+  }
+
+  dot(pen, at, 2.4, "#e9c35a")
+}
+
+fn paint_canopy(pen: Pen, edit rng: Rng) {
+  for (level, shade) in [(70.0, 0x69a27e), (38.0, 0x3f7f5e), (2.0, 0x225943)] {
+    for _ in 0..900 {
+      x = anywhere(edit rng)
+      stalk = point(x, between(edit rng, -50.0, level + 26.0 * (x / 130.0).sin()))
+      color = hex(shade).mix(hex(0x9cc27a), rng.float() * 0.2)
+      leaf(pen, stalk, between(edit rng, 0.3, pi - 0.3), between(edit rng, 36.0, 66.0), color.css())
+    }
+  }
+}

@@ -1,0 +1,69 @@
+// What part of the garden is on the screen. The view leans in whenever she has fine work to do.
+import ./garden
+import ./plane { Point, catch_up, mix, point }
+
+const closest_zoom = 2.9
+
+// Even a narrow screen has to fit the bird and a flower side by side.
+const narrowest_view = 330.0
+
+// `size` is the screen's, in pixels. `closeness` goes from 0 for the wide view to 1 for a close-up.
+pub data Camera { size: Point, center: Point = garden.nest_site, closeness: F64 = 0.0 }
+
+pub data Shot { subject: Point, pointer: Point?, is_close: Bool }
+
+fn Camera.wide_scale(self) -> F64 { @size.y / garden.height }
+
+// Pixels for each unit of the garden.
+pub fn Camera.scale(self) -> F64 {
+  zoom = (@size.x / narrowest_view / @wide_scale()).clamp(1.0, closest_zoom)
+  @wide_scale() * zoom.pow(@closeness)
+}
+
+pub fn Camera.to_garden(self, pixel: Point) -> Point { @center + (pixel - @size / 2.0) / @scale() }
+
+pub fn Camera.to_screen(self, at: Point) -> Point { (at - @center) * @scale() + @size / 2.0 }
+
+// A camera that `is_calm` stays at one middling distance, for people whom zooming makes ill.
+pub fn Camera.follow(edit self, shot: Shot, seconds: F64, is_calm: Bool = false) {
+  wanted = if shot.is_close { 1.0 } else { 0.0 }
+  closeness = if is_calm { 0.5 } else { mix(@closeness, wanted, catch_up(3.6, seconds)) }
+
+  // Zooming round the pointer keeps it over the same spot, so the camera never spoils her aim.
+  @zoom_round(shot.pointer else @to_screen(shot.subject), closeness)
+  if shot.pointer is none {
+    @center = @center.mix(shot.subject, catch_up(4.0, seconds))
+  } else if not shot.is_close {
+    @center += @overhang(shot.subject) * catch_up(4.0, seconds)
+  }
+
+  @stay_in_garden()
+}
+
+fn Camera.zoom_round(edit self, pixel: Point, closeness: F64) {
+  anchor = @to_garden(pixel)
+  @closeness = closeness
+  @center += anchor - @to_garden(pixel)
+}
+
+// How far something is outside the middle of the screen.
+fn Camera.overhang(self, at: Point) -> Point {
+  slack = @size * (0.22 / @scale())
+  offset = at - @center
+  offset - offset.max(-slack).min(slack)
+}
+
+fn Camera.stay_in_garden(edit self) {
+  middle = point(garden.width, garden.height) / 2.0
+  widest = middle.max(@size / (2.0 * @wide_scale()))
+  play = widest - @size / (2.0 * @scale())
+  @center = @center.max(middle - play).min(middle + play)
+}
+
+// The view of something far off, which makes only a share of this camera's moves.
+pub fn Camera.for_backdrop(self, share: F64) -> Camera {
+  var distant = Camera { ..self, closeness: @closeness * share }
+  distant.center = (point(garden.width, garden.height) / 2.0).mix(@center, share)
+  distant.stay_in_garden()
+  distant
+}
