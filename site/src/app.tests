@@ -9,3 +9,14 @@ test "the garden has a blue sky over green ground" {
   ground = tab.color_at(css("#garden"), 20.0, 798.0)
   expect sky.b > sky.r and ground.g > ground.b > ground.r
 }
+
+test "a full flower shows its nectar, and one that's in bud shows none" {
+  tab = open_tab("/")
+  wait(100ms)
+
+  // The wide view is two thirds of life size. These are 40 units into a trumpet and a fuchsia.
+  trumpet = tab.color_at(css("#garden"), 886.0, 465.0)
+  fuchsia = tab.color_at(css("#garden"), 920.0, 203.0)
+  expect trumpet.r > 240 and 160 < trumpet.g < 200 and trumpet.b < 70
+  expect fuchsia.b > 100
+}

@@ -13,7 +13,7 @@ const highest_pixel_ratio = 2.0
 
 fn animate(canvas: HTMLCanvasElement) {
   pen = canvas.get_context("2d", alpha: false) else return
-  sheets = scenery.make_sheets()
+  backdrop = scenery.Scenery()
   var last_frame: F64? = none
   loop {
     now = (await Window.next_frame()).round()
@@ -25,7 +25,7 @@ fn animate(canvas: HTMLCanvasElement) {
     ratio = min(window.device_pixel_ratio, highest_pixel_ratio)
     resize(canvas, screen * ratio)
     pen.set_transform(ratio, 0, 0, ratio, 0, 0)
-    scene.paint(pen, sheets, game.today, game.lens)
+    scene.paint(pen, backdrop, game.today, game.lens, now / 1000.0)
   }
 }
 

@@ -2,12 +2,43 @@
 import browser
 import ../rules/camera { Camera }
 import ../rules/day { Day }
-import ./brush { Pen }
-import ./scenery { Sheet }
+import ../rules/garden
+import ../rules/plane { origin }
+import ./blossom
+import ./brush { Pen, placed }
+import ./scenery { Scenery }
 import ./sky
+import ./stalk
 
-pub fn paint(pen: Pen, sheets: [Sheet], day: Day, camera: Camera) {
+// `clock` is in seconds, and keeps wings and leaves moving even while the day stands still.
+pub fn paint(pen: Pen, backdrop: Scenery, day: Day, camera: Camera, clock: F64) {
   sky.paint(pen, camera.size, day.progress())
-  for sheet in sheets { sheet.paint(pen, camera) }
+  backdrop.hills.paint(pen, camera)
+  backdrop.hedges.paint(pen, camera)
+  in_garden(pen, camera, () => paint_stalks(pen, day, clock))
+  backdrop.foliage.paint(pen, camera)
+  in_garden(pen, camera, () => paint_actors(pen, day, clock))
   sky.cast_light(pen, camera.size, day.progress())
+}
+
+fn in_garden(pen: Pen, camera: Camera, paint_part: fn()) {
+  placed(pen, camera.to_screen(origin), paint_part, size: camera.scale())
+}
+
+fn paint_stalks(pen: Pen, day: Day, clock: F64) {
+  for bud in garden.in_bud_on(day.number) {
+    stalk.paint(pen, bud, clock)
+    blossom.paint_bud(pen, bud)
+  }
+
+  for flower in day.world.flowers { stalk.paint(pen, flower, clock) }
+}
+
+fn paint_actors(pen: Pen, day: Day, clock: F64) {
+  for flower in day.world.flowers { blossom.paint(pen, flower) }
+  if day.world.nearby(day.brood) is some(:flower(index)) {
+    blossom.paint_guide(pen, day.world.flowers[index], clock)
+  }
+
+  for flower in day.world.flowers { blossom.paint_near_wall(pen, flower) }
 }

@@ -16,16 +16,18 @@ const width = garden.width + 2.0 * margin
 // `nearness` is the share of the camera's movement that the sheet follows.
 pub type Sheet { canvas: HTMLCanvasElement, nearness: F64 }
 
-pub fn make_sheets() -> List<Sheet> {
+pub data Scenery { hills: Sheet, hedges: Sheet, foliage: Sheet }
+
+pub fn Scenery.new() -> Scenery {
   var rng = random.new(7)
-  [
-    make_sheet(0.45, pen => paint_hills(pen, edit rng)),
-    make_sheet(0.7, pen => paint_hedges(pen, edit rng)),
-    make_sheet(1.0, pen => {
+  Scenery {
+    hills: make_sheet(0.45, pen => paint_hills(pen, edit rng)),
+    hedges: make_sheet(0.7, pen => paint_hedges(pen, edit rng)),
+    foliage: make_sheet(1.0, pen => {
       paint_meadow(pen, edit rng)
       paint_canopy(pen, edit rng)
     }),
-  ]
+  }
 }
 
 fn make_sheet(nearness: F64, paint: fn(Pen)) -> Sheet {
