@@ -14,7 +14,7 @@ pub table livery(species: Species) -> Livery {
   :sage      => Livery { wall: 0x5550d4, petal: 0x8a86f5, throat: 0x262068 }
   :fuchsia   => Livery { wall: 0xe63380, petal: 0x8d3bc0, throat: 0x6e1247 }
   :columbine => Livery { wall: 0xd92f3c, petal: 0xffe27a, throat: 0x701423 }
-  :heliconia => Livery { wall: 0xfff0cf, petal: 0xf0452f, throat: 0x93402a }
+  :heliconia => Livery { wall: 0xb5133f, petal: 0xff6f52, throat: 0x520a22 }
 }
 
 const nectar_color = 0xffc933

@@ -6,9 +6,10 @@ import ./brush { Color, Pen, dot, glow, hex, oval, scatter }
 
 data Daylight { dawn: Int, noon: Int, dusk: Int }
 
-const zenith = Daylight { dawn: 0x9cc3d6, noon: 0x7cc4e4, dusk: 0x6a66a8 }
+const zenith = Daylight { dawn: 0x93c2ec, noon: 0x7cc4e4, dusk: 0x6a66a8 }
+const haze = Daylight { dawn: 0xe9d8e6, noon: 0xb9e3ee, dusk: 0xe096a6 }
 const horizon = Daylight { dawn: 0xffe2b8, noon: 0xf0f7dc, dusk: 0xffb074 }
-const cast = Daylight { dawn: 0xfff3e8, noon: 0xffffff, dusk: 0xe6b8b4 }
+const cast = Daylight { dawn: 0xfff8f0, noon: 0xffffff, dusk: 0xe6b8b4 }
 
 fn Daylight.at(self, progress: F64) -> Color {
   hex(@dawn).mix(hex(@noon), ramp(progress, 0.0, 0.3)).mix(hex(@dusk), ramp(progress, 0.68, 1.0))
@@ -17,6 +18,7 @@ fn Daylight.at(self, progress: F64) -> Color {
 pub fn paint(pen: Pen, size: Point, progress: F64) {
   air = pen.create_linear_gradient(0, 0, 0, size.y * 0.62)
   air.add_color_stop(0, zenith.at(progress).css())
+  air.add_color_stop(0.55, haze.at(progress).css())
   air.add_color_stop(1, horizon.at(progress).css())
   pen.fill_style = air
   pen.fill_rect(0, 0, size.x, size.y)

@@ -14,18 +14,13 @@ pub fn course(flower: Flower) -> List<Point> {
   onward = direction(tube.heading_at(tube.length))
   neck = tube.point_at(tube.length) + onward * 12.0
   hangs = flower.species is :fuchsia
-  root = point(flower.home.x + flower.entry.sign * 105.0, if hangs { 20.0 } else { garden.ground })
+  root = point(flower.home.x + flower.entry.sign * 125.0, if hangs { 20.0 } else { garden.ground })
 
   // This is measured at rest, so that no leaf comes or goes as the stem sways.
   span = distance(flower.home, root)
-  shoulder = point(root.x + flower.entry.sign * 20.0, root.mix(neck, 0.8).y)
-  curve(
-    neck,
-    neck + onward * min(span * 0.25, 100.0),
-    shoulder,
-    root,
-    pieces: (span / leaf_spacing).to_int_clamped(12, 40),
-  )
+  lead = neck + onward * min(span * 0.2, 80.0)
+  shoulder = point(root.x + flower.entry.sign * 30.0, root.mix(lead, 0.9).y)
+  curve(neck, lead, shoulder, root, pieces: (span / leaf_spacing).to_int_clamped(12, 40))
 }
 
 pub fn paint(pen: Pen, flower: Flower, clock: F64) {

@@ -13,7 +13,7 @@ const stem_damping = 2.6
 const nod = 0.006
 
 // A full flower has nectar in this share of its tube.
-const pool_share = 0.62
+const pool_share = 0.66
 const tongue_length = 14.0
 
 pub table Side | sign: F64 {

@@ -11,15 +11,15 @@ pub const nest_site = point(960, 560)
 // These are in the order that they open.
 const plan = [
   Flower(:trumpet, point(1290, 690), :right),
-  Flower(:trumpet, point(360, 770), :left),
-  Flower(:trumpet, point(1640, 900), :right),
+  Flower(:trumpet, point(330, 770), :left),
+  Flower(:trumpet, point(1680, 940), :right),
   Flower(:sage, point(660, 830), :left),
   Flower(:sage, point(1170, 950), :right),
   Flower(:sage, point(230, 970), :left),
   Flower(:fuchsia, point(600, 370), :left),
   Flower(:fuchsia, point(1350, 330), :right),
-  Flower(:columbine, point(1410, 860), :right),
-  Flower(:columbine, point(540, 610), :left),
+  Flower(:columbine, point(1470, 770), :right),
+  Flower(:columbine, point(590, 630), :left),
   Flower(:heliconia, point(1690, 520), :right),
   Flower(:heliconia, point(200, 470), :left),
 ]
