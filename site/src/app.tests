@@ -20,3 +20,12 @@ test "a full flower shows its nectar, and one that's in bud shows none" {
   expect trumpet.r > 240 and 160 < trumpet.g < 200 and trumpet.b < 70
   expect fuchsia.b > 100
 }
+
+test "the mother starts above her nest" {
+  tab = open_tab("/")
+  wait(100ms)
+  head = tab.color_at(css("#garden"), 495.0, 271.0)
+  rim = tab.color_at(css("#garden"), 640.0, 381.0)
+  expect head.r < 40 and head.g > 120
+  expect rim.r > rim.g > rim.b > 150
+}

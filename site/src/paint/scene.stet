@@ -3,9 +3,12 @@ import browser
 import ../rules/camera { Camera }
 import ../rules/day { Day }
 import ../rules/garden
+import ../rules/ledger { crop_size }
 import ../rules/plane { origin }
 import ./blossom
 import ./brush { Pen, placed }
+import ./home
+import ./mother
 import ./scenery { Scenery }
 import ./sky
 import ./stalk
@@ -26,6 +29,7 @@ fn in_garden(pen: Pen, camera: Camera, paint_part: fn()) {
 }
 
 fn paint_stalks(pen: Pen, day: Day, clock: F64) {
+  home.paint_sapling(pen, clock)
   for bud in garden.in_bud_on(day.number) {
     stalk.paint(pen, bud, clock)
     blossom.paint_bud(pen, bud)
@@ -40,5 +44,7 @@ fn paint_actors(pen: Pen, day: Day, clock: F64) {
     blossom.paint_guide(pen, day.world.flowers[index], clock)
   }
 
-  for flower in day.world.flowers { blossom.paint_near_wall(pen, flower) }
+  home.paint(pen, day.world.nest, day.brood, clock)
+  mother.paint(pen, day.world.bird, F64(day.ledger.carried) / F64(crop_size), clock)
+  if day.world.docked is some(index) { blossom.paint_near_wall(pen, day.world.flowers[index]) }
 }
