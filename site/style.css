@@ -12,18 +12,60 @@
   --nectar: #f2b01e;
   --ember: #cf5530;
   --leaf: #2c8a66;
+  --lift: 0 4px 22px rgb(24 44 32 / 0.22);
 }
 
 main {
   position: fixed;
   inset: 0;
   overflow: hidden;
+  outline: none;
   color: var(--ink);
   background: #b9d3a8;
 }
 
-#garden {
-  display: block;
-  width: 100%;
-  height: 100%;
+/* A card that stands beside the nest, or below it on a tall screen. */
+.story {
+  position: absolute;
+  top: 50%;
+  left: clamp(12px, 4vw, 90px);
+  translate: 0 -50%;
+  display: grid;
+  gap: 16px;
+  width: min(410px, 46vw);
+  max-height: calc(100% - 20px);
+  padding: 32px;
+  overflow-y: auto;
+  border-radius: 20px;
+  background: var(--paper);
+  box-shadow: var(--lift);
+  font-size: 16px;
+}
+
+.story > * { margin: 0 }
+.story h1 { font-size: 42px; line-height: 1.05 }
+.story .primary { min-height: 46px; font-size: 17px }
+
+.instructions {
+  display: grid;
+  gap: 6px;
+  margin: 0;
+  padding-left: 18px;
+  color: var(--faint-ink);
+  font-size: 14px;
+}
+
+.instructions li { margin: 0 }
+.instructions b { color: var(--ink) }
+
+@media (pointer: coarse) { .for-mouse { display: none } }
+@media not (pointer: coarse) { .for-touch { display: none } }
+
+@media (orientation: portrait) {
+  .story { inset: auto 10px 10px; translate: none; width: auto; max-height: 62% }
+}
+
+@media (max-width: 700px), (max-height: 560px) {
+  .story { gap: 10px; padding: 18px; font-size: 14px }
+  .story h1 { font-size: 25px }
 }

@@ -1,8 +1,20 @@
 // Hovering for Two Chicks: a hummingbird docks in flowers to feed her family.
+import ./controls
+import ./dawn { DawnCard }
+import ./game
+import ./gauges { Gauges }
 import ./stage { Stage }
 
 view Page() {
-  <main>
+  <main
+    tabindex="-1"
+    on.keydown={if game.phase == :flying { controls.press_key(event) }}
+    on.keyup={controls.release_key(event)}
+  >
     <Stage/>
+    match game.phase {
+      :dawn => <DawnCard/>
+      :flying => <Gauges/>
+    }
   </main>
 }

@@ -1,31 +1,27 @@
-import test_tabs { css, open_tab, wait }
+import test_tabs { css, open_tab, role, wait }
+import ./player { drain_trumpet, first_flight, hover_over_chicks, tally, take_wing, text_of }
 
 with test_tabs
 
-test "the garden has a blue sky over green ground" {
+test "the day waits for her, and then hovering burns what she carries" {
   tab = open_tab("/")
-  wait(100ms)
-  sky = tab.color_at(css("#garden"), 750.0, 130.0)
-  ground = tab.color_at(css("#garden"), 20.0, 798.0)
-  expect sky.b > sky.r and ground.g > ground.b > ground.r
+  tab.set_frame_rate(10)
+  wait(3s)
+  take_wing(tab)
+  wait(4500ms)
+
+  // Five sips are burned in 6.5 seconds, and each chick digests as many.
+  expect tab.texts(role(:timer)) == ["Day 1 · dusk in 1:14"]
+  expect text_of(tab, "#carried") == "Carrying 10 of 60"
+  expect text_of(tab, "#tally") == "15 at dawn + 0 sipped − 5 burned − 0 fed"
+  expect text_of(tab, "#chick-pip") == "Pip 1.00 g hunger 35"
 }
 
-test "a full flower shows its nectar, and one that's in bud shows none" {
-  tab = open_tab("/")
-  wait(100ms)
+test "easing the pointer down a trumpet drains it" {
+  tab = first_flight()
+  drain_trumpet(tab)
 
-  // The wide view is two thirds of life size. These are 40 units into a trumpet and a fuchsia.
-  trumpet = tab.color_at(css("#garden"), 886.0, 465.0)
-  fuchsia = tab.color_at(css("#garden"), 920.0, 203.0)
-  expect trumpet.r > 240 and 160 < trumpet.g < 200 and trumpet.b < 70
-  expect fuchsia.b > 100
-}
-
-test "the mother starts above her nest" {
-  tab = open_tab("/")
-  wait(100ms)
-  head = tab.color_at(css("#garden"), 495.0, 271.0)
-  rim = tab.color_at(css("#garden"), 640.0, 381.0)
-  expect head.r < 40 and head.g > 120
-  expect rim.r > rim.g > rim.b > 150
+  // It held sixteen sips, and made one more while she drank.
+  expect text_of(tab, "#tally") == "15 at dawn + 17 sipped − 5 burned − 0 fed"
+  expect text_of(tab, "#carried") == "Carrying 27 of 60"
 }

@@ -1,16 +1,41 @@
 // The state of the game, and the ways that it changes.
+import ./controls
 import ./rules/brood { Brood, Chick }
 import ./rules/camera { Camera, Shot }
 import ./rules/day { Day }
-import ./rules/plane { Point, point }
+import ./rules/garden { nest_site }
+import ./rules/plane { Point, mix, point }
 
+pub type Phase = dawn | flying
+
+pub var phase = Phase.dawn
 pub var today = Day(1, 15, Brood { pip: Chick {}, fig: Chick {} })
 pub var lens = Camera { size: point(1280, 800) }
 
+pub fn take_off() {
+  controls.release_all()
+  @phase = :flying
+}
+
 pub fn run_frame(ms: Int, screen: Point) {
   @lens.size = screen
-  @lens.follow(
-    Shot { subject: @today.world.bird.tip, pointer: none, is_close: false },
-    F64(ms) / 1000.0,
-  )
+  if @phase == :flying { @today.advance(ms, controls.steering(@lens)) }
+
+  shot = if @phase == :dawn { portrait(screen) } else { action_shot() }
+  is_calm = Window.matches_media("(prefers-reduced-motion: reduce)")
+  @lens.follow(shot, F64(ms) / 1000.0, is_calm: is_calm)
+}
+
+// The family, with room for a card beside it, or below it on a tall screen.
+fn portrait(screen: Point) -> Shot {
+  offset = if screen.x > screen.y { point(-175, -95) } else { point(-75, 45) }
+  Shot { subject: nest_site + offset, pointer: none, is_close: true }
+}
+
+fn action_shot() -> Shot {
+  // A close-up lasts further out than it begins, so that the view doesn't dither at the edge.
+  range = mix(85.0, 125.0, @lens.closeness)
+  bird = @today.world.bird
+  is_near = @today.world.focus(@today.brood) is some(focus) and focus.gap < range
+  Shot { subject: bird.tip, pointer: controls.pointer, is_close: is_near and not bird.is_darting() }
 }

@@ -1,5 +1,6 @@
 // The canvas that the garden is painted on, and the loop that runs the game.
 import browser
+import ./controls
 import ./game
 import ./paint/scene
 import ./paint/scenery
@@ -36,5 +37,19 @@ fn resize(canvas: HTMLCanvasElement, size: Point) {
 }
 
 pub view Stage() {
-  <canvas id="garden" role="img" aria-label="The garden" on.mount={await animate(element)}></canvas>
+  <canvas
+    id="garden"
+    role="img"
+    aria-label="The garden"
+    on.mount={await animate(element)}
+    on.pointerdown={if game.phase == :flying { controls.press_pointer(event) }}
+    on.pointermove={if game.phase == :flying { controls.move_pointer(event) }}
+    on.pointerup={controls.lift_pointer(event)}
+    on.pointercancel={controls.lift_pointer(event)}
+  ></canvas>
+  if controls.thumb is some(thumb) {
+    knob = thumb.center + thumb.push * controls.thumb_travel
+    <div class="stick" style.left="{thumb.center.x}px" style.top="{thumb.center.y}px"></div>
+    <div class="knob" style.left="{knob.x}px" style.top="{knob.y}px"></div>
+  }
 }

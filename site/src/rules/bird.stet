@@ -42,7 +42,8 @@ pub fn Bird.is_darting(self) -> Bool { @velocity.length() > fastest_hover }
 
 pub fn Bird.fly(edit self, steering: Steering, focus: Focus?, is_tired: Bool, seconds: F64) {
   @haste = match steering {
-    :along(push) => min(@haste + 1.7 * seconds, haste_limit(push, focus))
+    :along(push) =>
+      min(@haste + 1.7 * seconds, haste_limit(push, focus) * ramp(push.length(), 0.5, 1.0))
     else => 0.0
   }
 

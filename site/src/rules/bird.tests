@@ -24,6 +24,10 @@ test "a tap backs her up, and a hold turns her round and darts" {
   expect held.is_darting() and held.turn == -1.0
 }
 
+test "a gentle push never builds into a dart" {
+  expect flown(:along(point(0.5, 0)), 2000).velocity.x.is_near(23.0, 0.01)
+}
+
 test "she eases toward what she faces, but darts backward from it" {
   focus = Focus { gap: 10.0, inward: point(1, 0), facing: :right, pitch: 0.0 }
   expect flown(:along(point(1, 0)), 1000, focus: focus).tip.x < 950.0

@@ -1,0 +1,38 @@
+import test_tabs { becomes_true, css, wait }
+import ./player { first_flight, garden, hold_key, tally }
+
+with test_tabs
+
+// She starts straight above Pip, so a meal shows that she has flown down.
+test "the keys fly her" {
+  tab = first_flight()
+  tab.key_down(each("down", "s"))
+  expect becomes_true(3s, () => tally(tab, "fed") > 0)
+}
+
+test "she stops when the key is let go" {
+  tab = first_flight()
+  hold_key(tab, "down", 200ms)
+  wait(3s)
+  expect tally(tab, "fed") == 0
+}
+
+test "a thumb flies her from anywhere, and a second finger doesn't interfere" {
+  tab = first_flight()
+  tab.finger_down(garden(), 200.0, 400.0)
+  tab.finger_move(garden(), 200.0, 460.0)
+  tab.finger_down(garden(), 900.0, 400.0, finger: 2)
+  tab.finger_move(garden(), 900.0, 200.0, finger: 2)
+  tab.finger_up(finger: 2)
+  expect becomes_true(3s, () => tally(tab, "fed") > 0)
+}
+
+test "an interrupted touch lets go" {
+  tab = first_flight()
+  tab.finger_down(garden(), 200.0, 400.0)
+  tab.finger_move(garden(), 200.0, 460.0)
+  expect tab.count(css(".stick")) == 1
+  tab.cancel_touch()
+  wait(3s)
+  expect tab.count(css(".stick")) == 0 and tally(tab, "fed") == 0
+}

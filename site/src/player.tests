@@ -1,0 +1,50 @@
+// Things that a player does and reads, for the page tests.
+import test_tabs { BrowserTab, css, open_tab, wait }
+
+pub fn garden() -> Text { css("#garden") }
+
+// Starts the day, and waits two seconds for the wide view, which is two thirds of life size.
+pub fn take_wing(tab: BrowserTab) {
+  tab.set_frame_rate(10)
+  tab.click("Take wing")
+  wait(2s)
+}
+
+pub fn first_flight() -> BrowserTab {
+  tab = open_tab("/")
+  take_wing(tab)
+  tab
+}
+
+pub fn point_for(tab: BrowserTab, x: F64, y: F64, time: Duration) {
+  tab.point_at(garden(), x, y)
+  wait(time)
+}
+
+pub fn hold_key(tab: BrowserTab, key: Str, time: Duration) {
+  tab.key_down(key)
+  wait(time)
+  tab.key_up(key)
+}
+
+// Goes to the mouth of the trumpet that's right of the nest, and then down its tube.
+pub fn drain_trumpet(tab: BrowserTab) {
+  point_for(tab, 850.0, 462.0, 2s)
+  for i in 1..=8 {
+    point_for(tab, 850.0 + 21.0 * F64(i), 468.0 + 3.0 * F64(i), 300ms)
+  }
+
+  wait(600ms)
+}
+
+pub fn hover_over_chicks(tab: BrowserTab) { point_for(tab, 640.0, 350.0, 3s) }
+
+pub fn text_of(tab: BrowserTab, selector: Str) -> Text { tab.texts(css(selector)).join(" | ") }
+
+// The number before a word such as "sipped" in the nectar gauge.
+pub fn tally(tab: BrowserTab, word: Str) -> Int {
+  text = text_of(tab, "#tally")
+  words = text.split(' ').list()
+  at = words.find(word) else panic("the tally has no such word")
+  words[at - 1].to_int() else panic("the tally has no number there")
+}

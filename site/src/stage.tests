@@ -1,0 +1,29 @@
+import test_tabs { wait }
+import ./player { garden, first_flight }
+
+with test_tabs
+
+test "the garden has a blue sky over green ground" {
+  tab = first_flight()
+  sky = tab.color_at(garden(), 750.0, 130.0)
+  ground = tab.color_at(garden(), 20.0, 798.0)
+  expect sky.b > sky.r and ground.g > ground.b > ground.r
+}
+
+test "a full flower shows its nectar, and one that's in bud shows none" {
+  tab = first_flight()
+
+  // The wide view is two thirds of life size. These are 40 units into a trumpet and a fuchsia.
+  trumpet = tab.color_at(garden(), 886.0, 465.0)
+  fuchsia = tab.color_at(garden(), 920.0, 203.0)
+  expect trumpet.r > 240 and 160 < trumpet.g < 200 and trumpet.b < 70
+  expect fuchsia.b > 100
+}
+
+test "the mother starts above her nest" {
+  tab = first_flight()
+  head = tab.color_at(garden(), 555.0, 257.0)
+  rim = tab.color_at(garden(), 640.0, 381.0)
+  expect head.r < 40 and head.g > 120
+  expect rim.r > rim.g > rim.b > 150
+}
