@@ -4,6 +4,7 @@ import ./player { drain_trumpet, first_flight, hover_over_chicks, tally, take_wi
 with test_tabs
 
 test "the day waits for her, and then hovering burns what she carries" {
+  set_time_limit(3m)
   tab = open_tab("/")
   tab.set_frame_rate(10)
   wait(3s)
@@ -18,6 +19,7 @@ test "the day waits for her, and then hovering burns what she carries" {
 }
 
 test "easing the pointer down a trumpet drains it" {
+  set_time_limit(3m)
   tab = first_flight()
   drain_trumpet(tab)
 

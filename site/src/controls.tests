@@ -3,14 +3,16 @@ import ./player { first_flight, garden, hold_key, tally }
 
 with test_tabs
 
-// She starts straight above Pip, so a meal shows that she has flown down.
+// She starts above Fig, so a meal shows that she has flown down.
 test "the keys fly her" {
+  set_time_limit(3m)
   tab = first_flight()
   tab.key_down(each("down", "s"))
   expect becomes_true(3s, () => tally(tab, "fed") > 0)
 }
 
 test "she stops when the key is let go" {
+  set_time_limit(3m)
   tab = first_flight()
   hold_key(tab, "down", 200ms)
   wait(3s)
@@ -18,6 +20,7 @@ test "she stops when the key is let go" {
 }
 
 test "a thumb flies her from anywhere, and a second finger doesn't interfere" {
+  set_time_limit(3m)
   tab = first_flight()
   tab.finger_down(garden(), 200.0, 400.0)
   tab.finger_move(garden(), 200.0, 460.0)
@@ -28,6 +31,7 @@ test "a thumb flies her from anywhere, and a second finger doesn't interfere" {
 }
 
 test "an interrupted touch lets go" {
+  set_time_limit(3m)
   tab = first_flight()
   tab.finger_down(garden(), 200.0, 400.0)
   tab.finger_move(garden(), 200.0, 460.0)

@@ -11,6 +11,7 @@ pub type Phase = dawn | flying
 pub var phase = Phase.dawn
 pub var today = Day(1, 15, Brood { pip: Chick {}, fig: Chick {} })
 pub var lens = Camera { size: point(1280, 800) }
+pub var is_calm = Window.matches_media("(prefers-reduced-motion: reduce)")
 
 pub fn take_off() {
   controls.release_all()
@@ -22,13 +23,12 @@ pub fn run_frame(ms: Int, screen: Point) {
   if @phase == :flying { @today.advance(ms, controls.steering(@lens)) }
 
   shot = if @phase == :dawn { portrait(screen) } else { action_shot() }
-  is_calm = Window.matches_media("(prefers-reduced-motion: reduce)")
-  @lens.follow(shot, F64(ms) / 1000.0, is_calm: is_calm)
+  @lens.follow(shot, F64(ms) / 1000.0, is_calm: @is_calm)
 }
 
 // The family, with room for a card beside it, or below it on a tall screen.
 fn portrait(screen: Point) -> Shot {
-  offset = if screen.x > screen.y { point(-175, -95) } else { point(-75, 45) }
+  offset = if screen.x > screen.y { point(-120, -95) } else { point(-30, 35) }
   Shot { subject: nest_site + offset, pointer: none, is_close: true }
 }
 

@@ -7,7 +7,7 @@ import ./paint/scenery
 import ./rules/plane { Point, point }
 
 // A hidden tab gets no frames, so a longer gap than this isn't played out.
-const longest_frame_ms = 100
+const longest_frame_ms = 250
 
 // Finer pixels than this would cost more than they'd show.
 const highest_pixel_ratio = 2.0

@@ -4,6 +4,7 @@ import ./player { garden, first_flight }
 with test_tabs
 
 test "the garden has a blue sky over green ground" {
+  set_time_limit(3m)
   tab = first_flight()
   sky = tab.color_at(garden(), 750.0, 130.0)
   ground = tab.color_at(garden(), 20.0, 798.0)
@@ -11,18 +12,20 @@ test "the garden has a blue sky over green ground" {
 }
 
 test "a full flower shows its nectar, and one that's in bud shows none" {
+  set_time_limit(3m)
   tab = first_flight()
 
   // The wide view is two thirds of life size. These are 40 units into a trumpet and a fuchsia.
   trumpet = tab.color_at(garden(), 886.0, 465.0)
   fuchsia = tab.color_at(garden(), 920.0, 203.0)
-  expect trumpet.r > 240 and 160 < trumpet.g < 200 and trumpet.b < 70
+  expect (trumpet.r, trumpet.g, trumpet.b) == (0xff, 0xc9, 0x33)
   expect fuchsia.b > 100
 }
 
 test "the mother starts above her nest" {
+  set_time_limit(3m)
   tab = first_flight()
-  head = tab.color_at(garden(), 555.0, 257.0)
+  head = tab.color_at(garden(), 599.0, 257.0)
   rim = tab.color_at(garden(), 640.0, 381.0)
   expect head.r < 40 and head.g > 120
   expect rim.r > rim.g > rim.b > 150

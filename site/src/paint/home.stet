@@ -13,7 +13,7 @@ const bark = "#6d5240"
 const fork = nest_site + point(-8, 215)
 
 fn limb(side: F64) -> List<Point> {
-  top = nest_site + point(side * 165.0, -150.0 + side * 28.0)
+  top = nest_site + point(side * 165.0, -140.0 - side * 34.0)
   curve(fork, fork + point(side * 125.0, -70), nest_site + point(side * 85.0, 0), top)
 }
 

@@ -19,7 +19,8 @@ pub fn paint(pen: Pen, backdrop: Scenery, day: Day, camera: Camera, clock: F64) 
   backdrop.hills.paint(pen, camera)
   backdrop.hedges.paint(pen, camera)
   in_garden(pen, camera, () => paint_stalks(pen, day, clock))
-  backdrop.foliage.paint(pen, camera)
+  backdrop.meadow.paint(pen, camera)
+  backdrop.canopy.paint(pen, camera)
   in_garden(pen, camera, () => paint_actors(pen, day, clock))
   sky.cast_light(pen, camera.size, day.progress())
 }

@@ -13,46 +13,40 @@ const margin = 1080.0
 const left = -margin
 const width = garden.width + 2.0 * margin
 
-// `nearness` is the share of the camera's movement that the sheet follows.
-pub type Sheet { canvas: HTMLCanvasElement, nearness: F64 }
+// A sheet covers the garden from `top` to `bottom`, and follows the share `nearness` of the
+// camera's moves.
+pub type Sheet { canvas: HTMLCanvasElement, nearness: F64, top: F64, bottom: F64 }
 
-pub data Scenery { hills: Sheet, hedges: Sheet, foliage: Sheet }
+pub data Scenery { hills: Sheet, hedges: Sheet, meadow: Sheet, canopy: Sheet }
 
 pub fn Scenery.new() -> Scenery {
   var rng = random.new(7)
   Scenery {
-    hills: make_sheet(0.45, pen => paint_hills(pen, edit rng)),
-    hedges: make_sheet(0.7, pen => paint_hedges(pen, edit rng)),
-    foliage: make_sheet(1.0, pen => {
-      paint_meadow(pen, edit rng)
-      paint_canopy(pen, edit rng)
-    }),
+    hills: make_sheet(0.45, 540.0, 1080.0, pen => paint_hills(pen, edit rng)),
+    hedges: make_sheet(0.7, 790.0, garden.height, pen => paint_hedges(pen, edit rng)),
+    meadow: make_sheet(1.0, 1040.0, garden.height, pen => paint_meadow(pen, edit rng)),
+    canopy: make_sheet(1.0, 0.0, 170.0, pen => paint_canopy(pen, edit rng)),
   }
 }
 
-fn make_sheet(nearness: F64, paint: fn(Pen)) -> Sheet {
+fn make_sheet(nearness: F64, top: F64, bottom: F64, paint: fn(Pen)) -> Sheet {
   canvas = document.create_element("canvas")
   canvas.width = width * nearness
-  canvas.height = garden.height * nearness
+  canvas.height = (bottom - top) * nearness
   if canvas.get_context("2d") is some(pen) {
     pen.scale(nearness, nearness)
-    pen.translate(margin, 0)
+    pen.translate(margin, -top)
     paint(pen)
   }
 
-  Sheet { canvas, nearness }
+  Sheet { canvas, nearness, top, bottom }
 }
 
 pub fn Sheet.paint(self, pen: Pen, camera: Camera) {
   distant = camera.for_backdrop(@nearness)
-  corner = distant.to_screen(point(left, 0))
-  pen.draw_image(
-    @canvas,
-    corner.x,
-    corner.y,
-    width * distant.scale(),
-    garden.height * distant.scale(),
-  )
+  corner = distant.to_screen(point(left, @top))
+  size = point(width, @bottom - @top) * distant.scale()
+  pen.draw_image(@canvas, corner.x, corner.y, size.x, size.y)
 }
 
 fn between(edit rng: Rng, low: F64, high: F64) -> F64 { mix(low, high, rng.float()) }

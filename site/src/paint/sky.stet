@@ -9,10 +9,12 @@ data Daylight { dawn: Int, noon: Int, dusk: Int }
 const zenith = Daylight { dawn: 0x93c2ec, noon: 0x7cc4e4, dusk: 0x6a66a8 }
 const haze = Daylight { dawn: 0xe9d8e6, noon: 0xb9e3ee, dusk: 0xe096a6 }
 const horizon = Daylight { dawn: 0xffe2b8, noon: 0xf0f7dc, dusk: 0xffb074 }
-const cast = Daylight { dawn: 0xfff8f0, noon: 0xffffff, dusk: 0xe6b8b4 }
+const cast = Daylight { dawn: 0xffffff, noon: 0xffffff, dusk: 0xe6b8b4 }
+
+const evening = 0.68
 
 fn Daylight.at(self, progress: F64) -> Color {
-  hex(@dawn).mix(hex(@noon), ramp(progress, 0.0, 0.3)).mix(hex(@dusk), ramp(progress, 0.68, 1.0))
+  hex(@dawn).mix(hex(@noon), ramp(progress, 0.0, 0.3)).mix(hex(@dusk), ramp(progress, evening, 1.0))
 }
 
 pub fn paint(pen: Pen, size: Point, progress: F64) {
@@ -37,8 +39,9 @@ fn paint_cloud(pen: Pen, at: Point, size: F64) {
   oval(pen, at + point(0.5, -0.13) * size, size * 0.8, size * 0.12, "#ffffff38")
 }
 
-// Colors everything that has been painted with the light of the hour.
+// Colors everything that has been painted with the evening light.
 pub fn cast_light(pen: Pen, size: Point, progress: F64) {
+  if progress <= evening { return }
   pen.save()
   pen.global_composite_operation = :multiply
   pen.fill_style = cast.at(progress).css()

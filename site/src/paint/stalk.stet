@@ -7,6 +7,7 @@ import ./blossom { livery }
 import ./brush { Pen, curve, hex, leaf, line, scatter }
 
 const leaf_spacing = 17.0
+const greens: List<Text> = ["#2f7f4f", "#448f51", "#5a9e53", "#6fae55"]
 
 // Points from the blossom to the root.
 pub fn course(flower: Flower) -> List<Point> {
@@ -47,12 +48,6 @@ fn paint_sprig(pen: Pen, at: Point, angle: F64, color: Str) {
 }
 
 pub fn paint_leaf(pen: Pen, at: Point, angle: F64, length: F64) {
-  leaf(
-    pen,
-    at,
-    angle,
-    length,
-    hex(0x2f7f4f).mix(hex(0x6fae55), (length / 9.0).floor_mod(1.0)).css(),
-  )
+  leaf(pen, at, angle, length, greens[length.to_int_clamped(0) % greens.size])
   line(pen, [at, at + direction(angle) * (length * 0.8)], 1.0, "#d6efb066")
 }

@@ -23,7 +23,7 @@ pub data World {
 
 pub fn World.new(day: Int, brood: Brood) -> World {
   World {
-    bird: Bird { tip: garden.nest_site + point(-20, -170) },
+    bird: Bird { tip: garden.nest_site + point(46, -170) },
     flowers: garden.open_on(day),
     nest: Nest(brood),
     wind: garden.wind_on(day),
