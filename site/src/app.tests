@@ -26,4 +26,5 @@ test "easing the pointer down a trumpet drains it" {
   // It held sixteen sips, and made one more while she drank.
   expect text_of(tab, "#tally") == "15 at dawn + 17 sipped − 5 burned − 0 fed"
   expect text_of(tab, "#carried") == "Carrying 27 of 60"
+  expect text_of(tab, "#advice") == "This one’s drained. Move on, and let it refill."
 }

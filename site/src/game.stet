@@ -1,15 +1,20 @@
 // The state of the game, and the ways that it changes.
 import ./controls
+import ./rules/advice { Advice, advise }
 import ./rules/brood { Brood, Chick }
 import ./rules/camera { Camera, Shot }
 import ./rules/day { Day }
 import ./rules/garden { nest_site }
 import ./rules/plane { Point, mix, point }
 
+// The hint changes no more often than this, so that it can be read.
+const hint_ms = 200
+
 pub type Phase = dawn | flying
 
 pub var phase = Phase.dawn
 pub var today = Day(1, 15, Brood { pip: Chick {}, fig: Chick {} })
+pub var hint = Advice.forage
 pub var lens = Camera { size: point(1280, 800) }
 pub var is_calm = Window.matches_media("(prefers-reduced-motion: reduce)")
 
@@ -20,10 +25,16 @@ pub fn take_off() {
 
 pub fn run_frame(ms: Int, screen: Point) {
   @lens.size = screen
-  if @phase == :flying { @today.advance(ms, controls.steering(@lens)) }
+  if @phase == :flying { fly(ms) }
 
   shot = if @phase == :dawn { portrait(screen) } else { action_shot() }
   @lens.follow(shot, F64(ms) / 1000.0, is_calm: @is_calm)
+}
+
+fn fly(ms: Int) {
+  began_ms = @today.elapsed_ms
+  @today.advance(ms, controls.steering(@lens))
+  if @today.elapsed_ms / hint_ms > began_ms / hint_ms { @hint = advise(@today) }
 }
 
 // The family, with room for a card beside it, or below it on a tall screen.

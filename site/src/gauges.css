@@ -47,3 +47,17 @@ section { display: grid; gap: 3px; width: min(100%, 225px) }
   .daylight { padding-block: 3px }
   .tally { font-size: 11px }
 }
+
+.advice {
+  position: absolute;
+  inset: auto 64px 14px;
+  width: fit-content;
+  margin-inline: auto;
+  font-size: clamp(13px, 2.2vmin, 17px);
+  text-align: center;
+  pointer-events: none;
+  transition: background 0.2s;
+}
+
+.advice-sipping { background: #ffe08a }
+.advice-raise, .advice-lower, .advice-tired { background: #ffd2c0 }

@@ -12,6 +12,7 @@ pub view Gauges() {
       for name in Name.all { <Appetite name={name}/> }
     </section>
   </div>
+  <p class="panel advice advice-{game.hint.name}" id="advice" role="status">{game.hint.words}</p>
 }
 
 view Nectar() {

@@ -5,7 +5,7 @@ import ./plane { distance }
 
 const reaction_ms = 100
 
-fn into_flower(day: Day, index: Int) -> Steering {
+pub fn into_flower(day: Day, index: Int) -> Steering {
   tube = day.world.flowers[index].tube()
   tip = day.world.bird.tip
   if day.world.docked == index {
