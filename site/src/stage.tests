@@ -30,3 +30,14 @@ test "the mother starts above her nest" {
   expect head.r < 40 and head.g > 120
   expect rim.r > rim.g > rim.b > 150
 }
+
+test "a narrow screen points to the flowers that are off its sides" {
+  set_time_limit(3m)
+  tab = first_flight()
+  tab.resize(390, 800)
+  wait(1s)
+
+  // This is level with the sage that's furthest to the left.
+  arrow = tab.color_at(garden(), 18.0, 647.0)
+  expect (arrow.r, arrow.g, arrow.b) == (0x55, 0x50, 0xd4)
+}

@@ -118,3 +118,12 @@ pub fn curve(
     from.mix(first, share).mix(between, share).mix(between.mix(second.mix(to, share), share), share)
   })
 }
+
+// Writes text that's centered on `at`.
+pub fn label(pen: Pen, text: Str, at: Point, size: F64, color: Str) {
+  pen.font = "700 {size}px 'Iowan Old Style', 'Palatino Linotype', Palatino, Georgia, serif"
+  pen.text_align = :center
+  pen.text_baseline = :middle
+  pen.fill_style = color
+  pen.fill_text(text, at.x, at.y)
+}

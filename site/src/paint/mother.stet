@@ -4,13 +4,12 @@ import ../rules/bird { Bird }
 import ../rules/plane { Point, mix, point, ramp }
 import ./brush { Pen, dot, hex, leaf, oval, placed, polygon, scatter, shape }
 
-const tip_to_head = 98.0
 const body = "M4 -14 C-14 -25 -52 -22 -80 -3 L-80 7 C-58 27 -14 34 9 10 Z"
 const wing = "M0 4 C-17 -14 -25 -58 -7 -98 C8 -70 16 -26 8 2 Z"
 
 // `load` is how full her crop is, from 0 to 1.
 pub fn paint(pen: Pen, bird: Bird, load: F64, clock: F64) {
-  head = bird.tip - point(bird.turn * bird.pitch.cos(), bird.pitch.sin()) * tip_to_head
+  head = bird.head()
 
   // Halfway through a turn she's seen head on, and is still not flat.
   flip = max(bird.turn.abs(), 0.45).copysign(bird.turn)

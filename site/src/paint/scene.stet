@@ -7,6 +7,7 @@ import ../rules/ledger { crop_size }
 import ../rules/plane { origin }
 import ./blossom
 import ./brush { Pen, placed }
+import ./cues
 import ./home
 import ./mother
 import ./scenery { Scenery }
@@ -23,6 +24,7 @@ pub fn paint(pen: Pen, backdrop: Scenery, day: Day, camera: Camera, clock: F64) 
   backdrop.canopy.paint(pen, camera)
   in_garden(pen, camera, () => paint_actors(pen, day, clock))
   sky.cast_light(pen, camera.size, day.progress())
+  cues.paint_signposts(pen, day, camera)
 }
 
 fn in_garden(pen: Pen, camera: Camera, paint_part: fn()) {
@@ -46,6 +48,10 @@ fn paint_actors(pen: Pen, day: Day, clock: F64) {
   }
 
   home.paint(pen, day.world.nest, day.brood, clock)
+  cues.paint_reach(pen, day)
+  cues.paint_downdraft(pen, day.world.bird, clock)
   mother.paint(pen, day.world.bird, F64(day.ledger.carried) / F64(crop_size), clock)
   if day.world.docked is some(index) { blossom.paint_near_wall(pen, day.world.flowers[index]) }
+  cues.paint_flow(pen, day, clock)
+  cues.paint_meal(pen, day)
 }

@@ -14,6 +14,7 @@ const fastest_hover = 260.0
 // Below this speed she backs up, and above it she turns round.
 const turning_speed = 170.0
 
+const tip_to_head = 98.0
 const downdraft_strength = 19.0
 const edge_margin = 50.0
 
@@ -88,10 +89,15 @@ fn kept_in_garden(at: Point) -> Point {
   )
 }
 
+pub fn Bird.head(self) -> Point {
+  @tip - point(@turn * @pitch.cos(), @pitch.sin()) * tip_to_head
+}
+
+pub fn Bird.wings(self) -> Point { @head() - point(17.0 * @turn, 10.0) }
+
 // The air from her wings, which pushes things down and away from her, and comes in slow pulses.
 pub fn Bird.downdraft(self, at: Point, clock: F64) -> Point {
-  wings = @tip - point(95.0 * @turn, 20.0)
-  away = ((at - wings).normalize_or_zero() + point(0.0, 0.5)).normalize_or_zero()
+  away = ((at - @wings()).normalize_or_zero() + point(0.0, 0.5)).normalize_or_zero()
   pulse = 1.0 + 0.16 * (clock * 2.1).sin()
-  away * (downdraft_strength * pulse * ramp(distance(at, wings), 250.0, 50.0))
+  away * (downdraft_strength * pulse * ramp(distance(at, @wings()), 270.0, 70.0))
 }

@@ -1,0 +1,93 @@
+// Marks that show what the rules are doing: the air, the flow of nectar, and who's in reach.
+import browser
+import ../rules/bird { Bird }
+import ../rules/brood { Name }
+import ../rules/camera { Camera }
+import ../rules/day { Day }
+import ../rules/nest { half_width, reach_length, side_of }
+import ../rules/plane { Point, direction, distance, origin, point, ramp }
+import ./blossom { livery }
+import ./brush { Pen, dot, glow, hex, label, line, placed, ring, scatter, shape }
+
+const drop_color = "#ffcf3d"
+const drop_fall_ms = 220
+
+pub fn paint_downdraft(pen: Pen, bird: Bird, clock: F64) {
+  for wisp in 0..9 {
+    age = (clock * 1.3 + scatter(wisp)).floor_mod(1.0)
+    spread = F64(wisp - 3) * 30.0 * bird.turn
+    points = List.filled_by(5, i => {
+      along = age + F64(i) * 0.05
+      bird.wings() + point(spread * (0.4 + 0.6 * along), 180.0 - 60.0 * along) * along
+    })
+
+    line(pen, points, 1.2, hex(0xffffff).css(1.5 * age * (1.0 - age)))
+  }
+}
+
+// Beads of nectar run up her bill while it flows.
+pub fn paint_flow(pen: Pen, day: Day, clock: F64) {
+  index = day.world.docked else return
+  (flower, bill) = (day.world.flowers[index], day.world.bird.bill())
+  if day.ledger.is_full() or not flower.flows_to(bill) { return }
+
+  lick = max(flower.surface(), flower.tube().locate(bill.tip).depth) + 2.0 * (clock * 60.0).sin()
+  line(pen, [bill.tip, flower.tube().point_at(lick)], 1.4, "#ffe3e0")
+  glow(pen, bill.tip, 30.0, hex(0xfff3b0), 0.6)
+  for bead in 0..6 {
+    along = (F64(bead) + (clock * 7.0).floor_mod(1.0)) * 12.5
+    dot(pen, bill.tip - direction(bill.angle) * along, 2.3, drop_color)
+  }
+}
+
+pub fn paint_reach(pen: Pen, day: Day) {
+  (home, tip) = (day.world.nest, day.world.bird.tip)
+  opacity = ramp(distance(tip, home.feeding_spot(day.brood)), 130.0, 85.0)
+  if opacity == 0.0 { return }
+
+  for name in Name.all {
+    color = if day.reach().has(name) { 0xf29d12 } else { 0xffffff }
+    ring(pen, home.gape(day.brood, name), reach_length, 1.2, hex(color).css(0.85 * opacity))
+    beside = point(side_of(name).sign * (half_width(day.brood) + 10.0), 62.0)
+    label(pen, name.label, home.rim() + beside, 13.0, hex(0x2b3a30).css(opacity))
+  }
+}
+
+// Each sip that's fed is one drop.
+pub fn paint_meal(pen: Pen, day: Day) {
+  for mouthful in reverse day.mouthfuls {
+    share = F64(day.elapsed_ms - mouthful.time_ms) / F64(drop_fall_ms)
+    if share >= 1.0 { return }
+    at = day.world.bird.tip.mix(day.world.nest.gape(day.brood, mouthful.chick), share)
+    dot(pen, at - point(0.0, 30.0 * share * (1.0 - share)), 2.8, drop_color)
+  }
+}
+
+// On a screen that's too narrow for the garden, arrows at its sides point to the nest and to each
+// flower that's worth a visit.
+pub fn paint_signposts(pen: Pen, day: Day, camera: Camera) {
+  if camera.closeness > 0.5 { return }
+
+  for flower in day.world.flowers {
+    if flower.fullness() < 0.5 { continue }
+    color = hex(livery(flower.species).wall).css()
+    signpost(pen, camera, flower.home, 0.6, () => dot(pen, origin, 11.0, color))
+  }
+
+  signpost(pen, camera, day.world.nest.rim(), 1.0, () => {
+    shape(pen, "M-8 0 L-5 -9 L-1 0 M1 0 L5 -9 L8 0", "#e0802f")
+    shape(pen, "M-11 -1 C-11 15 11 15 11 -1 Z", "#8a6c48")
+  })
+}
+
+fn signpost(pen: Pen, camera: Camera, target: Point, size: F64, paint_emblem: fn()) {
+  pixel = camera.to_screen(target)
+  if 0.0 <= pixel.x <= camera.size.x { return }
+
+  inset = point(30, 30) * size
+  flip = if pixel.x < 0.0 { -1.0 } else { 1.0 }
+  at = pixel.max(inset).min(camera.size - inset)
+  arrow = "M27 0 L11 13 A17 17 0 1 1 11 -13 Z"
+  placed(pen, at, () => shape(pen, arrow, "#fbf5e4"), flip: flip, size: size)
+  placed(pen, at, paint_emblem, size: size)
+}
