@@ -6,6 +6,7 @@ import ./tube { Bill }
 
 const dart_speed = 640.0
 const tired_speed = 250.0
+const gliding_speed = 130.0
 const easing_speed = 46.0
 
 // Above this speed she's darting, and can't dock or feed.
@@ -48,7 +49,8 @@ pub fn Bird.fly(edit self, steering: Steering, focus: Focus?, is_tired: Bool, se
     else => 0.0
   }
 
-  wanted = limited(@wanted_velocity(steering), if is_tired { tired_speed } else { dart_speed })
+  wanted =
+    limited(@wanted_velocity(steering, focus), if is_tired { tired_speed } else { dart_speed })
   @velocity = @velocity.mix(wanted, catch_up(16.0, seconds))
   @tip = kept_in_garden(@tip + @velocity * seconds)
   @face(focus, seconds)
@@ -61,10 +63,15 @@ fn haste_limit(push: Point, focus: Focus?) -> F64 {
   if is_leaving { 1.0 } else { ramp(near.gap, 20.0, 140.0) }
 }
 
-fn Bird.wanted_velocity(self, steering: Steering) -> Point {
+// A short hop at a flower or the nest is meant as an approach, however quickly the pointer moved.
+fn speed_limit(hop: F64, focus: Focus?) -> F64 {
+  if focus is some(near) and near.gap < 40.0 and hop < 110.0 { gliding_speed } else { dart_speed }
+}
+
+fn Bird.wanted_velocity(self, steering: Steering, focus: Focus?) -> Point {
   match steering {
     :hover => origin
-    :toward(goal) => (goal - @tip) * 4.5
+    :toward(goal) => limited((goal - @tip) * 4.5, speed_limit(distance(goal, @tip), focus))
     :along(push) => limited(push, 1.0) * mix(easing_speed, dart_speed, @haste * @haste)
   }
 }

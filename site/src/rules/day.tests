@@ -80,3 +80,10 @@ test "the route accounts for every sip, however she flies" (moves: List<Move>) {
   expect day.route.marks.size == day.elapsed_ms / 60
   expect day.world.flowers.all(flower => flower.stem.shift.length() < 120.0)
 }
+
+test "pointing from a flower's mouth to its base eases her in, and doesn't dart her through" {
+  var day = Day(1, 15, hatchlings)
+  day.advance(3000, :toward(day.world.flowers[0].tube().point_at(-15)))
+  day.advance(1000, :toward(day.world.flowers[0].tube().point_at(60)))
+  expect day.world.docked == 0 and day.ledger.sipped > 0
+}
