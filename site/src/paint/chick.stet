@@ -9,7 +9,7 @@ import ./brush { Color, Pen, dot, hex, leaf, line, oval, placed, polygon }
 pub fn paint(pen: Pen, chick: Chick, seat: Point, gape: Point, flip: F64, clock: F64) {
   (growth, want) = (chick.growth(), F64(chick.hunger) / F64(max_hunger))
   size = mix(0.95, 1.55, growth)
-  coat = hex(0x8d6e70).mix(hex(0x2f9169), ramp(growth, 0.1, 0.75))
+  coat = hex(0x8d6e70).mix(hex(0x2f9169), ramp(growth, 0.08, 0.5))
   head = gape + point(-2.0 * flip, 11.0) * size
   flutter = want * (clock * 19.0).sin()
   waggle = 0.2 + 0.16 * want * (clock * 7.0 + flip).sin()

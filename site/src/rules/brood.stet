@@ -3,7 +3,8 @@ import ./ledger { Sips }
 
 pub const max_hunger = 40
 const hunger_at_dawn = 30
-pub const sips_to_thrive = 300
+pub const sips_to_fledge = 200
+pub const sips_to_thrive = 400
 
 // How many sips a chick has room for.
 pub type Hunger = Int where 0 <= it <= max_hunger
@@ -18,7 +19,9 @@ pub data Chick { hunger: Hunger = hunger_at_dawn, fed_before: Sips = 0, fed_toda
 pub fn Chick.fed_in_all(self) -> Int { @fed_before + @fed_today }
 
 // A chick hatches at one gram, and each sip adds a hundredth.
-pub fn Chick.grams(self) -> F64 { 1.0 + F64(@fed_in_all()) / 100.0 }
+pub fn grams_after(sips: Int) -> F64 { 1.0 + F64(sips) / 100.0 }
+
+pub fn Chick.grams(self) -> F64 { grams_after(@fed_in_all()) }
 
 // This goes from 0 for a hatchling to 1 for a chick that's fully grown.
 pub fn Chick.growth(self) -> F64 { min(F64(@fed_in_all()) / F64(sips_to_thrive), 1.0) }

@@ -20,10 +20,10 @@ fn swing(brood: Brood) -> (F64, F64) {
 
 test "heavier chicks make the nest wider, lower and bouncier" {
   (light_top, light_bottom) = swing(grown(0, 0))
-  (heavy_top, heavy_bottom) = swing(grown(300, 300))
+  (heavy_top, heavy_bottom) = swing(grown(400, 400))
   expect heavy_top > light_bottom
   expect heavy_bottom - heavy_top > 4.0 * (light_bottom - light_top)
-  expect half_width(grown(300, 300)) > 1.5 * half_width(grown(0, 0))
+  expect half_width(grown(400, 400)) > 1.5 * half_width(grown(0, 0))
 }
 
 test "the heavier chick sits lower" {

@@ -1,0 +1,70 @@
+// The five days from hatching to fledging.
+import json { Json }
+import ./brood { Brood, Chick, sips_to_fledge, sips_to_thrive }
+import ./day { Day }
+import ./ledger { Load }
+
+pub const day_count = 5
+
+// What she's carrying on the first morning.
+pub const first_breakfast = 15
+
+// What's remembered of a day. `pip` and `fig` are the sips that each was fed.
+pub data Entry { dockings: u16, sipped: u16, burned: u16, pip: u16, fig: u16, carried: Load }
+Entry is Json
+
+pub type Season { pub readonly entries: List<Entry> }
+  claim @entries.size <= day_count
+  // The totals agree over the whole season, so nothing is lost or gained overnight.
+  claim first_breakfast + @entries.sum(gain) == left_over(@entries)
+
+pub Season is Json
+
+fn gain(entry: Entry) -> Int { Int(entry.sipped) - entry.burned - entry.pip - entry.fig }
+
+fn left_over(entries: [Entry]) -> Load { entries.last()?.carried else first_breakfast }
+
+pub fn Season.new() -> Season { Season { entries: [] } }
+
+pub fn Season.is_over(self) -> Bool { @entries.size == day_count }
+
+pub fn Season.brood(self) -> Brood {
+  Brood {
+    pip: Chick { fed_before: @entries.sum(entry => Int(entry.pip)) },
+    fig: Chick { fed_before: @entries.sum(entry => Int(entry.fig)) },
+  }
+}
+
+pub fn Season.fed(self) -> Int { @entries.sum(entry => Int(entry.pip) + entry.fig) }
+
+pub fn Season.next_morning(self) -> Day { Day(@entries.size + 1, left_over(@entries), @brood()) }
+
+fn Season.is_due(self, day: Day) -> Bool {
+  not @is_over() and day.number == @entries.size + 1 and day.ledger.at_dawn == left_over(@entries)
+}
+
+// A day that doesn't follow on from the last is ignored, so none is counted twice.
+pub fn Season.record(edit self, day: Day) {
+  claim @fed() == old @fed() + (if old @is_due(day) { day.ledger.fed } else { 0 })
+
+  if not @is_due(day) { return }
+  @entries.push(Entry {
+    dockings: u16(day.route.dockings().size),
+    sipped: u16(day.ledger.sipped),
+    burned: u16(day.ledger.burned),
+    pip: u16(day.brood.pip.fed_today),
+    fig: u16(day.brood.fig.fed_today),
+    carried: day.ledger.carried,
+  })
+}
+
+pub table Fate | words: Str {
+  stays        | "needs a few more days in the nest"
+  fledges      | "wobbles into the air"
+  thrives      | "is off like an arrow"
+}
+
+pub fn fate_of(chick: Chick) -> Fate {
+  fed = chick.fed_in_all()
+  if fed >= sips_to_thrive { :thrives } else if fed >= sips_to_fledge { :fledges } else { :stays }
+}

@@ -1,0 +1,42 @@
+import json
+import ./pilot
+
+fn played(dither_ms: Int) -> Season {
+  var season = Season()
+  for _ in 0..day_count {
+    var day = season.next_morning()
+    pilot.play(edit day, dither_ms: dither_ms)
+    season.record(day)
+  }
+
+  season
+}
+
+test "how the chicks fare depends on how well she flies" {
+  (dither_ms, fate) = each((1000, Fate.thrives), (6000, Fate.fledges), (20_000, Fate.stays))
+  season = played(dither_ms)
+  expect season.is_over()
+  expect fate_of(season.brood().pip) == fate and fate_of(season.brood().fig) == fate
+  expect json.try_decode<Season>(json.encode(season)) == season
+}
+
+expect [199, 200, 399, 400].map(fed => fate_of(Chick { fed_before: fed }))
+  == [:stays, :fledges, :fledges, :thrives]
+
+test "her load and the chicks' weight last the night, and a day counts once" {
+  var season = Season()
+  var day = season.next_morning()
+  pilot.play(edit day)
+  season.record(day)
+  season.record(day)
+  morning = season.next_morning()
+  expect morning.number == 2 and morning.ledger.carried == day.ledger.carried
+  expect morning.brood.pip.grams() == day.brood.pip.grams() > 1.5
+  expect morning.brood.fig.grams() == day.brood.fig.grams() > 1.5
+}
+
+test "a saved season whose totals don't agree is refused" {
+  saved = `{"entries":[{"dockings":1,"sipped":20,"burned":9,"pip":8,"fig":7,"carried":11}]}`
+  expect json.try_decode<Season>(saved) is not none
+  expect json.try_decode<Season>(saved.replace("11", "12")) is none
+}
