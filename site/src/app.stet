@@ -3,6 +3,7 @@ import ./controls
 import ./dawn { DawnCard }
 import ./game
 import ./gauges { Gauges }
+import ./journal { Journal }
 import ./stage { Stage }
 
 view Page() {
@@ -15,6 +16,7 @@ view Page() {
     match game.phase {
       :dawn => <DawnCard/>
       :flying => <Gauges/>
+      :dusk => <Journal/>
     }
   </main>
 }

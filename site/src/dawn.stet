@@ -1,13 +1,24 @@
 // The card that opens each day.
 import ./game
+import ./rules/season { day_count }
+
+table news(day: Int) -> Str {
+  1    => "Ease her bill into swaying flowers, and bring the nectar home before hovering burns it. Pip and Fig have five days to grow strong enough to fly."
+  2    => "The fuchsias have opened overhead. They curve upward, and the least puff from her wings sets them swinging."
+  3    => "Columbines are out. Their long spurs hook upward and hold plenty, but they’re slow to refill."
+  4    => "A heliconia has opened at each end of the garden. It’s the richest flower, and the tightest curve: up, over and down."
+  else => "It’s the last day, and the wind is up. Every blossom is dancing, so make each docking count."
+}
 
 pub view DawnCard() {
+  live number = game.today.number
+
   <section class="story">
-    <h1>"Hovering for Two Chicks"</h1>
-    <p>
-      "Ease your bill into swaying flowers, and bring the nectar home before hovering burns it."
-    </p>
-    <Instructions/>
+    <h1>
+      if @number == 1 { "Hovering for Two Chicks" } else { "Day {@number} of {day_count}" }
+    </h1>
+    <p>{news(@number)}</p>
+    if @number == 1 { <Instructions/> }
     <button class="primary" autofocus on.click={game.take_off()}>"Take wing"</button>
   </section>
 }

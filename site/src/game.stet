@@ -1,26 +1,43 @@
 // The state of the game, and the ways that it changes.
+import storage
 import ./controls
 import ./rules/advice { Advice, advise }
-import ./rules/brood { Brood, Chick }
 import ./rules/camera { Camera, Shot }
-import ./rules/day { Day }
 import ./rules/garden { nest_site }
 import ./rules/plane { Point, mix, point }
+import ./rules/season { Season }
 
 // The hint changes no more often than this, so that it can be read.
 const hint_ms = 200
 
-pub type Phase = dawn | flying
+pub type Phase = dawn | flying | dusk
 
+live saved = storage.slot("season", Season())
+
+// A tab plays its own copy of the season, so another tab can't change it in the middle of a day.
+pub var so_far = @saved.value
 pub var phase = Phase.dawn
-pub var today = Day(1, 15, Brood { pip: Chick {}, fig: Chick {} })
+pub var today = @so_far.next_morning()
 pub var hint = Advice.forage
 pub var lens = Camera { size: point(1280, 800) }
 pub var is_calm = Window.matches_media("(prefers-reduced-motion: reduce)")
 
 pub fn take_off() {
   controls.release_all()
+  @hint = advise(@today)
   @phase = :flying
+}
+
+fn end_day() {
+  @so_far.record(@today)
+  @saved.set(@so_far)
+  controls.release_all()
+  @phase = :dusk
+}
+
+pub fn wake() {
+  @today = @so_far.next_morning()
+  @phase = :dawn
 }
 
 pub fn run_frame(ms: Int, screen: Point) {
@@ -35,6 +52,7 @@ fn fly(ms: Int) {
   began_ms = @today.elapsed_ms
   @today.advance(ms, controls.steering(@lens))
   if @today.elapsed_ms / hint_ms > began_ms / hint_ms { @hint = advise(@today) }
+  if @today.is_over() { end_day() }
 }
 
 // The family, with room for a card beside it, or below it on a tall screen.

@@ -48,3 +48,11 @@ pub fn tally(tab: BrowserTab, word: Str) -> Int {
   at = words.find(word) else panic("the tally has no such word")
   words[at - 1].to_int() else panic("the tally has no number there")
 }
+
+// Lets the rest of the day pass in a tiny window with few frames, which is much quicker.
+pub fn wait_for_dusk(tab: BrowserTab) {
+  tab.resize(320, 200)
+  tab.set_frame_rate(4)
+  wait(85s)
+  tab.resize(1280, 800)
+}

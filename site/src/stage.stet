@@ -24,16 +24,22 @@ fn animate(canvas: HTMLCanvasElement) {
     last_frame = now
 
     ratio = min(window.device_pixel_ratio, highest_pixel_ratio)
-    resize(canvas, screen * ratio)
+    was_wiped = resize(canvas, screen * ratio)
+
+    // The garden is still behind the journal, so the last frame of the day will do.
+    if game.phase == :dusk and not was_wiped { continue }
     pen.set_transform(ratio, 0, 0, ratio, 0, 0)
     scene.paint(pen, backdrop, game.today, game.lens, now / 1000.0)
   }
 }
 
-fn resize(canvas: HTMLCanvasElement, size: Point) {
+// Returns true if the size changed, which wipes the canvas.
+fn resize(canvas: HTMLCanvasElement, size: Point) -> Bool {
   (width, height) = (size.x.to_int_clamped(), size.y.to_int_clamped())
-  if canvas.width != width { canvas.width = width }
-  if canvas.height != height { canvas.height = height }
+  if canvas.width == width and canvas.height == height { return false }
+  canvas.width = width
+  canvas.height = height
+  true
 }
 
 pub view Stage() {

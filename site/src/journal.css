@@ -1,0 +1,50 @@
+.evening { position: absolute; inset: 0; display: grid; padding: 2vmin; overflow-y: auto }
+
+.journal {
+  display: grid;
+  grid-template-columns: minmax(0, 1fr) 270px;
+  gap: 26px;
+  align-items: center;
+  width: min(96%, 130vh + 340px);
+  margin: auto;
+  padding: 24px;
+  border-radius: 20px;
+  background: var(--paper);
+  box-shadow: var(--lift);
+  font-variant-numeric: tabular-nums;
+  animation: appear 0.7s ease-out;
+}
+
+@keyframes appear { from { opacity: 0 } }
+
+figure, dl, dd, p { margin: 0 }
+canvas { display: block; width: 100%; border-radius: 8px; outline: 1px solid #dccda4 }
+figcaption { margin-top: 10px; color: var(--faint-ink); font-size: 13px; text-align: center }
+h1 { font-size: 32px }
+small { color: var(--faint-ink) }
+
+.notes { display: grid; gap: 24px }
+footer, .weights { display: grid; gap: 6px }
+footer .primary { min-height: 44px; font-size: 16px }
+
+.accounts { display: grid; grid-template-columns: 1fr 1fr; gap: 22px }
+dl { display: flex; flex-direction: column; gap: 2px }
+dt { color: inherit; font: inherit }
+dl > div, .weight { display: flex; justify-content: space-between }
+dl > div:last-child { margin-top: auto; border-top: 1px solid; border-bottom: 3px double; font-weight: 700 }
+
+.growth { position: relative; height: 10px; margin-bottom: 4px; overflow: hidden; border-radius: 5px; background: rgb(43 58 48 / 0.13) }
+.growth > div { height: 100%; background: var(--leaf) }
+
+/* This notch is the weight at which a chick can fly. */
+.growth::after { content: ""; position: absolute; inset: 0 auto 0 50%; width: 2px; background: var(--ink) }
+
+@media (orientation: portrait) {
+  .journal { grid-template-columns: minmax(0, 1fr) }
+}
+
+@media (max-width: 700px), (max-height: 560px) {
+  .journal { gap: 12px; width: 100%; padding: 14px; font-size: 13px }
+  .notes { gap: 10px }
+  h1 { font-size: 24px }
+}

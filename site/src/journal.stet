@@ -1,0 +1,110 @@
+// The page that ends each day, with her route and the day's accounts.
+import browser
+import icons { Icon }
+import ./game
+import ./paint/map
+import ./rules/brood { Name, grams_after, sips_to_fledge, sips_to_thrive }
+import ./rules/day
+import ./rules/garden
+
+// The route is drawn this many times faster than she flew it.
+const replay_speed = 20.0
+
+fn draw_route(canvas: HTMLCanvasElement) {
+  pen = canvas.get_context("2d") else return
+  map.paint_page(pen, game.today)
+  began = await Window.next_frame()
+  var drawn_ms = 0
+  while drawn_ms < day.length_ms {
+    due_ms = (((await Window.next_frame()) - began) * replay_speed).to_int_clamped()
+    map.ink_route(pen, game.today, drawn_ms, due_ms)
+    drawn_ms = due_ms
+  }
+}
+
+// This paints a copy of its own, since the one on the screen may be half drawn.
+action save_picture() {
+  skip if running
+
+  canvas = document.create_element("canvas")
+  canvas.width = garden.width
+  canvas.height = garden.height
+  pen = canvas.get_context("2d") else return
+  map.paint_page(pen, game.today)
+  map.ink_route(pen, game.today, 0, day.length_ms)
+  name = "route-day-{game.today.number}.png"
+  picture = (await canvas.blob("image/png")) else return
+  Files.download(File([picture], name))
+}
+
+pub view Journal() {
+  live route = game.today.route
+  live summary = "{@route.dockings().size.with_noun("docking", "dockings")} and {@route.meal_count().with_noun("meal", "meals")}"
+
+  <div class="evening">
+    <article class="journal">
+      <figure>
+        <canvas
+          id="route"
+          width="1920"
+          height="1200"
+          role="img"
+          aria-label="Her route, with {@summary}"
+          on.mount={await draw_route(element)}
+        ></canvas>
+        <figcaption>
+          "Dockings are numbered in order. The line swells to gold as her crop fills."
+        </figcaption>
+      </figure>
+      <div class="notes">
+        <hgroup><h1>"Dusk, day {game.today.number}"</h1><p id="summary">{@summary}</p></hgroup>
+        <Accounts/>
+        <Weights/>
+        <footer>
+          <button class="primary" autofocus on.click={game.wake()}>"Sleep until dawn"</button>
+          <button class="ghost" on.click={save_picture()}>
+            <Icon name={icons.download}/>"Save the picture"
+          </button>
+        </footer>
+      </div>
+    </article>
+  </div>
+}
+
+view Accounts() {
+  live ledger = game.today.ledger
+
+  <div class="accounts">
+    <dl id="sips-in">
+      <Figure name="At dawn" sips={@ledger.at_dawn}/>
+      <Figure name="Sipped" sips={@ledger.sipped}/>
+      <Figure name="In all" sips={@ledger.at_dawn + @ledger.sipped}/>
+    </dl>
+    <dl id="sips-out">
+      <Figure name="Fed" sips={@ledger.fed}/>
+      <Figure name="Burned" sips={@ledger.burned}/>
+      <Figure name="Carried" sips={@ledger.carried}/>
+      <Figure name="In all" sips={@ledger.fed + @ledger.burned + @ledger.carried}/>
+    </dl>
+  </div>
+}
+
+view Figure(name: Str, sips: Int) {
+  <div><dt>"{name} "</dt><dd>"{sips}"</dd></div>
+}
+
+view Weights() {
+  <div class="weights">
+    for name in Name.all {
+      chick = game.today.brood.chick(name)
+      <p class="weight">
+        <span><b>{name.label}</b>" ate {chick.fed_today.with_noun("sip", "sips")} "</span>
+        <b>"{chick.grams().to_fixed(2)} g"</b>
+      </p>
+      <div class="growth"><div style.width="{chick.growth() * 100.0}%"></div></div>
+    }
+    <small>
+      "A chick can fly at {grams_after(sips_to_fledge)} g, and flies strongly at {grams_after(sips_to_thrive)} g."
+    </small>
+  </div>
+}

@@ -1,0 +1,49 @@
+import test_tabs { BrowserTab, css, role, wait }
+import ./player { drain_trumpet, first_flight, point_for, take_wing, text_of, wait_for_dusk }
+
+with test_tabs
+
+// The color of the map at a spot in the garden.
+fn map_color(tab: BrowserTab, x: F64, y: F64) -> (Int, Int, Int) {
+  scale = tab.bounding_box(css("#route")).width / 1920.0
+  color = tab.color_at(css("#route"), x * scale, y * scale)
+  (color.r, color.g, color.b)
+}
+
+test "a day of one docking and one meal is drawn and added up" {
+  set_time_limit(5m)
+  tab = first_flight()
+  drain_trumpet(tab)
+
+  // She goes up into the open for the wide view, and then down to Fig's side of the nest.
+  point_for(tab, 640.0, 20.0, 3s)
+  point_for(tab, 666.0, 345.0, 4s)
+  tab.press("up")
+  wait_for_dusk(tab)
+  wait(1s)
+
+  // The meal ends after 12 seconds. That would burn ten sips, but darting down saves her one.
+  expect text_of(tab, "#summary") == "1 docking and 1 meal"
+  expect text_of(tab, "#sips-in") == "At dawn 15 Sipped 17 In all 32"
+  expect text_of(tab, "#sips-out") == "Fed 23 Burned 9 Carried 0 In all 32"
+  expect text_of(tab, ".weight") == "Pip ate 0 sips 1.00 g | Fig ate 23 sips 1.23 g"
+
+  // She flew from (1006, 390) to (1275, 693), and only that trumpet has a number over it.
+  paper = (0xf6, 0xec, 0xd2)
+  ink = (0x2b, 0x3a, 0x30)
+  expect map_color(tab, 1221.0, 632.0).2 < 40 and map_color(tab, 1221.0, 600.0) == paper
+  expect map_color(tab, 1305.0, 610.0) == ink and map_color(tab, 345.0, 690.0) == paper
+
+  tab.click("Save the picture")
+  wait(1s)
+  expect tab.downloads().map(file => file.name) == ["route-day-1.png"]
+
+  tab.click("Sleep until dawn")
+  expect text_of(tab, "h1") == "Day 2 of 5"
+  take_wing(tab)
+  expect text_of(tab, "#tally") == "0 at dawn + 0 sipped − 0 burned − 0 fed"
+  expect text_of(tab, "#chick-fig") == "Fig 1.23 g hunger 31"
+
+  tab.reload()
+  expect text_of(tab, "h1") == "Day 2 of 5"
+}

@@ -1,0 +1,63 @@
+// The page of a field journal that ends each day: her route, inked among the flowers. One pixel is
+// one unit of the garden.
+import browser
+import ../rules/day { Day }
+import ../rules/flower { Flower, Stem }
+import ../rules/garden
+import ../rules/ledger { crop_size }
+import ../rules/plane { mix, point }
+import ./blossom
+import ./brush { Pen, dot, hex, label, leaf, line, scatter }
+import ./home
+import ./stalk
+
+const paper = "#f6ecd2"
+const ink = "#2b3a30"
+
+pub fn paint_page(pen: Pen, day: Day) {
+  flowers = day.world.flowers.map(flower => Flower { ..flower, stem: Stem {} })
+  wash(pen, paper)
+  home.paint_sapling(pen, 0.0)
+  for flower in flowers { stalk.paint(pen, flower, 0.0) }
+  for blade in 0..320 {
+    root = point(F64(blade) * 6.0, garden.ground + 16.0 + 8.0 * scatter(blade + 1))
+    leaf(pen, root, scatter(blade) - 2.1, 30.0 + 40.0 * scatter(-blade), "#448f51", breadth: 0.09)
+  }
+
+  // This fades the greenery, so that the blossoms and the route stand out.
+  wash(pen, "{paper}9c")
+  for flower in flowers { blossom.paint(pen, flower) }
+  home.paint(pen, day.world.nest, day.brood, 0.0)
+  label(pen, "Her route on day {day.number}", point(garden.width / 2.0, 90), 50.0, ink)
+}
+
+fn wash(pen: Pen, color: Str) {
+  pen.fill_style = color
+  pen.fill_rect(0, 0, garden.width, garden.height)
+}
+
+// Adds the part of the route between two times. It's thicker and more golden the more she carried.
+pub fn ink_route(pen: Pen, day: Day, from_ms: Int, to_ms: Int) {
+  marks = day.route.marks
+  for i in 1..marks.size {
+    if marks[i].time_ms <= from_ms or marks[i].time_ms > to_ms { continue }
+    load = F64(marks[i].carried) / F64(crop_size)
+    color = hex(0x56301f).mix(hex(0xf29d12), load.sqrt())
+    line(pen, [marks[i - 1].at, marks[i].at], mix(3.5, 11.0, load), color.css())
+  }
+
+  number_dockings(pen, day, to_ms)
+}
+
+fn number_dockings(pen: Pen, day: Day, until_ms: Int) {
+  dockings = day.route.dockings()
+  for i, stop in dockings {
+    if stop.began_ms > until_ms { return }
+    :flower(index) = stop.site else continue
+    flower = day.world.flowers[index]
+    earlier = dockings[..i].count(other => other.site == stop.site)
+    at = flower.home + point(flower.entry.sign * F64(earlier % 3), -1.6 - F64(earlier / 3)) * 50.0
+    dot(pen, at, 23.0, ink)
+    label(pen, "{i + 1}", at + point(0, 2), 28.0, paper)
+  }
+}
