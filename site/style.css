@@ -24,6 +24,8 @@ main {
   background: #b9d3a8;
 }
 
+dialog { background: var(--paper) }
+
 /* A card that stands beside the nest, or below it on a tall screen. */
 .story {
   position: absolute;

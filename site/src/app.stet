@@ -4,19 +4,24 @@ import ./dawn { DawnCard }
 import ./game
 import ./gauges { Gauges }
 import ./journal { Journal }
+import ./menu { Menu }
 import ./stage { Stage }
 
 view Page() {
   <main
     tabindex="-1"
-    on.keydown={if game.phase == :flying { controls.press_key(event) }}
+    on.keydown={
+      menu.press_key(event)
+      if game.phase == :flying { controls.press_key(event) }
+    }
     on.keyup={controls.release_key(event)}
   >
     <Stage/>
     match game.phase {
       :dawn => <DawnCard/>
-      :flying => <Gauges/>
+      :flying | :paused => <Gauges/>
       :dusk => <Journal/>
     }
+    <Menu/>
   </main>
 }

@@ -10,7 +10,7 @@ import ./rules/season { Season }
 // The hint changes no more often than this, so that it can be read.
 const hint_ms = 200
 
-pub type Phase = dawn | flying | dusk
+pub type Phase = dawn | flying | paused | dusk
 
 live saved = storage.slot("season", Season())
 
@@ -22,10 +22,24 @@ pub var hint = Advice.forage
 pub var lens = Camera { size: point(1280, 800) }
 pub var is_calm = Window.matches_media("(prefers-reduced-motion: reduce)")
 
+pub live is_still = @phase is :paused | :dusk
+
 pub fn take_off() {
   controls.release_all()
   @hint = advise(@today)
   @phase = :flying
+}
+
+pub fn pause() {
+  controls.release_all()
+  if @phase == :flying { @phase = :paused }
+}
+
+task pause_when_away {
+  loop {
+    await Window.wait_for(["blur", "visibilitychange"])
+    pause()
+  }
 }
 
 fn end_day() {
@@ -40,12 +54,18 @@ pub fn wake() {
   @phase = :dawn
 }
 
+pub fn start_over() {
+  @so_far = Season()
+  @saved.set(@so_far)
+  wake()
+}
+
 pub fn run_frame(ms: Int, screen: Point) {
   @lens.size = screen
   if @phase == :flying { fly(ms) }
 
   shot = if @phase == :dawn { portrait(screen) } else { action_shot() }
-  @lens.follow(shot, F64(ms) / 1000.0, is_calm: @is_calm)
+  @lens.follow(shot, if @is_still { 0.0 } else { F64(ms) / 1000.0 }, is_calm: @is_calm)
 }
 
 fn fly(ms: Int) {

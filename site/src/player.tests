@@ -1,5 +1,5 @@
 // Things that a player does and reads, for the page tests.
-import test_tabs { BrowserTab, css, open_tab, wait }
+import test_tabs { BrowserTab, css, open_blank_tab, open_tab, wait }
 
 pub fn garden() -> Text { css("#garden") }
 
@@ -55,4 +55,15 @@ pub fn wait_for_dusk(tab: BrowserTab) {
   tab.set_frame_rate(4)
   wait(85s)
   tab.resize(1280, 800)
+}
+
+// Opens a saved season, given what Pip and Fig ate on each day. Each day burned 50 sips.
+pub fn open_saved(meals: [(Int, Int)]) -> BrowserTab {
+  common = `"dockings":9,"burned":50,"carried":15`
+  entries =
+    meals.map(((pip, fig)) => "\{{common},\"sipped\":{pip + fig + 50},\"pip\":{pip},\"fig\":{fig}}")
+  tab = open_blank_tab()
+  tab.store(:local, "season", `{"entries":[` + entries.join(",") + `]}`)
+  tab.visit("/")
+  tab
 }

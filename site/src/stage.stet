@@ -26,8 +26,8 @@ fn animate(canvas: HTMLCanvasElement) {
     ratio = min(window.device_pixel_ratio, highest_pixel_ratio)
     was_wiped = resize(canvas, screen * ratio)
 
-    // The garden is still behind the journal, so the last frame of the day will do.
-    if game.phase == :dusk and not was_wiped { continue }
+    // Behind the journal or a pause, the last frame will do.
+    if game.is_still and not was_wiped { continue }
     pen.set_transform(ratio, 0, 0, ratio, 0, 0)
     scene.paint(pen, backdrop, game.today, game.lens, now / 1000.0)
   }

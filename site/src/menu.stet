@@ -1,0 +1,60 @@
+// The buttons and shortcuts that aren't for flying, and the dialog that shows during a pause.
+import icons { Icon }
+import widgets/dialog
+import widgets/shortcuts { Command }
+import ./dawn { Instructions }
+import ./game
+
+type Shortcut = pause
+
+live commands = [
+  Command { id: Shortcut.pause, label: "Pause", keys: "p" },
+  Command { id: Shortcut.pause, label: "Pause", keys: "escape" },
+]
+
+var listener = shortcuts.Listener()
+
+pub fn press_key(event: KeyEvent) {
+  shortcut = @listener.press(event, @commands) else return
+  match shortcut {
+    :pause => game.pause()
+  }
+}
+
+action ask_to_start_over() {
+  skip if running
+
+  detail = "Pip and Fig will be hatchlings again."
+  if await dialog.confirm(
+    "Go back to day 1?",
+    detail: detail,
+    accept: "Go back",
+    is_destructive: true,
+  ) {
+    game.start_over()
+  }
+}
+
+pub view Menu() {
+  if game.phase is :flying | :paused {
+    <button class="icon corner right" aria-label="Pause" on.click={game.pause()}>
+      <Icon name={icons.pause}/>
+    </button>
+  }
+  if game.phase == :paused { <PauseDialog/> }
+  <dialog.ConfirmDialog/>
+}
+
+view PauseDialog() {
+  <dialog.Dialog aria-label="Paused" on.close={game.take_off()}>
+    <div class="stack" on.keydown={if event.key == "p" and not event.repeat { game.take_off() }}>
+      <h2>"Paused"</h2>
+      <Instructions/>
+      <p class="for-mouse muted"><shortcuts.KeyCaps keys="p"/>" pauses and resumes."</p>
+      <div class="row">
+        <button class="primary" autofocus on.click={game.take_off()}>"Fly on"</button>
+        <button class="ghost end" on.click={ask_to_start_over()}>"Start the season over"</button>
+      </div>
+    </div>
+  </dialog.Dialog>
+}

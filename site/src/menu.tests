@@ -1,0 +1,50 @@
+import test_tabs { role, wait }
+import ./player { first_flight, open_saved, tally, take_wing, text_of }
+
+with test_tabs
+
+test "nothing is burned during a pause, however it begins and ends" {
+  set_time_limit(3m)
+  tab = first_flight()
+  wait(500ms)
+  for way in ["button", "p", "escape"] {
+    if way == "button" { tab.click("Pause") } else { tab.press(way) }
+    wait(2s)
+    expect tab.is_visible("Fly on")
+    if way == "button" { tab.click("Fly on") } else { tab.press(way) }
+    expect not tab.is_visible("Fly on")
+  }
+
+  expect tab.texts(role(:timer)) == ["Day 1 · dusk in 1:18"] and tally(tab, "burned") == 2
+  wait(2s)
+  expect tally(tab, "burned") == 3
+}
+
+test "leaving the tab pauses, and lets go of a key that was held" {
+  set_time_limit(3m)
+  tab = first_flight()
+  tab.key_down("down")
+  tab.hide()
+  tab.show()
+  tab.click("Fly on")
+  wait(3s)
+  expect tally(tab, "fed") == 0
+}
+
+test "starting over asks first" {
+  set_time_limit(3m)
+  tab = open_saved([(40, 30), (20, 25)])
+  take_wing(tab)
+  tab.click("Pause")
+  tab.click("Start the season over")
+  tab.click("Cancel")
+  tab.click("Fly on")
+  expect text_of(tab, "#chick-pip") == "Pip 1.60 g hunger 31"
+
+  tab.click("Pause")
+  tab.click("Start the season over")
+  tab.click("Go back")
+  expect text_of(tab, "h1") == "Hovering for Two Chicks"
+  tab.reload()
+  expect text_of(tab, "h1") == "Hovering for Two Chicks"
+}
