@@ -1,6 +1,7 @@
 // Hovering for Two Chicks: a hummingbird docks in flowers to feed her family.
 import ./controls
 import ./dawn { DawnCard }
+import ./ending { EndingCard }
 import ./game
 import ./gauges { Gauges }
 import ./journal { Journal }
@@ -18,6 +19,7 @@ view Page() {
   >
     <Stage/>
     match game.phase {
+      :dawn if game.so_far.is_over() => <EndingCard/>
       :dawn => <DawnCard/>
       :flying | :paused => <Gauges/>
       :dusk => <Journal/>

@@ -13,6 +13,10 @@ const hint_ms = 200
 pub type Phase = dawn | flying | paused | dusk
 
 live saved = storage.slot("season", Season())
+live saved_best = storage.slot("best", 0)
+
+// The most sips fed in one season.
+pub live best = @saved_best.value
 
 // A tab plays its own copy of the season, so another tab can't change it in the middle of a day.
 pub var so_far = @saved.value
@@ -45,6 +49,7 @@ task pause_when_away {
 fn end_day() {
   @so_far.record(@today)
   @saved.set(@so_far)
+  if @so_far.is_over() { @saved_best.set(max(@best, @so_far.fed())) }
   controls.release_all()
   @phase = :dusk
 }

@@ -1,12 +1,15 @@
 // The sapling, the nest that's slung in its fork, and the chicks in the nest.
 import browser
 import math { pi }
+import ../rules/bird { Bird }
 import ../rules/brood { Brood, Name }
 import ../rules/garden { nest_site }
 import ../rules/nest { Nest, half_width, side_of, slope, stretch }
-import ../rules/plane { Point, direction, mix, point }
+import ../rules/plane { Point, direction, mix, origin, point }
+import ../rules/season { Fate, fate_of }
 import ./brush { Pen, curve, dot, line, oval, placed, polygon, scatter }
 import ./chick
+import ./hummingbird
 import ./stalk
 
 const bark = "#6d5240"
@@ -39,7 +42,7 @@ fn paint_wood(pen: Pen, points: [Point], thick: F64, thin: F64) {
   line(pen, points.map(at => at - point(thin * 0.22, 0)), thin * 0.3, "#96765a")
 }
 
-pub fn paint(pen: Pen, home: Nest, brood: Brood, clock: F64) {
+pub fn paint(pen: Pen, home: Nest, brood: Brood, clock: F64, is_fledging: Bool = false) {
   (half, tilt) = (half_width(brood), slope(brood).atan())
   depth = mix(62.0, 84.0, stretch(brood))
   for side in [-1.0, 1.0] {
@@ -48,12 +51,32 @@ pub fn paint(pen: Pen, home: Nest, brood: Brood, clock: F64) {
 
   oval(pen, home.rim(), half + 4.0, 12.0, "#dcc9a2", angle: tilt)
   oval(pen, home.rim(), half - 5.0, 7.0, "#6b543c", angle: tilt)
+  fliers = Name.all.filter(name => is_fledging and fate_of(brood.chick(name)) != :stays)
   for name in Name.all {
+    if fliers.has(name) { continue }
     (seat, gape) = (home.seat(brood, name), home.gape(brood, name))
     chick.paint(pen, brood.chick(name), seat, gape, -side_of(name).sign, clock)
   }
 
   placed(pen, home.rim(), () => paint_cup(pen, half, depth), angle: tilt)
+  for name in fliers {
+    paint_fledgling(pen, side_of(name).sign, fate_of(brood.chick(name)), clock)
+  }
+}
+
+// It loops round the sapling, further and faster if it has thrived.
+fn paint_fledgling(pen: Pen, side: F64, fate: Fate, clock: F64) {
+  vigor = if fate == :thrives { 1.8 } else { 0.9 }
+  phase = clock * vigor + side * 1.3
+  at = nest_site
+    + point(70.0 + 55.0 * vigor * phase.sin(), -85.0 - side * 25.0 + 16.0 * (2.0 * phase).sin())
+  flier = Bird {
+    tip: origin,
+    turn: (phase.cos() * 5.0).clamp(-1.0, 1.0),
+    pitch: 0.15 * (clock * 4.0).sin() / vigor,
+  }
+
+  placed(pen, at, () => hummingbird.paint(pen, flier, 0.0, clock + side), size: 0.55)
 }
 
 fn paint_silk(pen: Pen, edge: Point, side: F64) {

@@ -5,11 +5,12 @@ import ../rules/day { Day }
 import ../rules/garden
 import ../rules/ledger { crop_size }
 import ../rules/plane { origin }
+import ../rules/season { day_count }
 import ./blossom
 import ./brush { Pen, placed }
 import ./cues
 import ./home
-import ./mother
+import ./hummingbird
 import ./scenery { Scenery }
 import ./sky
 import ./stalk
@@ -47,10 +48,10 @@ fn paint_actors(pen: Pen, day: Day, clock: F64) {
     blossom.paint_guide(pen, day.world.flowers[index], clock)
   }
 
-  home.paint(pen, day.world.nest, day.brood, clock)
+  home.paint(pen, day.world.nest, day.brood, clock, is_fledging: day.number > day_count)
   cues.paint_reach(pen, day)
   cues.paint_downdraft(pen, day.world.bird, clock)
-  mother.paint(pen, day.world.bird, F64(day.ledger.carried) / F64(crop_size), clock)
+  hummingbird.paint(pen, day.world.bird, F64(day.ledger.carried) / F64(crop_size), clock)
   if day.world.docked is some(index) { blossom.paint_near_wall(pen, day.world.flowers[index]) }
   cues.paint_flow(pen, day, clock)
   cues.paint_meal(pen, day)

@@ -13,6 +13,8 @@ pub const first_breakfast = 15
 pub data Entry { dockings: u16, sipped: u16, burned: u16, pip: u16, fig: u16, carried: Load }
 Entry is Json
 
+pub fn Entry.fed(self) -> Int { Int(@pip) + @fig }
+
 pub type Season { pub readonly entries: List<Entry> }
   claim @entries.size <= day_count
   // The totals agree over the whole season, so nothing is lost or gained overnight.
@@ -35,7 +37,7 @@ pub fn Season.brood(self) -> Brood {
   }
 }
 
-pub fn Season.fed(self) -> Int { @entries.sum(entry => Int(entry.pip) + entry.fig) }
+pub fn Season.fed(self) -> Int { @entries.sum(entry => entry.fed()) }
 
 pub fn Season.next_morning(self) -> Day { Day(@entries.size + 1, left_over(@entries), @brood()) }
 

@@ -1,0 +1,60 @@
+// The card that closes the season.
+import fields
+import extra/data_table { column }
+import ./game
+import ./rules/brood { Name }
+import ./rules/season { fate_of }
+
+data DayRow { day: Int, dockings: Int, sipped: Int, burned: Int, fed: Int }
+DayRow is fields.Fields
+
+table headline(fledglings: Int) -> Str {
+  0    => "Not quite ready"
+  1    => "One takes wing"
+  else => "An empty nest"
+}
+
+pub view EndingCard() {
+  live brood = game.so_far.brood()
+  live fledglings = Name.all.count(name => fate_of(@brood.chick(name)) != :stays)
+
+  <section class="story">
+    <h1>{headline(@fledglings)}</h1>
+    <p id="fates">
+      for name in Name.all {
+        chick = @brood.chick(name)
+        <b>{name.label}</b>", at {chick.grams().to_fixed(2)} g, {fate_of(chick).words}. "
+      }
+    </p>
+    <Days/>
+    <p id="score" class="muted">
+      "She fed them {game.so_far.fed().with_noun("sip", "sips")}. Your best is {game.best}."
+    </p>
+    <button class="primary" on.click={game.start_over()}>"Raise another brood"</button>
+  </section>
+}
+
+fn row_for(index: Int) -> DayRow {
+  entry = game.so_far.entries[index]
+  DayRow {
+    day: index + 1,
+    dockings: entry.dockings,
+    sipped: entry.sipped,
+    burned: entry.burned,
+    fed: entry.fed(),
+  }
+}
+
+view Days() {
+  live columns = [
+    column("day", "Day", sortable: false),
+    column("dockings", "Dockings", sortable: false, numeric: true),
+    column("sipped", "Sipped", sortable: false, numeric: true),
+    column("burned", "Burned", sortable: false, numeric: true),
+    column("fed", "Fed", sortable: false, numeric: true),
+  ]
+  live rows = List.filled_by(game.so_far.entries.size, index => row_for(index))
+  live days = data_table.table(@rows, row => "{row.day}", @columns)
+
+  <data_table.Table table={@days} label="The season" cards={false}/>
+}

@@ -1,0 +1,36 @@
+import test_tabs { css }
+import ./player { open_saved, take_wing, text_of, wait_for_dusk }
+
+with test_tabs
+
+test "the fifth day ends the season, and its score is kept for the next" {
+  set_time_limit(5m)
+  tab = open_saved([(40, 30), (50, 45), (60, 55), (50, 69)])
+  take_wing(tab)
+  wait_for_dusk(tab)
+  expect text_of(tab, "#summary") == "0 dockings and 0 meals"
+  tab.click("Sleep until dawn")
+
+  expect text_of(tab, "h1") == "One takes wing"
+  expect text_of(tab, "#fates")
+    == "Pip, at 3.00 g, wobbles into the air. Fig, at 2.99 g, needs a few more days in the nest."
+  expect tab.texts(css("tbody tr"))
+    == ["1 9 120 50 70", "2 9 145 50 95", "3 9 165 50 115", "4 9 169 50 119", "5 0 0 15 0"]
+  expect text_of(tab, "#score") == "She fed them 399 sips. Your best is 399."
+
+  tab.click("Raise another brood")
+  expect text_of(tab, "h1") == "Hovering for Two Chicks"
+  expect tab.stored(:local, "best") == "399"
+}
+
+test "a better score from an earlier season stands" {
+  set_time_limit(5m)
+  tab = open_saved([(100, 90), (100, 90), (100, 90), (100, 90)])
+  tab.store(:local, "best", "900")
+  take_wing(tab)
+  wait_for_dusk(tab)
+  tab.reload()
+  expect text_of(tab, "h1") == "An empty nest"
+  expect tab.has_text(css("#fates"), "Pip, at 5.00 g, is off like an arrow.")
+  expect text_of(tab, "#score") == "She fed them 760 sips. Your best is 900."
+}
