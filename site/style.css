@@ -25,6 +25,7 @@ main {
 }
 
 dialog { background: var(--paper) }
+dialog h2 { font: 700 24px var(--font-heading) }
 
 /* A card that stands beside the nest, or below it on a tall screen. */
 .story {
@@ -42,11 +43,14 @@ dialog { background: var(--paper) }
   background: var(--paper);
   box-shadow: var(--lift);
   font-size: 16px;
+  --background: var(--paper);
 }
 
 .story > * { margin: 0 }
 .story h1 { font-size: 42px; line-height: 1.05 }
 .story .primary { min-height: 46px; font-size: 17px }
+
+.story :is(th, td) { height: auto; padding-block: 3px }
 
 .instructions {
   display: grid;

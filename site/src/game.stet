@@ -82,7 +82,7 @@ fn fly(ms: Int) {
 
 // The family, with room for a card beside it, or below it on a tall screen.
 fn portrait(screen: Point) -> Shot {
-  offset = if screen.x > screen.y { point(-120, -95) } else { point(-30, 35) }
+  offset = if screen.x > screen.y { point(-120, -72) } else { point(-30, 45) }
   Shot { subject: nest_site + offset, pointer: none, is_close: true }
 }
 
@@ -91,5 +91,16 @@ fn action_shot() -> Shot {
   range = mix(85.0, 125.0, @lens.closeness)
   bird = @today.world.bird
   is_near = @today.world.focus(@today.brood) is some(focus) and focus.gap < range
-  Shot { subject: bird.tip, pointer: controls.pointer, is_close: is_near and not bird.is_darting() }
+  Shot {
+    subject: bird.tip,
+    pointer: controls.pointer,
+    is_close: is_near and not bird.is_darting(),
+    landmark: end_of_tube(),
+  }
+}
+
+fn end_of_tube() -> Point? {
+  some(:flower(index)) = @today.world.nearby(@today.brood) else return none
+  tube = @today.world.flowers[index].tube()
+  tube.point_at(tube.length)
 }

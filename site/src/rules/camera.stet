@@ -10,7 +10,8 @@ const narrowest_view = 330.0
 // `size` is the screen's, in pixels. `closeness` goes from 0 for the wide view to 1 for a close-up.
 pub data Camera { size: Point, center: Point = garden.nest_site, closeness: F64 = 0.0 }
 
-pub data Shot { subject: Point, pointer: Point?, is_close: Bool }
+// A close-up keeps its `landmark` on the screen, where the pointer can get to it.
+pub data Shot { subject: Point, pointer: Point?, is_close: Bool, landmark: Point? = none }
 
 fn Camera.wide_scale(self) -> F64 { @size.y / garden.height }
 
@@ -29,12 +30,14 @@ pub fn Camera.follow(edit self, shot: Shot, seconds: F64, is_calm: Bool = false)
   wanted = if shot.is_close { 1.0 } else { 0.0 }
   closeness = if is_calm { 0.5 } else { mix(@closeness, wanted, catch_up(3.6, seconds)) }
 
-  // Zooming round the pointer keeps it over the same spot, so the camera never spoils her aim.
+  // Zooming round the pointer keeps it over the same spot, so a zoom doesn't spoil her aim.
   @zoom_round(shot.pointer else @to_screen(shot.subject), closeness)
   if shot.pointer is none {
     @center = @center.mix(shot.subject, catch_up(4.0, seconds))
   } else if not shot.is_close {
-    @center += @overhang(shot.subject) * catch_up(4.0, seconds)
+    @center += @overhang(shot.subject, 0.44) * catch_up(4.0, seconds)
+  } else if shot.landmark is some(landmark) {
+    @center += @overhang(landmark, 0.94) * catch_up(4.0, seconds)
   }
 
   @stay_in_garden()
@@ -46,9 +49,9 @@ fn Camera.zoom_round(edit self, pixel: Point, closeness: F64) {
   @center += anchor - @to_garden(pixel)
 }
 
-// How far something is outside the middle of the screen.
-fn Camera.overhang(self, at: Point) -> Point {
-  slack = @size * (0.22 / @scale())
+// How far something is outside this share of the screen.
+fn Camera.overhang(self, at: Point, share: F64) -> Point {
+  slack = @size * (share / 2.0 / @scale())
   offset = at - @center
   offset - offset.max(-slack).min(slack)
 }

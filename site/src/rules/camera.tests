@@ -32,3 +32,9 @@ test "a calm camera never zooms" {
   shot = Shot { subject: point(900, 500), pointer: none, is_close: each(true, false) }
   expect settled(point(1280, 800), shot, is_calm: true).closeness == 0.5
 }
+
+test "a close-up at the edge of the screen slides over to show the whole tube" {
+  (mouth, base) = (point(1690, 520), point(1790, 560))
+  shot = Shot { subject: mouth, pointer: mouth / 1.5, is_close: true, landmark: base }
+  expect settled(point(1280, 800), shot).to_screen(base).x < 1250.0
+}

@@ -12,16 +12,16 @@ pub const nest_site = point(960, 560)
 const plan = [
   Flower(:trumpet, point(1290, 690), :right),
   Flower(:trumpet, point(330, 770), :left),
-  Flower(:trumpet, point(1680, 940), :right),
+  Flower(:trumpet, point(1590, 950), :right),
   Flower(:sage, point(660, 830), :left),
   Flower(:sage, point(1170, 950), :right),
-  Flower(:sage, point(230, 970), :left),
+  Flower(:sage, point(410, 970), :left),
   Flower(:fuchsia, point(600, 370), :left),
   Flower(:fuchsia, point(1350, 330), :right),
-  Flower(:columbine, point(1470, 770), :right),
+  Flower(:columbine, point(1540, 740), :right),
   Flower(:columbine, point(590, 630), :left),
-  Flower(:heliconia, point(1690, 520), :right),
-  Flower(:heliconia, point(200, 470), :left),
+  Flower(:heliconia, point(1630, 490), :right),
+  Flower(:heliconia, point(270, 460), :left),
 ]
 
 pub fn open_on(day: Int) -> List<Flower> {
