@@ -10,3 +10,4 @@
 }
 
 .right { right: 12px }
+.left { left: 12px }

@@ -4,20 +4,24 @@ import widgets/dialog
 import widgets/shortcuts { Command }
 import ./dawn { Instructions }
 import ./game
+import ./sound
 
-type Shortcut = pause
+type Shortcut = pause | mute
 
 live commands = [
   Command { id: Shortcut.pause, label: "Pause", keys: "p" },
   Command { id: Shortcut.pause, label: "Pause", keys: "escape" },
+  Command { id: Shortcut.mute, label: "Mute", keys: "m" },
 ]
 
 var listener = shortcuts.Listener()
 
 pub fn press_key(event: KeyEvent) {
+  if event.repeat { return }
   shortcut = @listener.press(event, @commands) else return
   match shortcut {
     :pause => game.pause()
+    :mute => sound.toggle()
   }
 }
 
@@ -37,6 +41,13 @@ action ask_to_start_over() {
 
 pub view Menu() {
   if game.phase is :flying | :paused {
+    <button
+      class="icon corner left"
+      aria-label={if sound.is_on { "Mute" } else { "Unmute" }}
+      on.click={sound.toggle()}
+    >
+      <Icon name={if sound.is_on { icons.volume_2 } else { icons.volume_x }}/>
+    </button>
     <button class="icon corner right" aria-label="Pause" on.click={game.pause()}>
       <Icon name={icons.pause}/>
     </button>
@@ -50,7 +61,12 @@ view PauseDialog() {
     <div class="stack" on.keydown={if event.key == "p" and not event.repeat { game.take_off() }}>
       <h2>"Paused"</h2>
       <Instructions/>
-      <p class="for-mouse muted"><shortcuts.KeyCaps keys="p"/>" pauses and resumes."</p>
+      <p class="for-mouse muted">
+        <shortcuts.KeyCaps keys="p"/>
+        " pauses and resumes. In flight, "
+        <shortcuts.KeyCaps keys="m"/>
+        " mutes."
+      </p>
       <div class="row">
         <button class="primary" autofocus on.click={game.take_off()}>"Fly on"</button>
         <button class="ghost end" on.click={ask_to_start_over()}>"Start the season over"</button>

@@ -48,3 +48,14 @@ test "starting over asks first" {
   tab.reload()
   expect text_of(tab, "h1") == "Hovering for Two Chicks"
 }
+
+test "the sound stays off after a reload" {
+  set_time_limit(3m)
+  tab = first_flight()
+  tab.click("Mute")
+  tab.reload()
+  tab.click("Take wing")
+  expect tab.is_visible("Unmute")
+  tab.press("m")
+  expect tab.is_visible("Mute")
+}
