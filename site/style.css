@@ -43,7 +43,6 @@ dialog h2 { font: 700 24px var(--font-heading) }
   background: var(--paper);
   box-shadow: var(--lift);
   font-size: 16px;
-  --background: var(--paper);
 }
 
 .story > * { margin: 0 }
@@ -51,6 +50,8 @@ dialog h2 { font: 700 24px var(--font-heading) }
 .story .primary { min-height: 46px; font-size: 17px }
 
 .story :is(th, td) { height: auto; padding-block: 3px }
+.story :is(table, tr, th, td) { background: var(--paper) }
+#fates > span { display: block }
 
 .instructions {
   display: grid;

@@ -1,5 +1,5 @@
 import test_tabs { css, open_blank_tab, open_tab, role, wait }
-import ./player { drain_trumpet, first_flight, hover_over_chicks, take_wing, text_of }
+import ./player { drain_trumpet, first_flight, hover_over_chicks, open_saved, take_wing, text_of }
 
 with test_tabs
 
@@ -70,4 +70,18 @@ test "random clicks and keys don't break it" {
   tab.resize(640, 400)
   tab.set_frame_rate(4)
   tab.run_random_steps(30)
+}
+
+test "starting over in another tab doesn't disturb this one's season" {
+  set_time_limit(3m)
+  tab = open_saved([(40, 30)])
+  other = open_tab("/")
+  other.click("Take wing")
+  other.click("Pause")
+  other.click("Start the season over")
+  other.click("Go back")
+  other.close()
+  take_wing(tab)
+  expect tab.texts(role(:timer)) == ["Day 2 · dusk in 1:18"]
+  expect text_of(tab, "#chick-pip") == "Pip 1.40 g hunger 31"
 }

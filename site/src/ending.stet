@@ -23,7 +23,9 @@ pub view EndingCard() {
     <p id="fates">
       for name in Name.all {
         chick = @brood.chick(name)
-        <b>{name.label}</b>", at {chick.grams().to_fixed(2)} g, {fate_of(chick).words}. "
+        <span>
+          <b>{name.label}</b>", at {chick.grams().to_fixed(2)} g, {fate_of(chick).words}. "
+        </span>
       }
     </p>
     <Days/>

@@ -1,4 +1,4 @@
-import test_tabs { BrowserTab, css, role, wait }
+import test_tabs { BrowserTab, css, wait }
 import ./player { drain_trumpet, first_flight, point_for, take_wing, text_of, wait_for_dusk }
 
 with test_tabs

@@ -66,7 +66,7 @@ pub fn paint_meal(pen: Pen, day: Day) {
 // On a screen that's too narrow for the garden, arrows at its sides point to the nest and to each
 // flower that's worth a visit.
 pub fn paint_signposts(pen: Pen, day: Day, camera: Camera) {
-  if camera.closeness > 0.5 { return }
+  if camera.closeness > 0.5 or day.is_over() { return }
 
   for flower in day.world.flowers {
     if flower.fullness() < 0.5 { continue }

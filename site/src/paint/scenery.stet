@@ -6,7 +6,7 @@ import random { Rng }
 import ../rules/camera { Camera }
 import ../rules/garden
 import ../rules/plane { Point, direction, mix, point }
-import ./brush { Pen, dot, hex, leaf, line, polygon }
+import ./brush { Pen, dot, hex, leaf, polygon }
 
 // The sheets run this far past each side of the garden, to fill a wide screen.
 const margin = 1080.0
