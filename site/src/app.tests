@@ -16,6 +16,10 @@ test "the day waits for her, and then hovering burns what she carries" {
   expect text_of(tab, "#carried") == "Carrying 10 of 60"
   expect text_of(tab, "#tally") == "15 at dawn + 0 sipped − 5 burned − 0 fed"
   expect text_of(tab, "#chick-pip") == "Pip 1.00 g hunger 35"
+
+  whole = tab.bounding_box(css(".nectar .bar")).width
+  percents = tab.bounding_boxes(css(".bar > div")).map(bar => (100.0 * bar.width / whole).round())
+  expect percents == [16.0, 87.0, 87.0]
 }
 
 test "easing the pointer down a trumpet drains it" {

@@ -40,3 +40,16 @@ test "an interrupted touch lets go" {
   wait(3s)
   expect tab.count(css(".stick")) == 0 and tally(tab, "fed") == 0
 }
+
+// Her green head starts at (599, 257), and a hold of 0.3 seconds moves it about 19 pixels.
+test "each key nudges her its own way" {
+  set_time_limit(5m)
+  tab = first_flight()
+  square = [(618.0, 257.0), (618.0, 238.0), (599.0, 238.0), (599.0, 257.0)]
+  for i, key in ["right", "up", "left", "down", "d", "w", "a", "s"] {
+    hold_key(tab, key, 300ms)
+    wait(600ms)
+    head = tab.color_at(garden(), square[i % 4].0, square[i % 4].1)
+    expect (head.r, head.g, head.b) == (0x11, 0x90, 0x6a)
+  }
+}
