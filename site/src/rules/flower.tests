@@ -1,3 +1,4 @@
+import ./plane { direction }
 import ./step { steps }
 
 fn bill_in(flower: Flower, depth: F64, skew: F64 = 0.0) -> Bill {
@@ -12,6 +13,69 @@ test "nectar flows only to a bill that's inside and lined up" (species: Species,
   expect not flower.flows_to(bill_in(flower, species.length + 1.0))
   expect not flower.flows_to(bill_in(flower, 20, skew: 0.35))
   expect not flower.flows_to(bill_in(flower, 20, skew: -0.35))
+}
+
+// These are written out again, and not read from Species, so that a slip there is noticed.
+data Shape { pitch: F64, bend: F64, length: Int, radius: F64, tolerance: F64 }
+
+table shape_of(species: Species) -> Shape {
+  :trumpet   => Shape { pitch: 0.2, bend: 0.0, length: 64, radius: 12.0, tolerance: 0.33 }
+  :sage      => Shape { pitch: -0.1, bend: 0.8, length: 66, radius: 11.5, tolerance: 0.30 }
+  :fuchsia   => Shape { pitch: -0.4, bend: -0.85, length: 72, radius: 11.0, tolerance: 0.28 }
+  :columbine => Shape { pitch: 0.15, bend: -1.2, length: 80, radius: 10.5, tolerance: 0.26 }
+  :heliconia => Shape { pitch: -0.4, bend: 1.4, length: 82, radius: 10.5, tolerance: 0.24 }
+}
+
+// A bill that runs from a mouth at the origin to this depth. It gets there by walking, with none of
+// the game's formulas for a tube.
+fn Shape.bill(self, entry: Side, depth: Int, offset: F64 = 0.0, skew: F64 = 0.0) -> Bill {
+  turn = @bend / F64(@length)
+  var middle = origin
+  for pace in 0..depth { middle += direction(@pitch + turn * (F64(pace) + 0.5)) }
+
+  tip = middle + direction(@pitch + turn * F64(depth) + pi / 2.0) * offset
+  angle = middle.y.atan2(middle.x) + skew
+  if entry == :right { return Bill { tip, angle } }
+  Bill { tip: point(-tip.x, tip.y), angle: pi - angle }
+}
+
+test "each kind gives nectar along its own curve, up to its walls and its base" {
+  (species, entry) = (Species.all[each(0..Species.all.size)], each(Side.left, Side.right))
+  (flower, shape) = (Flower(species, origin, entry), shape_of(species))
+  for depth in 15..shape.length {
+    for side in [-1.0, 1.0] {
+      expect flower.flows_to(shape.bill(entry, depth, offset: side * (shape.radius - 0.1)))
+      expect not flower.flows_to(shape.bill(entry, depth, offset: side * (shape.radius + 0.1)))
+    }
+  }
+
+  expect not flower.flows_to(shape.bill(entry, shape.length + 1))
+}
+
+test "each kind gives nectar to a crooked bill up to its own limit" {
+  (species, entry) = (Species.all[each(0..Species.all.size)], each(Side.left, Side.right))
+  (flower, shape) = (Flower(species, origin, entry), shape_of(species))
+  for depth in 15..shape.length {
+    for side in [-1.0, 1.0] {
+      expect flower.flows_to(shape.bill(entry, depth, skew: side * (shape.tolerance - 0.002)))
+      expect not flower.flows_to(shape.bill(entry, depth, skew: side * (shape.tolerance + 0.002)))
+    }
+  }
+}
+
+test "the tube goes with a blossom that has swayed" {
+  flower = Flower { ..Flower(:sage, origin, :right), stem: Stem { shift: point(40, 0) } }
+  bill = shape_of(:sage).bill(:right, 30)
+  expect not flower.flows_to(bill)
+  expect flower.flows_to(Bill { ..bill, tip: bill.tip + point(40, 0) })
+}
+
+// A heliconia's nectar begins 27.9 deep when it's full, and 54.9 when it's half full.
+test "her tongue reaches 14 units past her bill" {
+  (nectar, depth) = each((38, 14), (19, 41))
+  flower = Flower { ..Flower(:heliconia, origin, :right), nectar }
+  expect flower.flows_to(shape_of(:heliconia).bill(:right, depth))
+  expect not flower.flows_to(shape_of(:heliconia).bill(:right, depth - 1))
 }
 
 test "the last sip is at the end of the curve" (species: Species) {
