@@ -1,5 +1,6 @@
 import ./brood { Chick }
 import ./ledger { Sips }
+import ./plane { direction }
 import ./step { steps }
 
 fn grown(pip: Sips, fig: Sips) -> Brood {
@@ -9,10 +10,10 @@ fn grown(pip: Sips, fig: Sips) -> Brood {
 // The highest and the lowest that the rim goes in twenty seconds.
 fn swing(brood: Brood) -> (F64, F64) {
   var nest = Nest(brood)
-  var top = nest.sag, bottom = nest.sag
+  var top = nest.rim().y, bottom = nest.rim().y
   for step in steps(0, 20_000) {
     nest.bob(brood, step)
-    (top, bottom) = (min(top, nest.sag), max(bottom, nest.sag))
+    (top, bottom) = (min(top, nest.rim().y), max(bottom, nest.rim().y))
   }
 
   (top, bottom)
@@ -44,4 +45,35 @@ test "from one side she reaches one chick, and darting past she reaches neither"
   expect nest.reach(brood, bird) == Reach { pip: true, fig: false }
   expect nest.reach(brood, Bird { ..bird, velocity: point(400, 0) })
     == Reach { pip: false, fig: false }
+}
+
+// These gapes were worked out by hand. An empty nest's rim would be at (960, 560).
+test "a chick is in reach up to 42 units from its gape, from every side and at every size" {
+  (brood, pip_gape, fig_gape) = each(
+    (grown(0, 0), point(939.76, 532), point(980.24, 532)),
+    (grown(400, 0), point(933.6, 527.92), point(986.4, 542.08)),
+    (grown(0, 400), point(933.6, 542.08), point(986.4, 527.92)),
+    (grown(400, 900), point(927.44, 538), point(992.56, 538)),
+  )
+  nest = Nest(brood)
+  for spoke in 0..13 {
+    (near, far) = (direction(F64(spoke) / 2.0) * 41.9, direction(F64(spoke) / 2.0) * 42.1)
+    expect nest.reach(brood, Bird { tip: pip_gape + near }).pip
+    expect nest.reach(brood, Bird { tip: fig_gape + near }).fig
+    expect not nest.reach(brood, Bird { tip: pip_gape + far }).pip
+    expect not nest.reach(brood, Bird { tip: fig_gape + far }).fig
+  }
+}
+
+test "a dip of the nest takes a chick out of reach" {
+  bird = Bird { tip: point(940, 492) }
+  expect Nest { sag: 4.0 }.reach(grown(0, 0), bird).pip
+  expect not Nest { sag: 7.0 }.reach(grown(0, 0), bird).pip
+}
+
+test "she can feed at speeds up to 260" {
+  brood = grown(0, 0)
+  bird = Bird { tip: point(960, 532), velocity: point(0, 260) }
+  expect Nest(brood).reach(brood, bird).pip
+  expect not Nest(brood).reach(brood, Bird { ..bird, velocity: point(0, 261) }).pip
 }
