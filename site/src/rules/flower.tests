@@ -105,3 +105,13 @@ test "a blossom leans with the air, and springs back" {
   for step in steps(0, 6000) { flower.sway(origin, step.seconds()) }
   expect flower.tube().mouth.x.is_near(100, 0.1)
 }
+
+test "the same air moves a fuchsia furthest, and a trumpet least" {
+  leans = Species.all.map(species => {
+    var flower = Flower(species, origin, :right)
+    for step in steps(0, 8000) { flower.sway(point(20, 0), step.seconds()) }
+    flower.tube().mouth.x.round()
+  })
+
+  expect leans == [16.0, 20.0, 27.0, 23.0, 18.0]
+}
