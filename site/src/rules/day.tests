@@ -1,6 +1,7 @@
+import ./bird { Bird }
 import ./brood { Chick }
 import ./pilot
-import ./plane { point }
+import ./plane { direction, point }
 
 const hatchlings = Brood { pip: Chick {}, fig: Chick {} }
 
@@ -10,6 +11,60 @@ test "hovering burns a sip in 1.2 seconds, until there are none" {
   expect (day.ledger.carried, day.ledger.burned) == (5, 10)
   day.advance(999_000, :hover)
   expect (day.ledger.carried, day.ledger.burned, day.elapsed_ms) == (0, 15, 80_000)
+}
+
+test "darting burns half as much as hovering" {
+  var day = Day(1, 15, hatchlings)
+
+  // She circles high above the nest, where there's nothing to slow her.
+  day.world.bird.tip = point(960, 100)
+  for frame in 0..599 { day.advance(20, :along(direction(F64(frame) / 10.0))) }
+  expect day.world.bird.is_darting() and day.ledger.burned == 4
+  day.advance(20, :hover)
+  expect (day.ledger.carried, day.ledger.burned, day.elapsed_ms) == (10, 5, 12_000)
+}
+
+test "she slows down as soon as her last sip is burned, and nectar revives her" {
+  var day = Day(1, 1, hatchlings)
+  day.advance(600, :hover)
+  var fresh = copy day
+  fresh.advance(590, :toward(point(100, 100)))
+  expect fresh.ledger.carried == 1 and fresh.world.bird.velocity.length().is_near(640.0, 1.0)
+
+  day.advance(600, :hover)
+  day.advance(590, :toward(point(100, 100)))
+  expect day.ledger.carried == 0 and day.world.bird.velocity.length().is_near(250.0, 1.0)
+
+  pilot.drain(edit day, 0)
+  day.advance(400, :toward(point(600, 700)))
+  expect day.world.bird.is_darting()
+}
+
+// When the sips come, with her bill held at a flower's base and crooked by this share of its limit.
+fn sipping_times(index: Int, crookedness: F64) -> List<Int> {
+  var day = Day(4, 15, hatchlings)
+  tube = day.world.flowers[index].tube()
+  depth = tube.length - 2.0
+  pitch = tube.line_to(depth) + crookedness * tube.tolerance
+  day.world.bird = Bird { tip: tube.point_at(depth), pitch }
+  day.world.docked = index
+
+  var times = List<Int>()
+  for end_ms in 1..=300 {
+    day.sip(Step { start_ms: end_ms - 1, end_ms })
+    while times.size < day.ledger.sipped { times.push(end_ms) }
+  }
+
+  times
+}
+
+test "a truer line drinks faster, and a crooked one doesn't drink" {
+  (index, side) = (each(0..12), each(-1.0, 1.0))
+  expect sipping_times(index, 0.0) == [65, 130, 195, 260]
+  expect sipping_times(index, side * 0.49) == [65, 130, 195, 260]
+  expect sipping_times(index, side * 0.51) == [110, 220]
+  expect sipping_times(index, side * 0.99) == [110, 220]
+  expect sipping_times(index, side * 1.01).is_empty()
 }
 
 test "every flower can be drained in a few seconds, even on the windy day" {
@@ -60,6 +115,30 @@ test "between the two, she feeds the hungrier chick" {
   day.advance(3000, :toward(spot))
   expect day.ledger.fed == 12
   expect day.brood.pip.fed_today == if pip > fig { 12 } else { 0 }
+}
+
+test "she feeds a sip every 70 ms, to whichever is the hungrier by then" {
+  var day = Day(1, 15, Brood { pip: Chick { hunger: 1 }, fig: Chick { hunger: 3 } })
+  day.world.bird.tip = day.world.nest.feeding_spot(day.brood)
+  for _ in 0..1000 { day.advance(1, :hover) }
+  expect day.mouthfuls.map(mouthful => (mouthful.chick, mouthful.time_ms))
+    == [(:fig, 70), (:fig, 140), (:pip, 210), (:fig, 280)]
+  expect (day.brood.pip.fed_today, day.brood.fig.fed_today, day.ledger.carried) == (1, 3, 11)
+}
+
+test "a meal jolts the nest downward" {
+  var fed = Day(1, 15, hatchlings), unfed = Day(1, 15, hatchlings)
+  fed.world.bird.tip = fed.world.nest.feeding_spot(fed.brood)
+  fed.advance(500, :hover)
+  unfed.advance(500, :hover)
+  expect fed.world.nest.rim().y > unfed.world.nest.rim().y + 1.0
+}
+
+test "a chick wakes with room for 30 sips, and makes room for one every 1.2 seconds, up to 40" {
+  (ms, room) = each((1199, 30), (1200, 31), (11_999, 39), (12_000, 40), (20_000, 40))
+  var day = Day(1, 15, hatchlings)
+  day.advance(ms, :hover)
+  expect (day.brood.pip.hunger, day.brood.fig.hunger) == (room, room)
 }
 
 type Move = drain(u8) | go_home | push(i8, i8) | point_at(u8, u8)
