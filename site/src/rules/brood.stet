@@ -24,7 +24,10 @@ pub fn grams_after(sips: Int) -> F64 { 1.0 + F64(sips) / 100.0 }
 pub fn Chick.grams(self) -> F64 { grams_after(@fed_in_all()) }
 
 // This goes from 0 for a hatchling to 1 for a chick that's fully grown.
-pub fn Chick.growth(self) -> F64 { min(F64(@fed_in_all()) / F64(sips_to_thrive), 1.0) }
+pub fn Chick.growth(self) -> F64 {
+  // Adding floats can't panic, so the claims about who's in reach hold for every brood.
+  min((F64(@fed_before) + F64(@fed_today)) / F64(sips_to_thrive), 1.0)
+}
 
 pub data Brood { pip: Chick, fig: Chick }
 
@@ -43,6 +46,15 @@ pub fn Brood.chick(self, name: Name) -> Chick {
 pub fn Brood.next_to_feed(self, reach: Reach) -> Name? {
   claim if reach.pip and reach.fig and @pip.hunger > @fig.hunger { result == :pip }
   claim if reach.pip and reach.fig and @fig.hunger > @pip.hunger { result == :fig }
+
+  claim if reach.pip and reach.fig and @pip.hunger == @fig.hunger > 0 {
+    result
+      == if @fig.fed_before + @fig.fed_today < @pip.fed_before + @pip.fed_today {
+        :fig
+      } else {
+        :pip
+      }
+  }
 
   // Nobody is fed from afar or when full, and a begging chick in reach is never left for nobody.
   claim if result is some(name) { reach.has(name) and @chick(name).hunger > 0 }

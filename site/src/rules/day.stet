@@ -1,6 +1,6 @@
 // One day, from dawn to dusk. Nectar changes hands here and nowhere else.
 import ./bird { Steering }
-import ./brood { Brood, Name, Reach }
+import ./brood { Brood, Chick, Name, Reach, max_hunger }
 import ./ledger { Ledger, Load }
 import ./route { Mark, Route }
 import ./step { Step, steps }
@@ -59,6 +59,11 @@ fn Day.take_step(edit self, step: Step, steering: Steering) {
   claim if @ledger.sipped != old @ledger.sipped or @ledger.carried > old @ledger.carried {
     @world.docked is some(i) and is_in_line(@world, i)
   }
+
+  claim feeds_the_hungrier(old self, self, step)
+  claim feeds_the_chosen(old self, self, step)
+  claim hunger_follows_meals(old @brood.pip, @brood.pip, step)
+  claim hunger_follows_meals(old @brood.fig, @brood.fig, step)
 
   @elapsed_ms = step.end_ms
   @world.move(steering, @ledger.is_empty(), @brood, step)
@@ -142,4 +147,48 @@ fn Day.digest(edit self, step: Step) {
 fn Day.mark_route(edit self, step: Step) {
   if not step.has_beat(mark_ms) { return }
   @route.marks.push(Mark { at: @world.bird.tip, carried: @ledger.carried, time_ms: step.end_ms })
+}
+
+// The rest of this file says what a whole step may do, given the day before it and after it.
+
+spec fn one_if(condition: Bool) -> Int {
+  if condition { 1 } else { 0 }
+}
+
+// Reach is judged where she and the nest end the step, with the chicks the size that they began it.
+spec fn reach_during(before: Day, after: Day) -> Reach {
+  after.world.nest.reach(before.brood, after.world.bird)
+}
+
+spec fn is_mealtime(before: Day, after: Day, step: Step) -> Bool {
+  step.has_beat(feeding_ms)
+    and before.ledger.carried + after.ledger.sipped - before.ledger.sipped > 0
+}
+
+spec fn eaten(before: Chick, after: Chick) -> Int { after.fed_today - before.fed_today }
+
+// If the hungrier chick is in reach, it gets any sip that's due, and the other gets nothing.
+spec fn feeds_the_hungrier(before: Day, after: Day, step: Step) -> Bool {
+  (pip, fig) = (before.brood.pip, before.brood.fig)
+  (pip_ate, fig_ate) = (eaten(pip, after.brood.pip), eaten(fig, after.brood.fig))
+  reach = reach_during(before, after)
+  due = one_if(is_mealtime(before, after, step))
+  if reach.pip and pip.hunger > fig.hunger { return pip_ate == due and fig_ate == 0 }
+  if reach.fig and fig.hunger > pip.hunger { return fig_ate == due and pip_ate == 0 }
+  true
+}
+
+// Whoever is chosen gets the sip, and nobody else gets one.
+spec fn feeds_the_chosen(before: Day, after: Day, step: Step) -> Bool {
+  reach = reach_during(before, after)
+  chosen = if is_mealtime(before, after, step) { before.brood.next_to_feed(reach) } else { none }
+  eaten(before.brood.pip, after.brood.pip) == one_if(chosen == :pip)
+    and eaten(before.brood.fig, after.brood.fig) == one_if(chosen == :fig)
+}
+
+// Hunger falls only by eating, and rises only by digesting. Earlier days' meals stay as they were.
+spec fn hunger_follows_meals(before: Chick, after: Chick, step: Step) -> Bool {
+  digested = one_if(step.has_beat(digestion_ms))
+  after.hunger == min(before.hunger - eaten(before, after) + digested, max_hunger)
+    and after.fed_before == before.fed_before
 }
