@@ -1,9 +1,12 @@
 // One day, from dawn to dusk. Nectar changes hands here and nowhere else.
 import ./bird { Steering }
 import ./brood { Brood, Chick, Name, Reach, max_hunger }
-import ./ledger { Ledger, Load }
+import ./flower { Flower }
+import ./ledger { Ledger, Load, crop_size }
 import ./route { Mark, Route }
+import ./species { supply_of }
 import ./step { Step, steps }
+import ./tube { Bill }
 import ./world { World }
 
 pub const length_ms = 80_000
@@ -60,6 +63,9 @@ fn Day.take_step(edit self, step: Step, steering: Steering) {
     @world.docked is some(i) and is_in_line(@world, i)
   }
 
+  claim @world.flowers.size == old @world.flowers.size
+  claim every i in 0..@world.flowers.size { gives_when_due(old self, self, i, step) }
+  claim burns_when_due(old self, self, step)
   claim feeds_the_hungrier(old self, self, step)
   claim feeds_the_chosen(old self, self, step)
   claim hunger_follows_meals(old @brood.pip, @brood.pip, step)
@@ -83,6 +89,9 @@ spec fn is_in_line(world: World, index: Int) -> Bool {
 fn Day.refill(edit self, step: Step) {
   claim @world.flowers.size == old @world.flowers.size and @ledger == old @ledger
   claim every i, flower in old @world.flowers { @world.flowers[i].nectar >= flower.nectar }
+  claim every i, flower in old @world.flowers {
+    identical(@world.flowers[i], refilled(flower, step))
+  }
 
   for edit flower in @world.flowers { flower.refill(step) }
 }
@@ -97,6 +106,15 @@ fn Day.sip(edit self, step: Step) {
   // What she gains is just what the flowers lose.
   claim @ledger.carried + @world.flowers.sum(flower => flower.nectar)
     == old (@ledger.carried + @world.flowers.sum(flower => flower.nectar))
+
+  claim every i, flower in old @world.flowers {
+    is_ready = @world.docked == i and old @ledger.carried < crop_size
+    has_given(
+      flower,
+      @world.flowers[i],
+      one_if(is_ready and earns_sip(flower, @world.bird.bill(), step)),
+    )
+  }
 
   index = @world.docked else return
   bill = @world.bird.bill()
@@ -155,14 +173,54 @@ spec fn one_if(condition: Bool) -> Int {
   if condition { 1 } else { 0 }
 }
 
+// A flower refills first. It then gives one sip if she has earned it, and otherwise none.
+spec fn gives_when_due(before: Day, after: Day, index: Int, step: Step) -> Bool {
+  earlier = before.world.flowers.get(index) else return false
+  flower = after.world.flowers.get(index) else return false
+  offered = refilled(Flower { ..earlier, stem: flower.stem }, step)
+  is_ready = after.world.docked == index and before.ledger.carried < crop_size
+  has_given(offered, flower, one_if(is_ready and earns_sip(offered, after.world.bird.bill(), step)))
+}
+
+spec fn refilled(flower: Flower, step: Step) -> Flower {
+  supply = supply_of(flower.species)
+  if flower.nectar >= supply.capacity or not step.has_beat(supply.refill_ms) { return flower }
+  Flower { ..flower, nectar: flower.nectar + 1 }
+}
+
+spec fn earns_sip(flower: Flower, bill: Bill, step: Step) -> Bool {
+  opaque
+
+  tube = flower.tube()
+  period = if tube.skew(bill) <= tube.tolerance / 2.0 { true_sipping_ms } else { sipping_ms }
+  is_in_nectar = flower.nectar > 0 and flower.is_within_tongue(bill)
+  tube.holds(bill) and tube.is_lined_up(bill) and is_in_nectar and step.has_beat(period)
+}
+
+spec fn has_given(before: Flower, after: Flower, sips: Int) -> Bool {
+  after.nectar == before.nectar - sips
+    and after.given == before.given + sips
+    and identical(after, Flower { ..before, nectar: after.nectar, given: after.given })
+}
+
+// She burns a sip on the beat that her speed sets, if she has one left after sipping and feeding.
+spec fn burns_when_due(before: Day, after: Day, step: Step) -> Bool {
+  period = if after.world.bird.is_darting() { dart_burn_ms } else { hover_burn_ms }
+  left = load_after_sipping(before, after) - (after.ledger.fed - before.ledger.fed)
+  after.ledger.burned == before.ledger.burned + one_if(step.has_beat(period) and left > 0)
+}
+
+spec fn load_after_sipping(before: Day, after: Day) -> Int {
+  before.ledger.carried + after.ledger.sipped - before.ledger.sipped
+}
+
 // Reach is judged where she and the nest end the step, with the chicks the size that they began it.
 spec fn reach_during(before: Day, after: Day) -> Reach {
   after.world.nest.reach(before.brood, after.world.bird)
 }
 
 spec fn is_mealtime(before: Day, after: Day, step: Step) -> Bool {
-  step.has_beat(feeding_ms)
-    and before.ledger.carried + after.ledger.sipped - before.ledger.sipped > 0
+  step.has_beat(feeding_ms) and load_after_sipping(before, after) > 0
 }
 
 spec fn eaten(before: Chick, after: Chick) -> Int { after.fed_today - before.fed_today }

@@ -54,6 +54,9 @@ pub fn World.focus(self, brood: Brood) -> Focus? {
 
 pub fn World.move(edit self, steering: Steering, is_tired: Bool, brood: Brood, step: Step) {
   claim holds_same_nectar(@flowers, old @flowers)
+  claim every i, flower in old @flowers {
+    identical(@flowers[i], Flower { ..flower, stem: @flowers[i].stem })
+  }
 
   @bird.fly(steering, @focus(brood), is_tired, step.seconds())
   @nest.bob(brood, step)
