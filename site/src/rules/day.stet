@@ -50,7 +50,21 @@ pub fn Day.progress(self) -> F64 { F64(@elapsed_ms) / F64(length_ms) }
 pub fn Day.reach(self) -> Reach { @world.nest.reach(@brood, @world.bird) }
 
 pub fn Day.advance(edit self, ms: Int, steering: Steering) {
-  for step in steps(@elapsed_ms, min(@elapsed_ms + ms, length_ms)) { @take_step(step, steering) }
+  // A frame does nothing but take steps, so it keeps their rules.
+  claim if steps(old @elapsed_ms, @elapsed_ms) returns taken {
+    identical(some(self), after_steps(old self, taken, steering))
+  }
+
+  // It plays out all of its time, up to dusk, and it's still the same day afterward.
+  claim @elapsed_ms == old max(@elapsed_ms, min(@elapsed_ms + ms, length_ms))
+  claim @number == old @number and @ledger.at_dawn == old @ledger.at_dawn
+
+  due = steps(@elapsed_ms, min(@elapsed_ms + ms, length_ms))
+  for done, step in due {
+    invariant identical(some(self), after_steps(old self, due[..done], steering))
+
+    @take_step(step, steering)
+  }
 }
 
 fn Day.take_step(edit self, step: Step, steering: Steering) {
@@ -63,6 +77,7 @@ fn Day.take_step(edit self, step: Step, steering: Steering) {
     @world.docked is some(i) and is_in_line(@world, i)
   }
 
+  // These say just when a sip changes hands, so a step that never moved one wouldn't pass.
   claim @world.flowers.size == old @world.flowers.size
   claim every i in 0..@world.flowers.size { gives_when_due(old self, self, i, step) }
   claim burns_when_due(old self, self, step)
@@ -168,6 +183,17 @@ fn Day.mark_route(edit self, step: Step) {
 }
 
 // The rest of this file says what a whole step may do, given the day before it and after it.
+
+spec fn after_steps(day: Day, taken: [Step], steering: Steering) -> Day? {
+  last = taken.last() else return day
+  after_step(try after_steps(day, taken[..taken.size - 1], steering), last, steering)
+}
+
+// A claim can't call a method that edits. To a proof, this is none if the step doesn't return.
+fn after_step(take day: Day, step: Step, steering: Steering) -> Day? {
+  day.take_step(step, steering)
+  day
+}
 
 spec fn one_if(condition: Bool) -> Int {
   if condition { 1 } else { 0 }
