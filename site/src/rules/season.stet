@@ -39,7 +39,15 @@ pub fn Season.brood(self) -> Brood {
 
 pub fn Season.fed(self) -> Int { @entries.sum(entry => entry.fed()) }
 
-pub fn Season.next_morning(self) -> Day { Day(@entries.size + 1, left_over(@entries), @brood()) }
+pub fn Season.next_morning(self) -> Day {
+  // She wakes with all that's unspent, and each chick keeps its own meals.
+  claim result.number == @entries.size + 1 and result.elapsed_ms == 0
+  claim result.ledger.carried == result.ledger.at_dawn == first_breakfast + @entries.sum(gain)
+  claim result.brood.pip.fed_before == @entries.sum(entry => Int(entry.pip))
+  claim result.brood.fig.fed_before == @entries.sum(entry => Int(entry.fig))
+
+  Day(@entries.size + 1, left_over(@entries), @brood())
+}
 
 fn Season.is_due(self, day: Day) -> Bool {
   not @is_over() and day.number == @entries.size + 1 and day.ledger.at_dawn == left_over(@entries)
@@ -48,6 +56,17 @@ fn Season.is_due(self, day: Day) -> Bool {
 // A day that doesn't follow on from the last is ignored, so none is counted twice.
 pub fn Season.record(edit self, day: Day) {
   claim @fed() == old @fed() + (if old @is_due(day) { day.ledger.fed } else { 0 })
+
+  // This doesn't call is_due, so that a slip there can't lose a day or count one twice.
+  spec follows_on = day.number == old @entries.size + 1
+    and day.number <= day_count
+    and day.ledger.at_dawn == first_breakfast + old @entries.sum(gain)
+  claim if not follows_on { identical(self, old self) }
+  claim if follows_on {
+    @entries.last() is some(entry)
+      and @entries == old @entries + [entry]
+      and is_record_of(entry, day)
+  }
 
   if not @is_due(day) { return }
   @entries.push(Entry {
@@ -58,6 +77,14 @@ pub fn Season.record(edit self, day: Day) {
     fig: u16(day.brood.fig.fed_today),
     carried: day.ledger.carried,
   })
+}
+
+spec fn is_record_of(entry: Entry, day: Day) -> Bool {
+  entry.sipped == day.ledger.sipped
+    and entry.burned == day.ledger.burned
+    and entry.carried == day.ledger.carried
+    and entry.pip == day.brood.pip.fed_today
+    and entry.fig == day.brood.fig.fed_today
 }
 
 pub table Fate | words: Str {

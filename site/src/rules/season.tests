@@ -1,5 +1,6 @@
 import json
 import ./pilot
+import ./plane { point }
 
 fn played(dither_ms: Int) -> Season {
   var season = Season()
@@ -33,6 +34,33 @@ test "her load and the chicks' weight last the night, and a day counts once" {
   expect morning.number == 2 and morning.ledger.carried == day.ledger.carried
   expect morning.brood.pip.grams() == day.brood.pip.grams() > 1.5
   expect morning.brood.fig.grams() == day.brood.fig.grams() > 1.5
+}
+
+test "a chick that was fed alone wakes heavier than the other" {
+  (across, pip, fig) = each((-40.0, 13, 0), (40.0, 0, 13))
+  var season = Season()
+  var day = season.next_morning()
+  spot = day.world.nest.feeding_spot(day.brood) + point(across, 0)
+  day.advance(2000, :toward(spot - point(0, 80)))
+  day.advance(78_000, :toward(spot))
+  season.record(day)
+
+  brood = season.next_morning().brood
+  expect (brood.pip.fed_before, brood.fig.fed_before, season.fed()) == (pip, fig, 13)
+  expect max(brood.pip.grams(), brood.fig.grams()).is_near(1.13, 1e-9)
+}
+
+test "a day that's out of turn, or that began with the wrong load, isn't recorded" {
+  (number, load, recorded) = each((1, 15, 1), (2, 15, 0), (1, 14, 0))
+  var season = Season()
+  season.record(Day(number, load, season.brood()))
+  expect season.entries.size == recorded
+}
+
+test "a sixth day isn't recorded" {
+  var season = Season()
+  for _ in 0..6 { season.record(season.next_morning()) }
+  expect season.entries.size == 5
 }
 
 test "a saved season whose totals don't agree is refused" {
