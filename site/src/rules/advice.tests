@@ -59,3 +59,21 @@ test "the advice at the nest names the chick that's fed" {
   expect (day.brood.pip.fed_today > 0, day.brood.fig.fed_today > 0)
     == (across <= 0.0, across >= 0.0)
 }
+
+test "in front of a flower, the advice is to go in by its mouth" {
+  var day = Day(1, 15, hatchlings)
+  day.advance(3000, :toward(day.world.flowers[0].tube().point_at(-40)))
+  expect advise(day) == :approach
+}
+
+test "the advice at the nest says when she has nothing to give, or both chicks are full" {
+  (load, pip, fig, advice) = each(
+    (0, 30, 30, Advice.tired),
+    (15, 0, 1, Advice.sated),
+    (15, 0, 30, Advice.come_closer),
+    (15, 30, 0, Advice.come_closer),
+  )
+  var day = Day(1, load, Brood { pip: Chick { hunger: pip }, fig: Chick { hunger: fig } })
+  day.advance(1000, :toward(day.world.nest.feeding_spot(day.brood) - point(0, 80)))
+  expect advise(day) == advice
+}

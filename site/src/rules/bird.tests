@@ -11,6 +11,7 @@ fn flown(steering: Steering, ms: Int, is_tired: Bool = false, focus: Focus? = no
 expect flown(:hover, 1000).tip == start
 expect distance(flown(:toward(point(300, 200)), 4000).tip, point(300, 200)) < 0.1
 expect flown(:along(point(-1, 1)), 9000).tip == point(50, 1080)
+expect flown(:along(point(1, -1)), 9000).tip == point(1870, 50)
 
 test "she can fly straight up" {
   bird = flown(:along(point(0, -1)), 1000)
@@ -33,6 +34,12 @@ test "she eases toward what she faces, but darts backward from it" {
   expect flown(:along(point(1, 0)), 1000, focus: focus).tip.x < 950.0
   backing = flown(:along(point(-1, 0)), 1000, focus: focus)
   expect backing.is_darting() and backing.facing == :right
+}
+
+test "hovering, she turns round to face what's near" {
+  focus = Focus { gap: 10.0, inward: point(-1, 0), facing: :left, pitch: 0.5 }
+  bird = flown(:hover, 1000, focus: focus)
+  expect bird.turn == -1.0 and bird.pitch.is_near(0.5, 0.01)
 }
 
 test "a tired bird still flies, but can't dart" {

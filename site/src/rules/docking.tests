@@ -44,3 +44,18 @@ test "a bill that rides a wall is never lined up" (kind: Species, entry: Side) {
   bird = Bird { tip, turn: entry.sign, pitch: focus_on(blossom, tip, true).pitch }
   expect tube.is_lined_up(bird.bill()) == (offset == 0.0)
 }
+
+test "a tip that strays downward tips her bill down, whichever way she faces" {
+  trumpet = Flower(:trumpet, origin, each(Side.left, Side.right))
+  middle = trumpet.tube().point_at(30)
+  expect focus_on(trumpet, middle + point(0, 5), true).pitch > 0.3
+  expect focus_on(trumpet, middle - point(0, 5), true).pitch < 0.1
+}
+
+test "a blossom that's dragged too far slips off her bill, and swings on" {
+  var flower = sage
+  flower.stem.shift = point(0, 60)
+  var bird = Bird { tip: flower.tube().point_at(20, offset: 12), velocity: point(0, 100) }
+  expect not hold(edit bird, edit flower)
+  expect flower.stem.velocity.y > 0.0
+}

@@ -77,3 +77,11 @@ test "she can feed at speeds up to 260" {
   expect Nest(brood).reach(brood, bird).pip
   expect not Nest(brood).reach(brood, Bird { ..bird, velocity: point(0, 261) }).pip
 }
+
+test "she turns to the nest from beside it, and keeps her heading over it" {
+  (brood, facing) = (grown(0, 0), each(Side.left, Side.right))
+  turned = [900.0, 940.0, 980.0, 1020.0].map(
+    x => Nest(brood).focus(brood, Bird { tip: point(x, 500), facing }).facing
+  )
+  expect turned == [:right, facing, facing, :left]
+}
