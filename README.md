@@ -28,31 +28,68 @@ A day lasts 80 seconds. The season is saved in the browser at each dusk, so a re
 the last dawn. With two tabs, the last to save wins. If the device asks for reduced motion, the
 camera doesn't zoom.
 
+## The numbers
+
+Lengths are in the garden's units, of which it's 1920 wide, and angles are in radians. The tests
+have their own copy of these numbers, so retuning one means changing it there too.
+
+| Flower       | Length | Radius | Bend      | Most crooked bill | Sips | Refills a sip in |
+|--------------|-------:|-------:|-----------|------------------:|-----:|-----------------:|
+| Trumpet vine |     64 |     12 | none      |              0.33 |   16 |              2 s |
+| Blue sage    |     66 |   11.5 | 0.8 down  |              0.30 |   12 |              1 s |
+| Fuchsia      |     72 |     11 | 0.85 up   |              0.28 |   22 |            1.5 s |
+| Columbine    |     80 |   10.5 | 1.2 up    |              0.26 |   28 |            2.5 s |
+| Heliconia    |     82 |   10.5 | 1.4 down  |              0.24 |   38 |              3 s |
+
+- A bill is **inside** when its tip is. It's **lined up** when it points, within the flower's limit,
+  along the line from the mouth to the middle of the tube at that depth. Her tongue reaches 14 further.
+- She drinks a sip every 110 ms, or every 65 ms within half of that limit.
+- A chick is **within reach** when her tip is up to 42 from its gape and she isn't darting. She feeds
+  a sip every 70 ms, and each chick digests one every 1.2 seconds.
+- She's darting above 260 a second. Her top speed is 640, or 250 with an empty crop.
+- The wind's strength on the five days is 0.6, 0.8, 1, 1 and 1.7.
+
 ## The rules that it keeps
 
+A day is played in steps of up to 8 ms. It's proved that advancing a day does nothing but take such
+steps, and that they cover the time, up to dusk, with no gap or overlap.
+
 **Nectar flows only while the bill is inside the flower's tube and lined up with it.**
-- Proved: in any step of a day, a flower loses nectar, and she gains it, only if her bill passes
-  that tube's tests for "inside" and "lined up".
-- Only tested: the geometry of those two tests, by hand and against a slow walk along the curve;
-  that a bill which comes through the side gets nothing; and that every flower can be drained.
+- Proved: in any step, a flower loses nectar, and she gains it, only if her bill passes that tube's
+  tests for "inside" and "lined up". It then does give a sip when one is due, if she's docked in it,
+  her tongue reaches nectar and her crop has room. A flower gains nectar only when a refill is due,
+  and never past full.
+- Only tested: the geometry of those two tests and of her tongue, for each kind of flower, against a
+  slow walk along its curve; docking, so that a bill which comes through the side gets nothing; and
+  that every flower can be drained.
 
 **Every sip is carried, burned or fed, and the totals agree exactly.**
 - Proved: what she had at dawn plus what she has sipped equals what's carried, burned and fed. A sip
   adds to her crop just what it takes from the flowers. "Sipped" is what the flowers gave, and "fed"
-  is what the two chicks got. The totals also agree over a season, counting the 15 sips that she
-  starts with and what she keeps overnight.
-- Only tested: the rates of burning and refilling, that the page shows these totals, and that a
-  saved season is refused if its totals don't agree.
+  is what the two chicks got. A step burns a sip just when one is due and she has one left.
+- Proved over a season: the totals agree, counting the 15 sips that she starts with. The day that
+  comes next is recorded with its exact totals, and any other is ignored. She wakes with all that's
+  unspent, and each chick keeps its own meals.
+- Checked at run time: a saved season is refused as it's loaded if its totals don't agree. That's
+  checked for the season as a whole, and not day by day.
+- Only tested: that the page shows these totals, and records and saves each day at dusk.
 
 **When both chicks are within reach, the hungrier one is fed.**
-- Proved: with both in reach, the hungrier is chosen for each sip, and feeding never gives a sip to
-  the fuller chick while the hungrier is in reach. A chick that's full or out of reach is never
-  chosen, and if a hungry one is in reach, somebody is.
-- Only tested: who is in reach, that the chosen chick then gets its sip, and that a tie goes to the
-  lighter chick and then to Pip.
+- Proved: in any step, if the hungrier chick is in reach, the other gets nothing. If a sip is due
+  and she has one, the hungrier then gets just that one. With both in reach, a tie goes to the
+  lighter chick, and then to Pip. A chick that's full or out of reach is never fed, and if a hungry
+  one is in reach, somebody gets the sip. Hunger changes only by eating and digesting.
+- Only tested: the geometry of who is in reach.
 
-Flight, sway, the nest, the camera, the advice, the controls, pausing and saving are only tested.
-Tests read a few pixels of the garden and of the route, and the rest of the drawing was judged by
+**Where the proofs stop.** The claims take their rates and limits from the code, and share its
+reckoning of when something is due and whether she's darting. So those are only tested, against the
+numbers above. A claim says nothing about a call that panics. Other files can change a day only by
+advancing it, but a new method in rules/day.stet would be held just to the totals, and would need
+its own claims for the other two rules.
+
+Flight, the wind, sway, the nest, the camera, the advice, the controls, pausing and saving are only
+tested. The tests leave room to tune the feel, such as a stem's stiffness or how fast she turns.
+They read a few pixels of the garden and of the route, and the rest of the drawing was judged by
 eye. The sound runs in the tests, but nobody has listened to it. The fledging weights were set by a
 simulated player.
 
