@@ -54,3 +54,10 @@ test "her downdraft pushes down and away, and only nearby" {
   expect air.x * turn > 5.0 and air.y > 5.0
   expect bird.downdraft(start + point(400, 0), 0.0).length() == 0.0
 }
+
+test "a short hop is a glide at a flower, and quicker away from one" {
+  near = Focus { gap: 10.0, inward: point(1, 0), facing: :right, pitch: 0.0 }
+  hop = Steering.toward(start + point(100, 0))
+  expect flown(hop, 120, focus: near).velocity.x < 130.0
+  expect flown(hop, 120, focus: Focus { ..near, gap: 100.0 }).is_darting()
+}

@@ -41,3 +41,12 @@ test "every blossom sways in step with the day's wind, which is strongest on the
     expect (swayed / calm).is_near(wind / 0.6, 0.001)
   }
 }
+
+test "she keeps facing the flower that she's in, even if another swings nearer" {
+  var world = World(1, grown(0))
+  world.bird.tip = world.flowers[0].tube().point_at(60)
+  world.flowers[2].stem.shift = world.bird.tip - world.flowers[2].home
+  expect world.nearby(grown(0)) == :flower(2)
+  world.docked = 0
+  expect world.nearby(grown(0)) == :flower(0)
+}
