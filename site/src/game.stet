@@ -48,11 +48,15 @@ task pause_when_away {
 
 fn end_day() {
   @so_far.record(@today)
-  @saved.set(@so_far)
-  if @so_far.is_over() { @saved_best.set(max(@best, @so_far.fed())) }
+  save_days(@so_far)
+  if @so_far.is_over() { save_score(@so_far.fed()) }
   controls.release_all()
   @phase = :dusk
 }
+
+fn save_days(played: Season) { @saved.change(it => it.catch_up(played)) }
+
+fn save_score(fed: Int) { @saved_best.set(max(@best, fed)) }
 
 pub fn wake() {
   @today = @so_far.next_morning()

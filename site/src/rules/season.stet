@@ -19,6 +19,8 @@ pub type Season { pub readonly entries: List<Entry> }
   claim @entries.size <= day_count
   // The totals agree over the whole season, so nothing is lost or gained overnight.
   claim first_breakfast + @entries.sum(gain) == left_over(@entries)
+  // A day that has been recorded is never changed or lost.
+  claim every method { keeps_days(old self, self) }
 
 pub Season is Json
 
@@ -85,6 +87,12 @@ spec fn is_record_of(entry: Entry, day: Day) -> Bool {
     and entry.carried == day.ledger.carried
     and entry.pip == day.brood.pip.fed_today
     and entry.fig == day.brood.fig.fed_today
+}
+
+pub fn Season.catch_up(edit self, other: Season) { @entries = other.entries }
+
+spec fn keeps_days(before: Season, after: Season) -> Bool {
+  every i, entry in before.entries { after.entries.get(i) == entry }
 }
 
 pub table Fate | words: Str {
