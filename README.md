@@ -25,8 +25,8 @@ It's written in Stet, whose pages are experimental. It has only been tried in Ch
   It fledges if it has had 200 (3 g) by the end, and flies strongly with 400 (5 g).
 
 A day lasts 80 seconds. The season is saved in the browser at each dusk, so a reload goes back to
-the last dawn. With two tabs, the last to save wins. If the device asks for reduced motion, the
-camera doesn't zoom.
+the last dawn. With two tabs, the first to save a day wins, and the other takes up that season at
+dawn. If the device asks for reduced motion, the camera doesn't zoom.
 
 ## The numbers
 
@@ -80,6 +80,11 @@ steps, and that they cover the time, up to dusk, with no gap or overlap.
   lighter chick, and then to Pip. A chick that's full or out of reach is never fed, and if a hungry
   one is in reach, somebody gets the sip. Hunger changes only by eating and digesting.
 - Only tested: the geometry of who is in reach.
+
+**A saved day is lost only by starting over.**
+- Proved: no method of a season changes or drops a day that it has, and catching up with the same
+  season further on adds the later days. The page writes to storage from just four small functions.
+- Only tested: that dusk's save is such a catching up, and what a tab does when another has saved.
 
 **Where the proofs stop.** The claims take their rates and limits from the code, and share its
 reckoning of when something is due and whether she's darting. So those are only tested, against the

@@ -28,6 +28,9 @@ pub var is_calm = Window.matches_media("(prefers-reduced-motion: reduce)")
 
 pub live is_still = @phase is :paused | :dusk
 
+// Whether another tab has saved a day that this one doesn't have.
+pub live is_overtaken = not @so_far.goes_on_from(@saved.value)
+
 pub fn take_off() {
   controls.release_all()
   @hint = advise(@today)
@@ -59,8 +62,16 @@ fn save_days(played: Season) { @saved.change(it => it.catch_up(played)) }
 fn save_score(fed: Int) { @saved_best.set(max(@best, fed)) }
 
 pub fn wake() {
+  if @is_overtaken { @so_far = @saved.value }
   @today = @so_far.next_morning()
   @phase = :dawn
+}
+
+// This spares the player a day that couldn't be kept.
+task follow_other_tabs {
+  run while @phase == :dawn and @is_overtaken
+
+  wake()
 }
 
 pub fn start_over() {

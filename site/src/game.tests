@@ -1,4 +1,4 @@
-import test_tabs { open_tab }
+import test_tabs { open_tab, role }
 import ./player { open_saved, take_wing, text_of, wait_for_dusk }
 
 with test_tabs
@@ -11,6 +11,48 @@ test "finishing day 1 in a forgotten tab doesn't erase the three days that anoth
   open_saved([(40, 30), (50, 45), (60, 55)]).close()
   tab.click("Fly on")
   wait_for_dusk(tab)
+  expect tab.has_text(role(:alert), "Another tab has saved a day.")
+  tab.click("Sleep until dawn")
+  expect text_of(tab, "h1") == "Day 4 of 5"
   tab.reload()
   expect text_of(tab, "h1") == "Day 4 of 5"
+}
+
+test "a tab that's waiting at dawn takes up the days that another has saved" {
+  set_time_limit(3m)
+  tab = open_saved([(40, 30)])
+  open_saved([(40, 30), (50, 45)]).close()
+  expect text_of(tab, "h1") == "Day 3 of 5"
+
+  // The other tab has started over, and played a day of a new season.
+  open_saved([(7, 8)]).close()
+  expect text_of(tab, "h1") == "Day 2 of 5"
+  take_wing(tab)
+  expect text_of(tab, "#chick-pip") == "Pip 1.07 g hunger 31"
+}
+
+test "a tab that never heard of another's save doesn't write over it" {
+  set_time_limit(5m)
+  theirs = `{"entries":[{"dockings":1,"sipped":20,"burned":9,"pip":8,"fig":7,"carried":11}]}`
+  tab = open_tab("/")
+  take_wing(tab)
+  tab.store(:local, "season", theirs, is_heard: false)
+  wait_for_dusk(tab)
+  expect tab.stored(:local, "season") == theirs
+  expect tab.has_text(role(:alert), "Another tab has saved a day.")
+}
+
+test "with no room to save, she can still start over and play on" {
+  set_time_limit(5m)
+  tab = open_saved([(40, 30), (50, 45), (60, 55)])
+  tab.set_storage_full(true)
+  take_wing(tab)
+  tab.click("Pause")
+  tab.click("Start the season over")
+  tab.click("Go back")
+  expect text_of(tab, "h1") == "Hovering for Two Chicks"
+  take_wing(tab)
+  wait_for_dusk(tab)
+  tab.click("Sleep until dawn")
+  expect text_of(tab, "h1") == "Day 2 of 5"
 }

@@ -61,6 +61,9 @@ pub view Journal() {
         <Accounts/>
         <Weights/>
         <footer>
+          if game.is_overtaken {
+            <p role="alert">"Another tab has saved a day. The season will go on from that one."</p>
+          }
           <button class="primary" autofocus on.click={game.wake()}>"Sleep until dawn"</button>
           <button class="ghost" on.click={save_picture()}>
             <Icon name={icons.download}/>"Save the picture"

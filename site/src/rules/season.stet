@@ -89,7 +89,14 @@ spec fn is_record_of(entry: Entry, day: Day) -> Bool {
     and entry.fig == day.brood.fig.fed_today
 }
 
-pub fn Season.catch_up(edit self, other: Season) { @entries = other.entries }
+pub fn Season.goes_on_from(self, earlier: Season) -> Bool { @entries.starts_with(earlier.entries) }
+
+// Adds the other's later days, if it's the same season further on.
+pub fn Season.catch_up(edit self, other: Season) {
+  claim @entries == if keeps_days(old self, other) { other.entries } else { old @entries }
+
+  if other.goes_on_from(self) { @entries = other.entries }
+}
 
 spec fn keeps_days(before: Season, after: Season) -> Bool {
   every i, entry in before.entries { after.entries.get(i) == entry }
