@@ -68,3 +68,9 @@ test "a saved season whose totals don't agree is refused" {
   expect json.try_decode<Season>(saved) is not none
   expect json.try_decode<Season>(saved.replace("11", "12")) is none
 }
+
+test "a saved season is refused if one day feeds sips that only a later day gathers" {
+  first = `{"dockings":0,"sipped":0,"burned":0,"pip":400,"fig":0,"carried":15}`
+  second = `{"dockings":9,"sipped":400,"burned":0,"pip":0,"fig":0,"carried":15}`
+  expect json.try_decode<Season>("\{\"entries\":[{first},{second}]}") is none
+}
