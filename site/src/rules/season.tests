@@ -74,3 +74,30 @@ test "a saved season is refused if one day feeds sips that only a later day gath
   second = `{"dockings":9,"sipped":400,"burned":0,"pip":0,"fig":0,"carried":15}`
   expect json.try_decode<Season>("\{\"entries\":[{first},{second}]}") is none
 }
+
+fn is_loadable(entries: List<Entry>) -> Bool {
+  json.try_decode<Season>("\{\"entries\":{json.encode(entries)}}") is not none
+}
+
+test "a saved season loads just when each of its days adds up" (loads: [Load; 5], moved: u8) {
+  var entries = List<Entry>(), at_dawn = 15
+  for carried in loads {
+    sipped = u16(400 + carried - at_dawn)
+    entries.push(Entry { dockings: 9, sipped, burned: 50, pip: 200, fig: 150, carried })
+    at_dawn = carried
+  }
+
+  expect is_loadable(entries)
+  for from in 0..5 {
+    for to in 0..5 {
+      var damaged = copy entries
+      damaged[from].sipped -= moved
+      damaged[to].sipped += moved
+      expect is_loadable(damaged) == (from == to or moved == 0)
+    }
+
+    var miscounted = copy entries
+    miscounted[from].carried = moved % 61
+    expect is_loadable(miscounted) == (miscounted == entries)
+  }
+}
