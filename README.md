@@ -70,8 +70,7 @@ steps, and that they cover the time, up to dusk, with no gap or overlap.
 - Proved over a season: the totals agree, counting the 15 sips that she starts with. The day that
   comes next is recorded with its exact totals, and any other is ignored. She wakes with all that's
   unspent, and each chick keeps its own meals.
-- Checked at run time: a saved season is refused as it's loaded if its totals don't agree. That's
-  checked for the season as a whole, and not day by day.
+- Checked at run time: a saved season is refused as it's loaded if any day's totals don't agree.
 - Only tested: that the page shows these totals, and records and saves each day at dusk.
 
 **When both chicks are within reach, the hungrier one is fed.**

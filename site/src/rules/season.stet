@@ -19,6 +19,8 @@ pub type Season { pub readonly entries: List<Entry> }
   claim @entries.size <= day_count
   // The totals agree over the whole season, so nothing is lost or gained overnight.
   claim first_breakfast + @entries.sum(gain) == left_over(@entries)
+  // They agree for each day too. A saved season that breaks any of these isn't loaded.
+  claim every i, entry in @entries { left_over(@entries[..i]) + gain(entry) == entry.carried }
   // A day that has been recorded is never changed or lost.
   claim every method { keeps_days(old self, self) }
 
