@@ -1,4 +1,4 @@
-import test_tabs { role, wait }
+import test_tabs { css, role, wait }
 import ./player { first_flight, open_saved, tally, take_wing, text_of }
 
 with test_tabs
@@ -58,4 +58,21 @@ test "the sound stays off after a reload" {
   expect tab.is_visible("Unmute")
   tab.press("m")
   expect tab.is_visible("Mute")
+}
+
+test "holding Escape pauses, and stays paused" {
+  set_time_limit(3m)
+  tab = first_flight()
+  tab.key_down("escape")
+  tab.key_repeat("escape")
+  expect tab.is_visible("Fly on")
+}
+
+test "P resumes after a click on the dialog's words" {
+  set_time_limit(3m)
+  tab = first_flight()
+  tab.press("p")
+  tab.click(css("dialog h2"))
+  tab.press("p")
+  expect not tab.is_visible("Fly on")
 }
