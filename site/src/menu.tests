@@ -1,4 +1,4 @@
-import test_tabs { css, role, wait }
+import test_tabs { BrowserTab, css, role, wait }
 import ./player { first_flight, open_saved, tally, take_wing, text_of }
 
 with test_tabs
@@ -76,3 +76,26 @@ test "P resumes after a click on the dialog's words" {
   tab.press("p")
   expect not tab.is_visible("Fly on")
 }
+
+test "a shortcut acts once for each press, however long it's held and wherever the focus is" {
+  set_time_limit(5m)
+  (key, repeats) = (each("p", "escape", "m"), each(0, 3))
+  tab = first_flight()
+  for (is_paused, is_on_words) in [(false, false), (true, false), (true, true)] {
+    if is_paused and not tab.is_visible("Fly on") { tab.click("Pause") }
+    if is_on_words { tab.click(css("dialog h2")) }
+    was_muted = is_muted(tab)
+
+    // With Ctrl, it's the browser's shortcut.
+    if key != "escape" { tab.press("ctrl+{key}") }
+    expect tab.is_visible("Fly on") == is_paused and is_muted(tab) == was_muted
+
+    tab.key_down(key)
+    for _ in 0..repeats { tab.key_repeat(key) }
+    tab.key_up(key)
+    expect (tab.is_visible("Fly on"), is_muted(tab))
+      == if key == "m" { (is_paused, not was_muted) } else { (not is_paused, was_muted) }
+  }
+}
+
+fn is_muted(tab: BrowserTab) -> Bool { tab.stored(:local, "muted") == "true" }
