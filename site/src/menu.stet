@@ -17,9 +17,11 @@ live commands = [
 var listener = shortcuts.Listener()
 
 pub fn press_key(event: KeyEvent) {
-  if event.repeat { return }
+  // The listener takes repeats too, or the browser would close the dialog for a held Escape.
   shortcut = @listener.press(event, @commands) else return
+  if event.repeat { return }
   match shortcut {
+    :pause if game.phase == :paused => game.take_off()
     :pause => game.pause()
     :mute => sound.toggle()
   }
@@ -57,13 +59,13 @@ pub view Menu() {
 }
 
 view PauseDialog() {
-  <dialog.Dialog aria-label="Paused" on.close={game.take_off()}>
-    <div class="stack" on.keydown={if event.key == "p" and not event.repeat { game.take_off() }}>
+  <dialog.Dialog aria-label="Paused" on.close={game.take_off()} on.keydown={press_key(event)}>
+    <div class="stack">
       <h2>"Paused"</h2>
       <Instructions/>
       <p class="for-mouse muted">
         <shortcuts.KeyCaps keys="p"/>
-        " pauses and resumes. In flight, "
+        " pauses and resumes, and "
         <shortcuts.KeyCaps keys="m"/>
         " mutes."
       </p>
