@@ -1,6 +1,9 @@
 import test_tabs { BoundingBox, css }
 import ./player { first_flight }
+import ./rules/camera { Camera, Shot }
 import ./rules/plane { Point, point }
+import ./rules/season { Season }
+import ./rules/world { World }
 
 with test_tabs
 
@@ -14,4 +17,25 @@ test "the gauges don't hide her on a small phone that's held sideways" {
   tab.resize(667, 300)
   head = point(320, 97)
   expect not is_covered(head, tab.bounding_boxes(css(".panel")))
+}
+
+test "on any screen, the wide view shows her, the nest and each flower clear of the gauges" {
+  set_time_limit(3m)
+  world = World(5, Season().brood())
+  sights =
+    world.flowers.map(flower => flower.home) + [world.bird.tip, world.bird.head(), world.nest.rim()]
+  tab = first_flight()
+  for long in [568, 640, 667, 700, 701, 740, 844, 932, 1280] {
+    for short in [300, 320, 360, 390, 430, 501] {
+      for (width, height) in [(long, short), (short, long)] {
+        tab.resize(width, height)
+        panels = tab.bounding_boxes(css(".panel, .corner"))
+        var camera = Camera { size: point(F64(width), F64(height)) }
+        camera.follow(Shot { subject: world.bird.tip, pointer: none, is_close: false }, 60.0)
+        hidden = sights.filter(at => is_covered(camera.to_screen(at), panels))
+        expect (width, height, hidden) == (width, height, [])
+        expect not tab.overflows_horizontally(css(".panel"))
+      }
+    }
+  }
 }
