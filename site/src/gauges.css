@@ -32,7 +32,13 @@ section { display: grid; gap: 3px; width: min(100%, 225px) }
 .bar { height: 8px; overflow: hidden; border-radius: 4px; background: rgb(43 58 48 / 0.13) }
 .bar > div { height: 100%; background: var(--fill); transition: width 0.12s linear }
 
-@media (max-width: 700px) {
+/* A short screen shows the whole garden, so the gauges keep to its corners. */
+@media (max-height: 500px) {
+  .gauges { inset: 6px 6px auto }
+  section { width: min(100%, 160px) }
+}
+
+@media (max-width: 700px) and (orientation: portrait), (max-width: 500px) {
   .gauges {
     inset: 8px 8px auto;
     grid-template: "nectar chicks" "daylight daylight" / 1fr 1fr;
