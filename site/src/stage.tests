@@ -41,3 +41,12 @@ test "a narrow screen points to the flowers that are off its sides" {
   arrow = tab.color_at(garden(), 18.0, 647.0)
   expect (arrow.r, arrow.g, arrow.b) == (0x55, 0x50, 0xd4)
 }
+
+test "the ground reaches the side of a 32:9 monitor" {
+  set_time_limit(3m)
+  tab = first_flight()
+  tab.resize(1920, 480)
+  wait(300ms)
+  ground = tab.color_at(garden(), 1.0, 478.0)
+  expect ground.g > ground.b > ground.r
+}
