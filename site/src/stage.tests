@@ -42,11 +42,15 @@ test "a narrow screen points to the flowers that are off its sides" {
   expect (arrow.r, arrow.g, arrow.b) == (0x55, 0x50, 0xd4)
 }
 
-test "the ground reaches the side of a 32:9 monitor" {
+test "the ground reaches both sides of a screen of any shape" {
   set_time_limit(3m)
   tab = first_flight()
-  tab.resize(1920, 480)
-  wait(300ms)
-  ground = tab.color_at(garden(), 1.0, 478.0)
-  expect ground.g > ground.b > ground.r
+  for width in [150, 300, 480, 700, 1000, 1200, 2400] {
+    tab.resize(width, 300)
+    wait(300ms)
+    for x in [2, width - 3] {
+      ground = tab.color_at(garden(), F64(x), 298.0)
+      expect ground.g > ground.b > ground.r
+    }
+  }
 }
