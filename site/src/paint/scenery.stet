@@ -8,7 +8,8 @@ import ../rules/garden
 import ../rules/plane { Point, direction, mix, point }
 import ./brush { Pen, dot, hex, leaf, polygon }
 
-// The sheets run this far past each side of the garden, to fill a wide screen.
+// The sheets run this far past each side of the garden, to fill a wide screen. On one that's wider
+// still, they're stretched.
 const margin = 1080.0
 const left = -margin
 const width = garden.width + 2.0 * margin
@@ -44,8 +45,9 @@ fn make_sheet(nearness: F64, top: F64, bottom: F64, paint: fn(Pen)) -> Sheet {
 
 pub fn Sheet.paint(self, pen: Pen, camera: Camera) {
   distant = camera.for_backdrop(@nearness)
-  corner = distant.to_screen(point(left, @top))
-  size = point(width, @bottom - @top) * distant.scale()
+  span = max(width, garden.height * camera.size.x / camera.size.y)
+  corner = distant.to_screen(point((garden.width - span) / 2.0, @top))
+  size = point(span, @bottom - @top) * distant.scale()
   pen.draw_image(@canvas, corner.x, corner.y, size.x, size.y)
 }
 
