@@ -84,7 +84,8 @@ pub fn Season.record(edit self, day: Day) {
 }
 
 spec fn is_record_of(entry: Entry, day: Day) -> Bool {
-  entry.sipped == day.ledger.sipped
+  entry.dockings == day.route.stops.count(stop => stop.site is :flower(_))
+    and entry.sipped == day.ledger.sipped
     and entry.burned == day.ledger.burned
     and entry.carried == day.ledger.carried
     and entry.pip == day.brood.pip.fed_today
