@@ -35,6 +35,15 @@ pub type Day {
   // The ledger agrees with what the flowers gave and with what the chicks got.
   claim @ledger.sipped == @world.flowers.sum(flower => flower.given)
   claim @ledger.fed == @brood.pip.fed_today + @brood.fig.fed_today
+  // Only a step sips or feeds, so a method that's added later can't get round a step's rules.
+  claim every method except [advance, take_step, sip] {
+    @ledger.sipped == old @ledger.sipped
+      and @ledger.carried <= old @ledger.carried
+      and loses_no_nectar(old @world.flowers, @world.flowers)
+  }
+  claim every method except [advance, take_step, feed] {
+    eaten(old @brood.pip, @brood.pip) == 0 and eaten(old @brood.fig, @brood.fig) == 0
+  }
 
 pub fn Day.new(number: Int, carried: Load, brood: Brood) -> Day {
   require brood.pip.fed_today == 0 and brood.fig.fed_today == 0
@@ -99,6 +108,10 @@ fn Day.take_step(edit self, step: Step, steering: Steering) {
 spec fn is_in_line(world: World, index: Int) -> Bool {
   flower = world.flowers.get(index) else return false
   flower.tube().holds(world.bird.bill()) and flower.tube().is_lined_up(world.bird.bill())
+}
+
+spec fn loses_no_nectar(before: [Flower], after: [Flower]) -> Bool {
+  after.size == before.size and every i, flower in before { after[i].nectar >= flower.nectar }
 }
 
 fn Day.refill(edit self, step: Step) {
