@@ -1,5 +1,5 @@
-import test_tabs { open_tab, role }
-import ./player { open_saved, take_wing, text_of, wait_for_dusk }
+import test_tabs { css, open_tab, role }
+import ./player { first_flight, hover_over_chicks, open_saved, take_wing, text_of, wait_for_dusk }
 
 with test_tabs
 
@@ -55,4 +55,20 @@ test "with no room to save, she can still start over and play on" {
   wait_for_dusk(tab)
   tab.click("Sleep until dawn")
   expect text_of(tab, "h1") == "Day 2 of 5"
+}
+
+test "when two tabs fly the same day at once, both go on from the first to reach dusk" {
+  set_time_limit(5m)
+  first = first_flight()
+  hover_over_chicks(first)
+  second = first_flight()
+  second.resize(320, 200)
+  second.set_frame_rate(4)
+  wait_for_dusk(first)
+  expect [first, second].map(tab => tab.has_text(css("footer"), "Another tab")) == [false, true]
+  for tab in [first, second] {
+    tab.click("Sleep until dawn")
+    take_wing(tab)
+    expect text_of(tab, "#chick-pip") == "Pip 1.07 g hunger 31"
+  }
 }
