@@ -12,6 +12,16 @@ It's written in Stet, whose pages are experimental. It has only been tried in Ch
     stet test --thorough --scripts    # runs the tests, which need Chromium
     stet release                      # writes the site to site/dist
 
+## Questions for the owner
+
+- **Is a bill "inside" when just its tip is?** That's what is built. Her bill is straight, so its
+  shaft can cut through a tube's wall while nectar flows. Asking for the whole shaft would make
+  docking harder, and deep in a heliconia it would need a curved bill or a gentler bend.
+- **Should hovering with an empty crop cost anything?** She's slow, but she burns nothing, so that
+  she can always reach a flower. The alternative is a way to lose the day.
+- **Should more survive a reload?** Only each finished day's totals are saved. A reload loses the
+  day in progress, and at dusk it loses the route, unless its picture has been saved.
+
 ## How to play
 
 - **Steer the tip of her bill.** Point with the mouse. Or use the arrow keys or WASD, where a tap
@@ -60,16 +70,16 @@ steps, and that they cover the time, up to dusk, with no gap or overlap.
   her tongue reaches nectar and her crop has room. A flower gains nectar only when a refill is due,
   and never past full.
 - Only tested: the geometry of those two tests and of her tongue, for each kind of flower, against a
-  slow walk along its curve; docking, so that a bill which comes through the side gets nothing; and
-  that every flower can be drained.
+  slow walk along its curve; docking, so that a bill which comes through the side gets nothing until
+  its tip is back within 4 of the mouth; and that every flower can be drained.
 
 **Every sip is carried, burned or fed, and the totals agree exactly.**
 - Proved: what she had at dawn plus what she has sipped equals what's carried, burned and fed. A sip
   adds to her crop just what it takes from the flowers. "Sipped" is what the flowers gave, and "fed"
   is what the two chicks got. A step burns a sip just when one is due and she has one left.
-- Proved over a season: the totals agree, counting the 15 sips that she starts with. The day that
-  comes next is recorded with its exact totals, and any other is ignored. She wakes with all that's
-  unspent, and each chick keeps its own meals.
+- Proved over a season: the totals agree, for each day and in all, counting the 15 sips that she
+  starts with. The day that comes next is recorded with its exact totals and dockings, and any other
+  is ignored. She wakes with all that's unspent, and each chick keeps its own meals.
 - Checked at run time: a saved season is refused as it's loaded if any day's totals don't agree.
 - Only tested: that the page shows these totals, and records and saves each day at dusk.
 
@@ -77,22 +87,24 @@ steps, and that they cover the time, up to dusk, with no gap or overlap.
 - Proved: in any step, if the hungrier chick is in reach, the other gets nothing. If a sip is due
   and she has one, the hungrier then gets just that one. With both in reach, a tie goes to the
   lighter chick, and then to Pip. A chick that's full or out of reach is never fed, and if a hungry
-  one is in reach, somebody gets the sip. Hunger changes only by eating and digesting.
-- Only tested: the geometry of who is in reach.
+  one is in reach, somebody gets the sip. In a step, hunger changes only by eating and digesting.
+- Only tested: the geometry of who is in reach, and that hunger goes back to 30 overnight.
 
-**A saved day is lost only by starting over.**
+**Saving a day never erases another.**
 - Proved: no method of a season changes or drops a day that it has, and catching up with the same
   season further on adds the later days. The page writes to storage from just four small functions.
 - Only tested: that dusk's save is such a catching up, and what a tab does when another has saved.
+- Not covered: a browser has no lock on its storage, so two saves within a few milliseconds can
+  still collide, and one that's killed can lose its last minute of saves.
 
 **Where the proofs stop.** The claims take their rates and limits from the code, and share its
 reckoning of when something is due and whether she's darting. So those are only tested, against the
 numbers above. A claim says nothing about a call that panics. Other files can change a day only by
-advancing it, but a new method in rules/day.stet would be held just to the totals, and would need
-its own claims for the other two rules.
+advancing it, and it's proved that none of a day's methods sips or feeds outside a step. A plain
+function that's added to rules/day.stet would be held just to the totals.
 
-Flight, the wind, sway, the nest, the camera, the advice, the controls, pausing and saving are only
-tested. The tests leave room to tune the feel, such as a stem's stiffness or how fast she turns.
+Flight, the wind, sway, the nest, the camera, the advice, the controls and pausing are only tested.
+The tests leave room to tune the feel, such as a stem's stiffness or how fast she turns.
 They read a few pixels of the garden and of the route, and the rest of the drawing was judged by
 eye. The sound runs in the tests, but nobody has listened to it. The fledging weights were set by a
 simulated player.
