@@ -1,3 +1,4 @@
+import ./advice { advise }
 import ./bird { Bird }
 import ./brood { Chick }
 import ./pilot
@@ -65,6 +66,35 @@ test "a truer line drinks faster, and a crooked one doesn't drink" {
   expect sipping_times(index, side * 0.51) == [110, 220]
   expect sipping_times(index, side * 0.99) == [110, 220]
   expect sipping_times(index, side * 1.01).is_empty()
+}
+
+// She's docked 70 deep in a still heliconia, with her tip on its middle. Her bill runs from the
+// mouth to there, and is then tilted upward about its tip.
+fn deep_in_heliconia(tilt: F64) -> Day {
+  var day = Day(4, 15, hatchlings)
+  tube = day.world.flowers[10].tube()
+  day.world.bird = Bird { tip: tube.point_at(70), pitch: tube.line_to(70) - tilt }
+  day.world.docked = 10
+  day
+}
+
+// Both rates of sipping have a beat in this step.
+const sipping_step = Step { start_ms: 1429, end_ms: 1430 }
+
+test "a shaft that's through a heliconia's wall gets no nectar, though it's lined up" {
+  (tilt, sips) = each((0.0, 1), (0.05, 1), (0.2, 0))
+  var day = deep_in_heliconia(tilt)
+  expect day.world.flowers[10].tube().is_lined_up(day.world.bird.bill())
+  day.sip(sipping_step)
+  expect day.ledger.sipped == sips
+  expect advise(day) == if sips == 1 { :sipping } else { :lower }
+}
+
+test "her straight bill reaches a heliconia's last sip" {
+  var day = deep_in_heliconia(0.0)
+  day.world.flowers[10].nectar = 1
+  day.sip(sipping_step)
+  expect (day.ledger.sipped, day.world.flowers[10].nectar) == (1, 0)
 }
 
 test "every flower can be drained in a few seconds, even on the windy day" {
