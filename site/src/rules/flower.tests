@@ -1,4 +1,4 @@
-import ./plane { direction }
+import ./plane { direction, distance }
 import ./step { steps }
 
 fn bill_in(flower: Flower, depth: F64, skew: F64 = 0.0) -> Bill {
@@ -26,17 +26,63 @@ table shape_of(species: Species) -> Shape {
   :heliconia => Shape { pitch: -0.4, bend: 1.4, length: 82, radius: 10.5, tolerance: 0.24 }
 }
 
-// A bill that runs from a mouth at the origin to this depth. It gets there by walking, with none of
-// the game's formulas for a tube.
-fn Shape.bill(self, entry: Side, depth: Int, offset: F64 = 0.0, skew: F64 = 0.0) -> Bill {
-  turn = @bend / F64(@length)
-  var middle = origin
-  for pace in 0..depth { middle += direction(@pitch + turn * (F64(pace) + 0.5)) }
+fn Shape.heading(self, depth: F64) -> F64 { @pitch + @bend * depth / F64(@length) }
 
-  tip = middle + direction(@pitch + turn * F64(depth) + pi / 2.0) * offset
+// The tube's middle at each whole depth up to this one, from a mouth at the origin. It's found by
+// walking to the right, with none of the game's formulas for a tube.
+fn Shape.middles(self, depth: Int) -> List<Point> {
+  var middles: List<Point> = [origin]
+  for pace in 0..depth {
+    middles.push(middles[pace] + direction(@heading(F64(pace) + 0.5)))
+  }
+
+  middles
+}
+
+// A bill that runs from the mouth to this depth.
+fn Shape.bill(self, entry: Side, depth: Int, offset: F64 = 0.0, skew: F64 = 0.0) -> Bill {
+  middle = @middles(depth)[depth]
+  tip = middle + direction(@heading(F64(depth)) + pi / 2.0) * offset
   angle = middle.y.atan2(middle.x) + skew
   if entry == :right { return Bill { tip, angle } }
   Bill { tip: point(-tip.x, tip.y), angle: pi - angle }
+}
+
+// How far that bill gets from the middle, at 200 points from its tip back to the mouth.
+fn Shape.widest_gap(self, depth: Int, offset: F64 = 0.0, skew: F64 = 0.0) -> F64 {
+  (bill, middles) = (@bill(:right, depth, offset: offset, skew: skew), @middles(@length))
+  (forward, inward) = (direction(bill.angle), direction(@pitch))
+  at_mouth = bill.tip - forward * (bill.tip.dot(inward) / forward.dot(inward))
+  var widest = 0.0
+  for i in 0..=200 {
+    at = bill.tip.mix(at_mouth, F64(i) / 200.0)
+    var gap = distance(at, origin)
+    for middle in middles { gap = min(gap, distance(at, middle)) }
+    widest = max(widest, gap)
+  }
+
+  widest
+}
+
+expect [0.0, -0.05, -0.2].map(skew => shape_of(:heliconia).widest_gap(70, skew: skew).to_fixed(1))
+  == ["10.2", "11.9", "17.7"]
+
+test "a lined-up bill drinks just when its shaft is nowhere more than 3 outside the hollow" {
+  (species, entry) = (Species.all[each(0..Species.all.size)], each(Side.left, Side.right))
+  (flower, shape) = (Flower(species, origin, entry), shape_of(species))
+  for depth in 15..shape.length by 6 {
+    for across in -3..=3 {
+      for tilt in -3..=3 {
+        (offset, skew) = (0.33 * F64(across) * shape.radius, 0.33 * F64(tilt) * shape.tolerance)
+        flows = flower.flows_to(shape.bill(entry, depth, offset: offset, skew: skew))
+        outside = shape.widest_gap(depth, offset: offset, skew: skew) - shape.radius
+
+        // The walk is good to about a hundredth of a unit.
+        if outside < 2.98 { expect flows }
+        if outside > 3.02 { expect not flows }
+      }
+    }
+  }
 }
 
 test "each kind gives nectar along its own curve, up to its walls and its base" {
