@@ -14,9 +14,6 @@ It's written in Stet, whose pages are experimental. It has only been tried in Ch
 
 ## Questions for the owner
 
-- **Is a bill "inside" when just its tip is?** That's what is built. Her bill is straight, so its
-  shaft can cut through a tube's wall while nectar flows. Asking for the whole shaft would make
-  docking harder, and deep in a heliconia it would need a curved bill or a gentler bend.
 - **Should hovering with an empty crop cost anything?** She's slow, but she burns nothing, so that
   she can always reach a flower. The alternative is a way to lose the day.
 - **Should more survive a reload?** Only each finished day's totals are saved. A reload loses the
@@ -51,8 +48,12 @@ have their own copy of these numbers, so retuning one means changing it there to
 | Columbine    |     80 |   10.5 | 1.2 up    |              0.26 |   28 |            2.5 s |
 | Heliconia    |     82 |   10.5 | 1.4 down  |              0.24 |   38 |              3 s |
 
-- A bill is **inside** when its tip is. It's **lined up** when it points, within the flower's limit,
-  along the line from the mouth to the middle of the tube at that depth. Her tongue reaches 14 further.
+- A bill is **inside** when its tip is in the hollow, and its center line, from the tip back to the
+  mouth, is nowhere more than the radius plus 3 from the tube's middle. The 3 is the wall's thickness.
+- A shaft that's out only stops the flow and its beads. She stays docked, and drinks again once it's
+  back in. The advice says which way to nudge her, unless the flower is drained or her crop is brimming.
+- A bill is **lined up** when it points, within the flower's limit, along the line from the mouth to
+  the middle of the tube at that depth. Her tongue reaches 14 further.
 - She drinks a sip every 110 ms, or every 65 ms within half of that limit.
 - A chick is **within reach** when her tip is up to 42 from its gape and she isn't darting. She feeds
   a sip every 70 ms, and each chick digests one every 1.2 seconds.

@@ -4,7 +4,7 @@ import browser
 import ../rules/flower { Flower }
 import ../rules/plane { Point, mix, ramp }
 import ../rules/species { Species }
-import ../rules/tube { Tube }
+import ../rules/tube { Tube, wall_thickness }
 import ./brush { Pen, dot, glow, hex, line, oval, placed, polygon, shape }
 
 pub data Livery { wall: Int, petal: Int, throat: Int }
@@ -38,7 +38,7 @@ fn outline(tube: Tube, from: F64, wall: F64, flare: F64 = 0.0) -> List<Point> {
 pub fn paint(pen: Pen, flower: Flower) {
   (tube, colors) = (flower.tube(), livery(flower.species))
   paint_calyx(pen, flower)
-  polygon(pen, outline(tube, 0.0, 3.0, flare: 4.0), hex(colors.wall).css())
+  polygon(pen, outline(tube, 0.0, wall_thickness, flare: 4.0), hex(colors.wall).css())
   at_depth(pen, flower, 0.0, () => paint_petals(pen, flower.species))
   polygon(
     pen,

@@ -1,6 +1,9 @@
 // What the player most needs to hear at this moment.
 import ./day { Day }
+import ./docking { nudged }
 import ./ledger { crop_size }
+import ./plane { point }
+import ./tube { Bill, Tube }
 
 pub table Advice | words: Str {
   forage         | "Find a flower with gold in its tube."
@@ -40,10 +43,16 @@ fn at_flower(day: Day, index: Int) -> Advice {
   if flower.nectar <= dregs { return :drained }
   if day.world.docked != index { return :approach }
   if flower.flows_to(bill) { return :sipping }
+  if tube.holds_tip(bill) and not tube.holds(bill) { return way_back_in(tube, bill) }
   if tube.is_lined_up(bill) { return :deeper }
 
   middle = tube.point_at(tube.locate(bill.tip).depth)
   if middle.y < bill.tip.y { :raise } else { :lower }
+}
+
+fn way_back_in(tube: Tube, bill: Bill) -> Advice {
+  (raised, lowered) = (nudged(bill, tube, point(0, -1)), nudged(bill, tube, point(0, 1)))
+  if tube.widest_gap(raised) < tube.widest_gap(lowered) { :raise } else { :lower }
 }
 
 fn at_nest(day: Day) -> Advice {

@@ -1,8 +1,10 @@
-import ./advice { advise }
+import ./advice { Advice, advise }
 import ./bird { Bird }
 import ./brood { Chick }
+import ./docking
+import ./flower { Stem }
 import ./pilot
-import ./plane { direction, point }
+import ./plane { direction, origin, point }
 
 const hatchlings = Brood { pip: Chick {}, fig: Chick {} }
 
@@ -41,11 +43,12 @@ test "she slows down as soon as her last sip is burned, and nectar revives her" 
   expect day.world.bird.is_darting()
 }
 
-// When the sips come, with her bill held at a flower's base and crooked by this share of its limit.
+// When the sips come, with her bill crooked by this share of a flower's limit. It's shallow enough
+// for its shaft to stay inside.
 fn sipping_times(index: Int, crookedness: F64) -> List<Int> {
   var day = Day(4, 15, hatchlings)
   tube = day.world.flowers[index].tube()
-  depth = tube.length - 2.0
+  depth = 30.0
   pitch = tube.line_to(depth) + crookedness * tube.tolerance
   day.world.bird = Bird { tip: tube.point_at(depth), pitch }
   day.world.docked = index
@@ -82,9 +85,10 @@ fn deep_in_heliconia(tilt: F64) -> Day {
 const sipping_step = Step { start_ms: 1429, end_ms: 1430 }
 
 test "a shaft that's through a heliconia's wall gets no nectar, though it's lined up" {
-  (tilt, sips) = each((0.0, 1), (0.05, 1), (0.2, 0))
+  (tilt, gap, sips) = each((0.0, "10.15", 1), (0.05, "11.86", 1), (0.2, "17.66", 0))
   var day = deep_in_heliconia(tilt)
-  expect day.world.flowers[10].tube().is_lined_up(day.world.bird.bill())
+  (tube, bill) = (day.world.flowers[10].tube(), day.world.bird.bill())
+  expect tube.is_lined_up(bill) and tube.widest_gap(bill).to_fixed(2) == gap
   day.sip(sipping_step)
   expect day.ledger.sipped == sips
   expect advise(day) == if sips == 1 { :sipping } else { :lower }
@@ -95,6 +99,57 @@ test "her straight bill reaches a heliconia's last sip" {
   day.world.flowers[10].nectar = 1
   day.sip(sipping_step)
   expect (day.ledger.sipped, day.world.flowers[10].nectar) == (1, 0)
+}
+
+// She's docked with her tip at this place, and her bill is `lag` away from where it would settle.
+fn docked_at(index: Int, depth: F64, offset: F64, lag: F64) -> Day {
+  var day = Day(5, 15, hatchlings)
+  flower = day.world.flowers[index]
+  tip = flower.tube().point_at(depth, offset: offset)
+  pitch = docking.focus_on(flower, tip, true).pitch + lag
+  day.world.bird = Bird { tip, facing: flower.entry, turn: flower.entry.sign, pitch }
+  day.world.docked = index
+  day
+}
+
+// Taps the key that the advice names, three times a second, until she drinks. The blossom is held
+// still, so that the wind can't do the job for her.
+fn nudge_as_advised(edit day: Day, index: Int) {
+  var push = origin
+  while day.ledger.sipped == 0 and day.elapsed_ms < 2000 {
+    if day.elapsed_ms % 320 == 0 {
+      push = match advise(day) {
+        :raise => point(0, -1)
+        :lower => point(0, 1)
+        else => origin
+      }
+    }
+
+    day.advance(8, if day.elapsed_ms % 320 < 100 { :along(push) } else { :hover })
+    day.world.flowers[index].stem = Stem {}
+  }
+}
+
+test "wherever her shaft is out, she stays docked, and the advised nudges have her drinking again" {
+  (index, lag) = (each(0..12), each(-0.15, 0.0, 0.15))
+  tube = Day(5, 15, hatchlings).world.flowers[index].tube()
+  for along in 4..=12 {
+    for across in -6..=6 {
+      depth = (tube.length - 2.0) * F64(along) / 12.0
+      var day = docked_at(index, depth, (tube.radius - 1.5) * F64(across) / 6.0, lag)
+      if tube.holds(day.world.bird.bill()) { continue }
+      expect advise(day) is :raise | :lower
+      nudge_as_advised(edit day, index)
+      expect day.ledger.sipped == 1 and day.world.docked == index
+    }
+  }
+}
+
+test "a bill that's tilted out about a centered tip is nudged the way that levers it back" {
+  index = each(0..12)
+  (lag, advice) = each((-0.32, Advice.lower), (0.32, Advice.raise))
+  length = Day(5, 15, hatchlings).world.flowers[index].species.length
+  expect advise(docked_at(index, length - 12.0, 0.0, lag)) == advice
 }
 
 test "every flower can be drained in a few seconds, even on the windy day" {

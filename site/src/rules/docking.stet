@@ -2,7 +2,7 @@
 import ./bird { Bird, Focus }
 import ./flower { Flower }
 import ./plane { Point, direction, distance }
-import ./tube { Place, Tube }
+import ./tube { Bill, Place, Tube }
 
 // The petals make a funnel this long in front of the mouth.
 const funnel_length = 12.0
@@ -51,10 +51,22 @@ fn nearest_inside(tube: Tube, place: Place) -> Point {
   tube.point_at(min(place.depth, tube.length - clearance), offset: place.offset.clamp(-room, room))
 }
 
+// The angle that her bill settles at while its tip stays in this place.
+fn resting_angle(tube: Tube, place: Place) -> F64 {
+  tube.line_to(place.depth) + place.offset.atan2(grip_length)
+}
+
+// Moving a docked tip also levers the bill, so most of a deep shaft goes the other way.
+pub fn nudged(bill: Bill, tube: Tube, nudge: Point) -> Bill {
+  tip = bill.tip + nudge
+  turn = resting_angle(tube, tube.locate(tip)) - resting_angle(tube, tube.locate(bill.tip))
+  Bill { tip, angle: bill.angle + turn }
+}
+
 pub fn focus_on(flower: Flower, tip: Point, is_docked: Bool) -> Focus {
   tube = flower.tube()
   place = if is_docked { tube.locate(tip) } else { Place { depth: 0.0, offset: 0.0 } }
-  aim = direction(tube.line_to(place.depth) + place.offset.atan2(grip_length))
+  aim = direction(resting_angle(tube, place))
   Focus {
     gap: if is_docked { 0.0 } else { distance(tip, tube.mouth) },
     inward: direction(tube.heading),

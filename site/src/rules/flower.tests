@@ -90,7 +90,10 @@ test "each kind gives nectar along its own curve, up to its walls and its base" 
   (flower, shape) = (Flower(species, origin, entry), shape_of(species))
   for depth in 15..shape.length {
     for side in [-1.0, 1.0] {
-      expect flower.flows_to(shape.bill(entry, depth, offset: side * (shape.radius - 0.1)))
+      offset = side * (shape.radius - 0.1)
+      bill = shape.bill(entry, depth, offset: offset)
+      expect flower.tube().holds_tip(bill)
+      expect flower.flows_to(bill) or shape.widest_gap(depth, offset: offset) > shape.radius + 2.98
       expect not flower.flows_to(shape.bill(entry, depth, offset: side * (shape.radius + 0.1)))
     }
   }
@@ -103,7 +106,10 @@ test "each kind gives nectar to a crooked bill up to its own limit" {
   (flower, shape) = (Flower(species, origin, entry), shape_of(species))
   for depth in 15..shape.length {
     for side in [-1.0, 1.0] {
-      expect flower.flows_to(shape.bill(entry, depth, skew: side * (shape.tolerance - 0.002)))
+      skew = side * (shape.tolerance - 0.002)
+      bill = shape.bill(entry, depth, skew: skew)
+      expect flower.tube().is_lined_up(bill)
+      expect flower.flows_to(bill) or shape.widest_gap(depth, skew: skew) > shape.radius + 2.98
       expect not flower.flows_to(shape.bill(entry, depth, skew: side * (shape.tolerance + 0.002)))
     }
   }

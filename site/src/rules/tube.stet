@@ -19,6 +19,9 @@ pub data Place { depth: F64, offset: F64 }
 
 pub data Bill { tip: Point, angle: F64 }
 
+// A shaft may lean this far into a wall and still be inside.
+pub const wall_thickness = 3.0
+
 // Below this bend, the formulas for an arc would divide by almost nothing.
 const least_bend = 1e-6
 
@@ -44,10 +47,33 @@ pub fn Tube.locate(self, position: Point) -> Place {
   Place { depth: spoke.x.atan2(spoke.y) / curvature, offset: (1.0 - spoke.length()) / curvature }
 }
 
+// Whether all of the bill that's past the mouth is inside.
 pub fn Tube.holds(self, bill: Bill) -> Bool {
+  @holds_tip(bill) and @widest_gap(bill) <= @radius + wall_thickness
+}
+
+pub fn Tube.holds_tip(self, bill: Bill) -> Bool {
   place = @locate(bill.tip)
   0.0 < place.depth <= @length and place.offset.abs() <= @radius
 }
+
+// How far the bill's center line gets from the tube's middle, between its tip and the mouth.
+pub fn Tube.widest_gap(self, bill: Bill) -> F64 {
+  (forward, inward) = (direction(bill.angle), direction(@heading))
+
+  // A bill that points outward doesn't lead back to the mouth at all.
+  if forward.dot(inward) <= 0.0 { return F64.infinity() }
+  shaft = (bill.tip - @mouth).dot(inward) / forward.dot(inward)
+  at_ends = max(@gap(bill.tip), @gap(bill.tip - forward * shaft))
+  if @bend.abs() < least_bend { return at_ends }
+
+  // Between its ends, it cuts the corner most where it passes closest to the arc's center.
+  center = @mouth + inward.perpendicular() * (@length / @bend)
+  behind = (bill.tip - center).dot(forward)
+  if 0.0 < behind < shaft { max(at_ends, @gap(bill.tip - forward * behind)) } else { at_ends }
+}
+
+fn Tube.gap(self, position: Point) -> F64 { @locate(position).offset.abs() }
 
 // The angle between the bill and the line that it should be on.
 pub fn Tube.skew(self, bill: Bill) -> F64 {

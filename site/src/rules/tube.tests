@@ -16,15 +16,15 @@ fn bill(x: F64, y: F64, angle: F64 = 0.0) -> Bill { Bill { tip: point(x, y), ang
 expect distance(quarter.point_at(quarter.length), point(100, 100)) < 1e-9
 expect distance(quarter.point_at(quarter.length, offset: 10), point(90, 100)) < 1e-9
 
-test "a bill is inside only between the mouth, the base and the walls" {
-  expect quarter.holds(bill(1, 0)) and not quarter.holds(bill(-1, 0))
-  expect quarter.holds(bill(100, 99)) and not quarter.holds(bill(100, 101))
-  expect quarter.holds(bill(1, 9)) and not quarter.holds(bill(1, 11))
-  expect quarter.holds(bill(1, -9)) and not quarter.holds(bill(1, -11))
+test "a tip is inside only between the mouth, the base and the walls" {
+  expect quarter.holds_tip(bill(1, 0)) and not quarter.holds_tip(bill(-1, 0))
+  expect quarter.holds_tip(bill(100, 99)) and not quarter.holds_tip(bill(100, 101))
+  expect quarter.holds_tip(bill(1, 9)) and not quarter.holds_tip(bill(1, 11))
+  expect quarter.holds_tip(bill(1, -9)) and not quarter.holds_tip(bill(1, -11))
 }
 
 test "going straight on leaves a curved tube" {
-  expect quarter.holds(bill(40, 0)) and not quarter.holds(bill(50, 0))
+  expect quarter.holds_tip(bill(40, 0)) and not quarter.holds_tip(bill(50, 0))
 }
 
 test "a bill is lined up when it runs from the mouth to its tip" {
@@ -55,11 +55,32 @@ test "the inside of any tube agrees with a walk along it" (heading: i8, bend: i8
   tube = Tube { ..quarter, heading: F64(heading) / 20.0, length: 60.0, bend: F64(bend) / 85.0 }
   tried = bill(F64(x) / 2.0, F64(y) / 2.0)
   (depth, gap) = nearest_by_walking(tube, tried.tip)
-  if gap > 10.1 { expect not tube.holds(tried) }
+  if gap > 10.1 { expect not tube.holds_tip(tried) }
   if gap < 9.9 and 0.2 < depth < 59.8 {
-    expect tube.holds(tried)
+    expect tube.holds_tip(tried)
     place = tube.locate(tried.tip)
     expect place.depth.is_near(depth, 0.1)
     expect distance(tube.point_at(place.depth, offset: place.offset), tried.tip) < 1e-4
+  }
+}
+
+test "a bill at any angle is inside just when a walk back along it stays within the walls" (
+  heading: i8,
+  bend: i8,
+  depth: u8,
+  offset: i8,
+) {
+  tube = Tube { ..quarter, heading: F64(heading) / 20.0, length: 80.0, bend: F64(bend) / 85.0 }
+  tip = tube.point_at(1.0 + F64(depth) * 0.3, offset: F64(offset) / 13.0)
+  for tilt in [-3.0, -1.5, -0.6, -0.3, -0.1, 0.0, 0.1, 0.3, 0.6, 1.5, 3.0] {
+    tried = Bill { tip, angle: tube.heading + tube.bend / 3.0 + tilt }
+    var at = tip, widest = 0.0
+    while (at - tube.mouth).dot(direction(tube.heading)) > 0.0 and widest < 14.0 {
+      widest = max(widest, nearest_by_walking(tube, at).1)
+      at -= direction(tried.angle) * 0.5
+    }
+
+    if widest < 12.5 { expect tube.holds(tried) }
+    if widest > 13.01 { expect not tube.holds(tried) }
   }
 }
