@@ -163,6 +163,19 @@ test "every flower can be drained in a few seconds, even on the windy day" {
     == [(:flower(index), day.ledger.sipped)]
 }
 
+test "the pointer or the keys alone drain every flower, whenever she sets out in the last day's wind" {
+  (index, uses_keys) = (each(0..12), each(false, true))
+  var waiting = Day(5, 10, hatchlings)
+  for _ in 0..15 {
+    var day = copy waiting
+    pilot.drain(edit day, index, uses_keys: uses_keys)
+    expect day.world.flowers[index].nectar == 0
+    first_visit = day.route.stops.first_where(stop => stop.site == :flower(index))
+    expect first_visit is some(stop) and day.elapsed_ms - stop.began_ms < 5000
+    waiting.advance(1000, :hover)
+  }
+}
+
 test "a bill that comes through the side of a flower gets nothing" {
   var day = Day(1, 15, hatchlings)
   middle = day.world.flowers[0].tube().point_at(42)

@@ -1,24 +1,38 @@
-// A player for tests, who steers with a pointer and can only react ten times a second.
+// A player for tests, who steers with a pointer or the keys, and can only react ten times a second.
 import ./bird { Steering }
 import ./day { Day }
-import ./plane { distance }
+import ./plane { Point, distance, point }
 
 const reaction_ms = 100
 
-pub fn into_flower(day: Day, index: Int) -> Steering {
+fn next_spot(day: Day, index: Int) -> Point {
   tube = day.world.flowers[index].tube()
   tip = day.world.bird.tip
   if day.world.docked == index {
-    return :toward(tube.point_at(min(tube.locate(tip).depth + 10.0, tube.length - 6.0)))
+    return tube.point_at(min(tube.locate(tip).depth + 10.0, tube.length - 6.0))
   }
 
   is_in_front = distance(tip, tube.point_at(-24)) < 20.0
-  :toward(tube.point_at(if is_in_front { 5.0 } else { -28.0 }))
+  tube.point_at(if is_in_front { 5.0 } else { -28.0 })
 }
 
-pub fn drain(edit day: Day, index: Int) {
+pub fn into_flower(day: Day, index: Int) -> Steering { :toward(next_spot(day, index)) }
+
+// Holds whichever arrow key, or pair of them, is nearest to the way in.
+fn key_into_flower(day: Day, index: Int) -> Steering {
+  way = (next_spot(day, index) - day.world.bird.tip).normalize_or_zero()
+  :along(way.map(part => if part.abs() > 0.38 { 1.0.copysign(part) } else { 0.0 }))
+}
+
+pub fn drain(edit day: Day, index: Int, uses_keys: Bool = false) {
   while not day.is_over() and not day.ledger.is_full() and day.world.flowers[index].nectar > 0 {
-    day.advance(reaction_ms, into_flower(day, index))
+    steering = if uses_keys { key_into_flower(day, index) } else { into_flower(day, index) }
+    day.advance(reaction_ms, steering)
+
+    // She backs out of any other flower that she blunders into on the way.
+    if day.world.docked is some(other) and other != index {
+      day.advance(800, :along(point(-day.world.flowers[other].entry.sign, -1)))
+    }
   }
 }
 
