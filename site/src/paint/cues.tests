@@ -1,0 +1,99 @@
+import math { tau }
+import test_tabs { BoundingBox, BrowserTab, css, wait }
+import ../player { garden, open_saved, take_wing }
+import ../rules/species { Species }
+
+with test_tabs
+
+const paper = 0xfbf5e4
+const nest_brown = 0x8a6c48
+
+// An arrow as it's found among the canvas's pixels. `color` is its emblem's.
+data Sighting { color: Int, center: Point, reach: F64, way: Point }
+
+fn color_at(tab: BrowserTab, at: Point) -> Int {
+  color = tab.color_at(garden(), at.x, at.y)
+  color.r * 0x10000 + color.g * 0x100 + color.b
+}
+
+fn middle_of_run(tab: BrowserTab, start: Point, stride: Point) -> Point {
+  color = color_at(tab, start)
+  var first = start, last = start
+  while color_at(tab, first - stride) == color and distance(first, start) < 24.0 { first -= stride }
+  while color_at(tab, last + stride) == color and distance(last, start) < 24.0 { last += stride }
+  first.mix(last, 0.5)
+}
+
+// An arrow is an emblem on a disc of paper, from which a point sticks out.
+fn arrow_at(tab: BrowserTab, at: Point) -> Sighting? {
+  color = color_at(tab, at)
+  if color != nest_brown and not Species.all.any(kind => livery(kind).wall == color) { return none }
+  (size, lift) = if color == nest_brown { (1.0, 5.0) } else { (0.6, 0.0) }
+  center = middle_of_run(tab, middle_of_run(tab, at, point(1, 0)), point(0, 1)) - point(0.0, lift)
+  var way = origin
+  for spoke in 0..48 {
+    out = direction(tau * F64(spoke) / 48.0)
+    if color_at(tab, center + out * (20.0 * size)) == paper { way += out }
+  }
+
+  Sighting { color, center, reach: 27.0 * size, way: try way.normalize() }
+}
+
+// The arrows below this height on the screen, from left to right.
+fn arrows_below(tab: BrowserTab, top: Int) -> List<Sighting> {
+  screen = tab.bounding_box(garden())
+  var found = List<Sighting>()
+  for x in 16..screen.width.to_int_clamped() - 13 by 8 {
+    for y in top + 16..screen.height.to_int_clamped() - 13 by 8 {
+      at = point(F64(x) + 0.5, F64(y) + 0.5)
+      if found.any(arrow => distance(arrow.center, at) < arrow.reach) { continue }
+      if arrow_at(tab, at) is some(arrow) { found.push(arrow) }
+    }
+  }
+
+  found
+}
+
+fn Sighting.box(self) -> BoundingBox {
+  BoundingBox {
+    x: @center.x - @reach,
+    y: @center.y - @reach,
+    width: 2.0 * @reach,
+    height: 2.0 * @reach,
+  }
+}
+
+fn expect_in_plain_view(tab: BrowserTab, arrows: [Sighting]) {
+  screen = tab.bounding_box(garden())
+  var covers = tab.bounding_boxes(css(".panel, button, section"))
+  for arrow in arrows {
+    box = arrow.box()
+    expect 0.0 <= box.x <= screen.width - box.width and 0.0 <= box.y <= screen.height - box.height
+    expect covers.filter(cover => cover.overlaps(box)) == []
+    covers.push(box)
+  }
+}
+
+fn open_day(number: Size, width: Int, height: Int, is_calm: Bool) -> BrowserTab {
+  tab = open_saved(List.filled(number - 1, (50, 50)))
+  tab.resize(width, height)
+  tab.set_reduced_motion(is_calm)
+  tab.reload()
+  tab.set_frame_rate(10)
+  tab
+}
+
+test "with reduced motion, day 1 begins with five arrows in view" {
+  set_time_limit(3m)
+  tab = open_day(1, 1280, 800, true)
+  take_wing(tab)
+  wait(1s)
+  arrows = arrows_below(tab, 660)
+  (trumpet, sage) = (livery(:trumpet).wall, livery(:sage).wall)
+  expect arrows.map(arrow => arrow.color).sorted() == [sage, sage, sage, trumpet, trumpet]
+  expect_in_plain_view(tab, arrows)
+
+  downward = arrows.filter(arrow => arrow.way.y > 0.99 and arrow.center.y > 770.0)
+  expect downward.map(arrow => arrow.color) == [sage, sage]
+  expect downward[0].center.x.is_near(247.0, 2.0) and downward[1].center.x.is_near(826.0, 2.0)
+}
