@@ -1,7 +1,10 @@
 import math { tau }
-import test_tabs { BoundingBox, BrowserTab, css, wait }
-import ../player { garden, open_saved, take_wing }
+import test_tabs { BoundingBox, BrowserTab, becomes_true, css, wait }
+import ../player { garden, hold_key, open_saved, take_wing, text_of }
+import ../rules/camera { Shot }
+import ../rules/season { Season }
 import ../rules/species { Species }
+import ../rules/world { World }
 
 with test_tabs
 
@@ -96,4 +99,60 @@ test "with reduced motion, day 1 begins with five arrows in view" {
   downward = arrows.filter(arrow => arrow.way.y > 0.99 and arrow.center.y > 770.0)
   expect downward.map(arrow => arrow.color) == [sage, sage]
   expect downward[0].center.x.is_near(247.0, 2.0) and downward[1].center.x.is_near(826.0, 2.0)
+}
+
+// The last day's nest and flowers that are off the screen, as their colors and their pixels.
+fn out_of_view(camera: Camera) -> List<(Int, Point)> {
+  var sights: List<(Int, Point)> = [(nest_brown, camera.to_screen(point(960, 582)))]
+  for flower in World(5, Season().brood()).flowers {
+    sights.push((livery(flower.species).wall, camera.to_screen(flower.home)))
+  }
+
+  sights.filter(((_, at)) => not (0.0 <= at.x <= camera.size.x and 0.0 <= at.y <= camera.size.y))
+}
+
+test "all that's off any edge has its own arrow, which points to it and is in plain view" {
+  set_time_limit(5m)
+
+  // She flies straight up or down, as far as she can.
+  (width, height, is_calm, key, altitude) = each(
+    (568, 300, true, "up", 50.0),
+    (568, 300, true, "down", 1080.0),
+    (300, 568, true, "up", 50.0),
+    (300, 568, true, "down", 1080.0),
+    (300, 568, false, "up", 50.0),
+  )
+  tab = open_day(5, width, height, is_calm)
+  take_wing(tab)
+  hold_key(tab, key, 9s)
+
+  var camera = Camera { size: point(F64(width), F64(height)) }
+  shot = Shot { subject: point(1006.0, altitude), pointer: none, is_close: false }
+  camera.follow(shot, 60.0, is_calm: is_calm)
+  (sights, arrows) = (out_of_view(camera), arrows_below(tab, 0))
+  expect arrows.map(arrow => arrow.color).sorted() == sights.map(sight => sight.0).sorted()
+  expect_in_plain_view(tab, arrows)
+  for (color, at) in sights {
+    alike = arrows.filter(arrow => arrow.color == color)
+    expect alike.any(arrow => arrow.way.dot((at - arrow.center).normalize_or_zero()) > 0.98)
+  }
+}
+
+test "no arrow is under the dawn card" {
+  set_time_limit(3m)
+  tab = open_day(1, 300, 568, true)
+  wait(2s)
+  arrows = arrows_below(tab, 0)
+  expect arrows.size == 6
+  expect_in_plain_view(tab, arrows)
+}
+
+test "an arrow makes way in the very frame that the advice grows" {
+  set_time_limit(3m)
+  tab = open_day(1, 700, 440, true)
+  take_wing(tab)
+  expect becomes_true(20s, () => text_of(tab, "#advice").starts_with("She has nothing left"))
+  arrows = arrows_below(tab, 300)
+  expect arrows.size == 5
+  expect_in_plain_view(tab, arrows)
 }
