@@ -35,6 +35,12 @@ A day lasts 80 seconds. The season is saved in the browser at each dusk, so a re
 the last dawn. With two tabs, the first to save a day wins, and the other takes up that season at
 dawn. If the device asks for reduced motion, the camera doesn't zoom.
 
+Except in a close-up and at dusk, the nest and each flower that's at least half full get an **arrow**
+if they're off any edge of the screen. That goes by the middle of the nest's rim, and by where a
+flower's mouth is in still air. Each arrow points to what it stands for, from the nearest spot that's
+clear of the gauges, buttons, advice, card and other arrows. The pause dialog lies over all of those.
+On a screen too small to have such a spot, the arrow is left out.
+
 ## The numbers
 
 Lengths are in the garden's units, of which it's 1920 wide, and angles are in radians. The tests
@@ -97,6 +103,13 @@ steps, and that they cover the time, up to dusk, with no gap or overlap.
 - Only tested: that dusk's save is such a catching up, and what a tab does when another has saved.
 - Not covered: a browser has no lock on its storage, so two saves within a few milliseconds can
   still collide, and one that's killed can lose its last minute of saves.
+
+**No arrow is hidden.**
+- Proved: each arrow's square is wholly on the screen, apart from the others, and clear of all the
+  boxes that it's told to avoid.
+- Only tested: measuring the gauges, buttons, advice and card for those boxes; which things get an
+  arrow; that each is painted in its square and points the right way; and that there's room for all
+  of them, on screens from 568 by 300 up.
 
 **Where the proofs stop.** The claims take their rates and limits from the code, and share its
 reckoning of when something is due and whether she's darting. So those are only tested, against the

@@ -4,6 +4,7 @@ import ./controls
 import ./game
 import ./paint/scene
 import ./paint/scenery
+import ./rules/arrows { Rect, Screen }
 import ./rules/plane { Point, point }
 
 // A hidden tab gets no frames, so a longer gap than this isn't played out.
@@ -28,8 +29,26 @@ fn animate(canvas: HTMLCanvasElement) {
 
     // Behind the journal or a pause, the last frame will do.
     if game.is_still and not was_wiped { continue }
+
+    // The advice may have just changed its size.
+    await next_draw()
     pen.set_transform(ratio, 0, 0, ratio, 0, 0)
-    scene.paint(pen, backdrop, game.today, game.lens, now / 1000.0)
+    scene.paint(pen, backdrop, game.today, game.lens, measure(canvas), now / 1000.0)
+  }
+}
+
+fn measure(canvas: HTMLCanvasElement) -> Screen {
+  covers = document.query_selector_all(".panel, .corner, .story")
+  Screen { edges: rect_of(canvas), covers: covers.map(cover => rect_of(cover)) }
+}
+
+fn rect_of(element: browser.Element) -> Rect {
+  box = element.get_bounding_client_rect()
+  Rect {
+    left: box.left.floor().to_int_clamped(),
+    top: box.top.floor().to_int_clamped(),
+    right: box.right.ceil().to_int_clamped(),
+    bottom: box.bottom.ceil().to_int_clamped(),
   }
 }
 

@@ -1,11 +1,13 @@
 // Marks that show what the rules are doing: the air, the flow of nectar, and who's in reach.
 import browser
+import ../rules/arrows { Screen }
 import ../rules/bird { Bird }
 import ../rules/brood { Name }
 import ../rules/camera { Camera }
 import ../rules/day { Day }
 import ../rules/nest { half_width, reach_length, side_of }
-import ../rules/plane { Point, direction, distance, origin, point, ramp }
+import ../rules/plane { direction, distance, origin, point, ramp }
+import ../rules/route { Site }
 import ./blossom { livery }
 import ./brush { Pen, dot, glow, hex, label, line, placed, ring, scatter, shape }
 
@@ -63,31 +65,27 @@ pub fn paint_meal(pen: Pen, day: Day) {
   }
 }
 
-// On a screen that's too narrow for the garden, arrows at its sides point to the nest and to each
-// flower that's worth a visit.
-pub fn paint_signposts(pen: Pen, day: Day, camera: Camera) {
+// Arrows at the screen's edges point to the nest and to each flower that's worth a visit.
+pub fn paint_signposts(pen: Pen, day: Day, camera: Camera, screen: Screen) {
   if camera.closeness > 0.5 or day.is_over() { return }
 
-  for flower in day.world.flowers {
-    if flower.fullness() < 0.5 { continue }
-    color = hex(livery(flower.species).wall).css()
-    signpost(pen, camera, flower.home, 0.6, () => dot(pen, origin, 11.0, color))
+  for arrow in arrows.lay_out(day.world, camera, screen) {
+    // These shapes are drawn for a square that's 60 wide.
+    (at, size) = (arrow.square.center(), F64(arrow.square.right - arrow.square.left) / 60.0)
+    way = arrow.target - at
+    outline = "M27 0 L11 13 A17 17 0 1 1 11 -13 Z"
+    placed(pen, at, () => shape(pen, outline, "#fbf5e4"), angle: way.y.atan2(way.x), size: size)
+    placed(pen, at, () => paint_emblem(pen, day, arrow.site), size: size)
   }
-
-  signpost(pen, camera, day.world.nest.rim(), 1.0, () => {
-    shape(pen, "M-8 0 L-5 -9 L-1 0 M1 0 L5 -9 L8 0", "#e0802f")
-    shape(pen, "M-11 -1 C-11 15 11 15 11 -1 Z", "#8a6c48")
-  })
 }
 
-fn signpost(pen: Pen, camera: Camera, target: Point, size: F64, paint_emblem: fn()) {
-  pixel = camera.to_screen(target)
-  if 0.0 <= pixel.x <= camera.size.x { return }
-
-  inset = point(30, 30) * size
-  flip = if pixel.x < 0.0 { -1.0 } else { 1.0 }
-  at = pixel.max(inset).min(camera.size - inset)
-  arrow = "M27 0 L11 13 A17 17 0 1 1 11 -13 Z"
-  placed(pen, at, () => shape(pen, arrow, "#fbf5e4"), flip: flip, size: size)
-  placed(pen, at, paint_emblem, size: size)
+fn paint_emblem(pen: Pen, day: Day, site: Site) {
+  match site {
+    :flower(index) =>
+      dot(pen, origin, 11.0, hex(livery(day.world.flowers[index].species).wall).css())
+    :nest => {
+      shape(pen, "M-8 0 L-5 -9 L-1 0 M1 0 L5 -9 L8 0", "#e0802f")
+      shape(pen, "M-11 -1 C-11 15 11 15 11 -1 Z", "#8a6c48")
+    }
+  }
 }

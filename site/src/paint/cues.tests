@@ -2,6 +2,7 @@ import math { tau }
 import test_tabs { BoundingBox, BrowserTab, becomes_true, css, wait }
 import ../player { garden, hold_key, open_saved, take_wing, text_of }
 import ../rules/camera { Shot }
+import ../rules/plane { Point }
 import ../rules/season { Season }
 import ../rules/species { Species }
 import ../rules/world { World }
@@ -33,6 +34,9 @@ fn arrow_at(tab: BrowserTab, at: Point) -> Sighting? {
   if color != nest_brown and not Species.all.any(kind => livery(kind).wall == color) { return none }
   (size, lift) = if color == nest_brown { (1.0, 5.0) } else { (0.6, 0.0) }
   center = middle_of_run(tab, middle_of_run(tab, at, point(1, 0)), point(0, 1)) - point(0.0, lift)
+  rim = [point(14, 0), point(-14, 0), point(0, 14), point(0, -14)]
+  if rim.any(out => color_at(tab, center + out * size) != paper) { return none }
+
   var way = origin
   for spoke in 0..48 {
     out = direction(tau * F64(spoke) / 48.0)
@@ -101,10 +105,10 @@ test "with reduced motion, day 1 begins with five arrows in view" {
   expect downward[0].center.x.is_near(247.0, 2.0) and downward[1].center.x.is_near(826.0, 2.0)
 }
 
-// The last day's nest and flowers that are off the screen, as their colors and their pixels.
-fn out_of_view(camera: Camera) -> List<(Int, Point)> {
-  var sights: List<(Int, Point)> = [(nest_brown, camera.to_screen(point(960, 582)))]
-  for flower in World(5, Season().brood()).flowers {
+// The nest and flowers that are off the screen, as their colors and their pixels.
+fn out_of_view(world: World, camera: Camera) -> List<(Int, Point)> {
+  var sights: List<(Int, Point)> = [(nest_brown, camera.to_screen(world.nest.rim()))]
+  for flower in world.flowers {
     sights.push((livery(flower.species).wall, camera.to_screen(flower.home)))
   }
 
@@ -114,22 +118,23 @@ fn out_of_view(camera: Camera) -> List<(Int, Point)> {
 test "all that's off any edge has its own arrow, which points to it and is in plain view" {
   set_time_limit(5m)
 
-  // She flies straight up or down, as far as she can.
-  (width, height, is_calm, key, altitude) = each(
-    (568, 300, true, "up", 50.0),
-    (568, 300, true, "down", 1080.0),
-    (300, 568, true, "up", 50.0),
-    (300, 568, true, "down", 1080.0),
-    (300, 568, false, "up", 50.0),
+  // Each key takes her as far as she can go.
+  (width, height, is_calm, keys, tip) = each(
+    (568, 300, true, "up", point(1006, 50)),
+    (568, 300, true, "down", point(1006, 1080)),
+    (300, 568, true, "up", point(1006, 50)),
+    (300, 568, true, "down", point(1006, 1080)),
+    (300, 568, true, "down left", point(50, 1080)),
+    (300, 568, false, "up", point(1006, 50)),
   )
   tab = open_day(5, width, height, is_calm)
   take_wing(tab)
-  hold_key(tab, key, 9s)
+  for key in keys.split(' ') { hold_key(tab, key, 9s) }
 
   var camera = Camera { size: point(F64(width), F64(height)) }
-  shot = Shot { subject: point(1006.0, altitude), pointer: none, is_close: false }
+  shot = Shot { subject: tip, pointer: none, is_close: false }
   camera.follow(shot, 60.0, is_calm: is_calm)
-  (sights, arrows) = (out_of_view(camera), arrows_below(tab, 0))
+  (sights, arrows) = (out_of_view(World(5, Season().brood()), camera), arrows_below(tab, 0))
   expect arrows.map(arrow => arrow.color).sorted() == sights.map(sight => sight.0).sorted()
   expect_in_plain_view(tab, arrows)
   for (color, at) in sights {
@@ -155,4 +160,37 @@ test "an arrow makes way in the very frame that the advice grows" {
   arrows = arrows_below(tab, 300)
   expect arrows.size == 5
   expect_in_plain_view(tab, arrows)
+}
+
+test "wherever she is, even the smallest screens have room for every arrow" {
+  set_time_limit(3m)
+  tab = open_day(5, 568, 300, true)
+  take_wing(tab)
+
+  // By then she's tired, which gets the longest advice.
+  wait(17s)
+  world = World(5, Season().brood())
+  for (width, height) in [(568, 300), (300, 568), (667, 375), (390, 844), (1280, 800)] {
+    tab.resize(width, height)
+    covers = tab.bounding_boxes(css(".panel, button")).map(box => rect_round(box))
+    screen = Screen { edges: rect_round(tab.bounding_box(garden())), covers }
+    for is_calm in [true, false] {
+      for spot in 0..40 * 25 {
+        subject = point(F64(spot % 40), F64(spot / 40)) * 49.0
+        var camera = Camera { size: point(F64(width), F64(height)) }
+        camera.follow(Shot { subject, pointer: none, is_close: false }, 60.0, is_calm: is_calm)
+        targets = arrows.lay_out(world, camera, screen).map(arrow => arrow.target)
+        expect targets == out_of_view(world, camera).map(sight => sight.1)
+      }
+    }
+  }
+}
+
+fn rect_round(box: BoundingBox) -> arrows.Rect {
+  arrows.Rect {
+    left: box.x.floor().to_int_clamped(),
+    top: box.y.floor().to_int_clamped(),
+    right: (box.x + box.width).ceil().to_int_clamped(),
+    bottom: (box.y + box.height).ceil().to_int_clamped(),
+  }
 }

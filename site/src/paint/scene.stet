@@ -1,5 +1,6 @@
 // Puts one frame together, from the back to the front.
 import browser
+import ../rules/arrows { Screen }
 import ../rules/camera { Camera }
 import ../rules/day { Day }
 import ../rules/garden
@@ -16,7 +17,7 @@ import ./sky
 import ./stalk
 
 // `clock` is in seconds, and keeps wings and leaves moving even while the day stands still.
-pub fn paint(pen: Pen, backdrop: Scenery, day: Day, camera: Camera, clock: F64) {
+pub fn paint(pen: Pen, backdrop: Scenery, day: Day, camera: Camera, screen: Screen, clock: F64) {
   sky.paint(pen, camera.size, day.progress())
   backdrop.hills.paint(pen, camera)
   backdrop.hedges.paint(pen, camera)
@@ -25,7 +26,7 @@ pub fn paint(pen: Pen, backdrop: Scenery, day: Day, camera: Camera, clock: F64) 
   backdrop.canopy.paint(pen, camera)
   in_garden(pen, camera, () => paint_actors(pen, day, clock))
   sky.cast_light(pen, camera.size, day.progress())
-  cues.paint_signposts(pen, day, camera)
+  cues.paint_signposts(pen, day, camera, screen)
 }
 
 fn in_garden(pen: Pen, camera: Camera, paint_part: fn()) {

@@ -25,6 +25,11 @@ pub fn Camera.to_garden(self, pixel: Point) -> Point { @center + (pixel - @size 
 
 pub fn Camera.to_screen(self, at: Point) -> Point { (at - @center) * @scale() + @size / 2.0 }
 
+pub fn Camera.shows(self, at: Point) -> Bool {
+  pixel = @to_screen(at)
+  0.0 <= pixel.x <= @size.x and 0.0 <= pixel.y <= @size.y
+}
+
 // A camera that `is_calm` stays at one middling distance, for people whom zooming makes ill.
 pub fn Camera.follow(edit self, shot: Shot, seconds: F64, is_calm: Bool = false) {
   wanted = if shot.is_close { 1.0 } else { 0.0 }
