@@ -59,11 +59,23 @@ pub fn wait_for_dusk(tab: BrowserTab) {
 
 // Opens a saved season, given what Pip and Fig ate on each day. Each day burned 50 sips.
 pub fn open_saved(meals: [(Int, Int)]) -> BrowserTab {
-  common = `"dockings":9,"burned":50,"carried":15`
-  entries =
-    meals.map(((pip, fig)) => "\{{common},\"sipped\":{pip + fig + 50},\"pip\":{pip},\"fig\":{fig}}")
+  open_entries(meals.map(((pip, fig)) => entry(pip + fig + 50, pip, fig, 15)))
+}
+
+fn entry(sipped: Int, pip: Int, fig: Int, carried: Int) -> Text {
+  common = `"dockings":9,"burned":50`
+  "\{{common},\"carried\":{carried},\"sipped\":{sipped},\"pip\":{pip},\"fig\":{fig}}"
+}
+
+fn open_entries(entries: [Text]) -> BrowserTab {
   tab = open_blank_tab()
   tab.store(:local, "season", `{"entries":[` + entries.join(",") + `]}`)
   tab.visit("/")
   tab
+}
+
+// Opens the ending of a season that left her carrying 55 sips.
+pub fn open_ending() -> BrowserTab {
+  days = [(230, 90, 15), (230, 90, 15), (170, 60, 15), (150, 50, 15), (120, 15, 55)]
+  open_entries(days.map(((sipped, meal, carried)) => entry(sipped, meal, meal, carried)))
 }

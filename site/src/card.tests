@@ -1,0 +1,41 @@
+import test_tabs { BoundingBox, BrowserTab, css, open_tab }
+import ./player { garden, open_ending }
+
+with test_tabs
+
+fn spans(outer: BoundingBox, inner: BoundingBox) -> Bool {
+  outer.x <= inner.x and inner.x + inner.width <= outer.x + outer.width
+}
+
+fn encloses(outer: BoundingBox, inner: BoundingBox) -> Bool {
+  spans(outer, inner) and outer.y <= inner.y and inner.y + inner.height <= outer.y + outer.height
+}
+
+fn expect_card_to_fit(tab: BrowserTab) {
+  card = tab.bounding_box(css(".story"))
+  expect encloses(tab.bounding_box(garden()), card)
+  expect encloses(card, tab.bounding_box(css("h1")))
+  expect encloses(card, tab.bounding_box(css(".story .primary")))
+  expect tab.bounding_boxes(css(".story :is(p, li, th, td, dd)")).all(part => spans(card, part))
+  expect not tab.overflows_horizontally(css(".story, .story :is(div, h1, button, th, td)"))
+}
+
+test "a first visit on a phone held sideways shows the game's name and its button" {
+  set_time_limit(3m)
+  tab = open_tab("/")
+  tab.resize(667, 300)
+  tab.reload()
+  expect tab.texts(css("h1, .story .primary")) == ["Hovering for Two Chicks", "Take wing"]
+  expect_card_to_fit(tab)
+}
+
+test "the ending opens on a phone with its heading, its button and every column" {
+  set_time_limit(3m)
+  (width, height) = each((667, 300), (740, 360), (320, 568))
+  tab = open_ending()
+  tab.resize(width, height)
+  tab.reload()
+  expect tab.texts(css("h1, .story .primary")) == ["An empty nest", "Raise another brood"]
+  expect tab.texts(css("thead th")) == ["Day", "Dockings", "Sipped", "Burned", "Fed"]
+  expect_card_to_fit(tab)
+}
