@@ -1,5 +1,5 @@
 import test_tabs { BoundingBox, BrowserTab, css, open_tab }
-import ./player { garden, open_ending }
+import ./player { garden, open_ending, open_saved }
 
 with test_tabs
 
@@ -38,4 +38,21 @@ test "the ending opens on a phone with its heading, its button and every column"
   expect tab.texts(css("h1, .story .primary")) == ["An empty nest", "Raise another brood"]
   expect tab.texts(css("thead th")) == ["Day", "Dockings", "Sipped", "Burned", "Fed"]
   expect_card_to_fit(tab)
+}
+
+// These lie on both sides of each size at which the styles change.
+const screens = [
+  (568, 300), (568, 567), (700, 561), (701, 300), (701, 560), (701, 561), (900, 600), (1280, 800),
+]
+
+test "every card opens with its heading and button in view, and nothing cut off at a side" {
+  set_time_limit(5m)
+  tab = open_saved(List.filled(each(0..=5), (444, 444)))
+  for (long, short) in screens {
+    for (width, height) in [(long, short), (short, long)] {
+      tab.resize(width, height)
+      tab.reload()
+      expect_card_to_fit(tab)
+    }
+  }
 }
