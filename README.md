@@ -41,6 +41,9 @@ flower's mouth is in still air. Each arrow points to what it stands for, from th
 clear of the gauges, buttons, advice, card and other arrows. The pause dialog lies over all of those.
 On a screen too small to have such a spot, the arrow is left out.
 
+On any screen from 568 by 300 up, held either way, each dawn card and the ending open with their
+heading and their button wholly in view. What's between may scroll down, but never sideways.
+
 ## The numbers
 
 Lengths are in the garden's units, of which it's 1920 wide, and angles are in radians. The tests
@@ -117,8 +120,8 @@ numbers above. A claim says nothing about a call that panics. Other files can ch
 advancing it, and it's proved that none of a day's methods sips or feeds outside a step. A plain
 function that's added to rules/day.stet would be held just to the totals.
 
-Flight, the wind, sway, the nest, the camera, the advice, the controls and pausing are only tested.
-The tests leave room to tune the feel, such as a stem's stiffness or how fast she turns.
+Flight, the wind, sway, the nest, the camera, the advice, the controls, the cards and pausing are only
+tested. The tests leave room to tune the feel, such as a stem's stiffness or how fast she turns.
 They read a few pixels of the garden and of the route, and the rest of the drawing was judged by
 eye. The sound runs in the tests, but nobody has listened to it. The fledging weights were set by a
 simulated player.

@@ -34,24 +34,41 @@ dialog h2 { font: 700 24px var(--font-heading) }
   left: clamp(12px, 4vw, 90px);
   translate: 0 -50%;
   display: grid;
+  grid-template: auto minmax(0, 1fr) auto / minmax(0, 1fr);
   gap: 16px;
-  width: min(410px, 46vw);
+  width: clamp(280px, 46vw, 410px);
   max-height: calc(100% - 20px);
   padding: 32px;
-  overflow-y: auto;
   border-radius: 20px;
   background: var(--paper);
   box-shadow: var(--lift);
   font-size: 16px;
 }
 
-.story > * { margin: 0 }
+/* A shadow shows that there's more below, until the paper at the end scrolls over it. */
+.story-text {
+  display: grid;
+  grid-template-columns: minmax(0, 1fr);
+  grid-auto-rows: max-content;
+  gap: inherit;
+  overflow-y: auto;
+  container-type: inline-size;
+  background:
+    linear-gradient(transparent, var(--paper) 60%) bottom / 100% 30px no-repeat local,
+    radial-gradient(farthest-side at bottom, rgb(43 58 48 / 0.3), transparent) bottom / 100% 10px no-repeat;
+}
+
+.story > *, .story-text > * { margin: 0 }
 .story h1 { font-size: 42px; line-height: 1.05 }
 .story .primary { min-height: 46px; font-size: 17px }
 
 .story :is(th, td) { height: auto; padding-block: 3px }
 .story :is(table, tr, th, td) { background: var(--paper) }
 #fates > span { display: block }
+
+@container (max-width: 340px) {
+  .story :is(th, td) { padding-inline: 4px; font-size: 12px }
+}
 
 .instructions {
   display: grid;

@@ -1,4 +1,4 @@
-import test_tabs { BoundingBox, BrowserTab, css, open_tab }
+import test_tabs { BoundingBox, BrowserTab, css, open_tab, wait }
 import ./player { garden, open_ending, open_saved }
 
 with test_tabs
@@ -55,4 +55,16 @@ test "every card opens with its heading and button in view, and nothing cut off 
       expect_card_to_fit(tab)
     }
   }
+}
+
+test "the rest of a card scrolls into view, while its heading and button stay" {
+  set_time_limit(3m)
+  tab = open_ending()
+  tab.resize(568, 300)
+  text = css(".story-text")
+  expect not encloses(tab.bounding_box(text), tab.bounding_box(css("#score")))
+  tab.scroll_by(text, 0, 2000)
+  wait(500ms)
+  expect tab.bounding_box(text).overlaps(tab.bounding_box(css("#score")))
+  expect_card_to_fit(tab)
 }

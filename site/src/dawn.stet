@@ -1,4 +1,5 @@
 // The card that opens each day.
+import ./card { Card }
 import ./game
 import ./rules/season { day_count }
 
@@ -12,15 +13,19 @@ table news(day: Int) -> Str {
 
 pub view DawnCard() {
   live number = game.today.number
+  live heading = if @number == 1 {
+    "Hovering for Two Chicks"
+  } else {
+    "Day {@number} of {day_count}"
+  }
 
-  <section class="story">
-    <h1>
-      if @number == 1 { "Hovering for Two Chicks" } else { "Day {@number} of {day_count}" }
-    </h1>
+  <Card heading={@heading}>
     <p>{news(@number)}</p>
     if @number == 1 { <Instructions/> }
-    <button class="primary" autofocus on.click={game.take_off()}>"Take wing"</button>
-  </section>
+    view footer() {
+      <button class="primary" autofocus on.click={game.take_off()}>"Take wing"</button>
+    }
+  </Card>
 }
 
 pub view Instructions() {

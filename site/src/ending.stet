@@ -1,6 +1,7 @@
 // The card that closes the season.
 import fields
 import extra/data_table { column }
+import ./card { Card }
 import ./game
 import ./rules/brood { Name }
 import ./rules/season { fate_of }
@@ -18,8 +19,7 @@ pub view EndingCard() {
   live brood = game.so_far.brood()
   live fledglings = Name.all.count(name => fate_of(@brood.chick(name)) != :stays)
 
-  <section class="story">
-    <h1>{headline(@fledglings)}</h1>
+  <Card heading={headline(@fledglings)}>
     <p id="fates">
       for name in Name.all {
         chick = @brood.chick(name)
@@ -32,8 +32,10 @@ pub view EndingCard() {
     <p id="score" class="muted">
       "She fed them {game.so_far.fed().with_noun("sip", "sips")}. Your best is {game.best}."
     </p>
-    <button class="primary" on.click={game.start_over()}>"Raise another brood"</button>
-  </section>
+    view footer() {
+      <button class="primary" on.click={game.start_over()}>"Raise another brood"</button>
+    }
+  </Card>
 }
 
 fn row_for(index: Int) -> DayRow {
