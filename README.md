@@ -90,6 +90,8 @@ steps, and that they cover the time, up to dusk, with no gap or overlap.
 - Proved over a season: the totals agree, for each day and in all, counting the 15 sips that she
   starts with. The day that comes next is recorded with its exact totals and dockings, and any other
   is ignored. She wakes with all that's unspent, and each chick keeps its own meals.
+- Proved: the season's account, which the ending shows, sets those 15 and all that she sipped against
+  all that was fed, burned and is still carried, and its two sides are equal.
 - Checked at run time: a saved season is refused as it's loaded if any day's totals don't agree.
 - Only tested: that the page shows these totals, and records and saves each day at dusk.
 

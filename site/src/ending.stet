@@ -1,6 +1,7 @@
 // The card that closes the season.
 import fields
 import extra/data_table { column }
+import ./accounts { Accounts }
 import ./card { Card }
 import ./game
 import ./rules/brood { Name }
@@ -29,6 +30,7 @@ pub view EndingCard() {
       }
     </p>
     <Days/>
+    <Accounts ledger={game.so_far.ledger()} opening="Began with"/>
     <p id="score" class="muted">
       "She fed them {game.so_far.fed().with_noun("sip", "sips")}. Your best is {game.best}."
     </p>

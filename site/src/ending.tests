@@ -1,5 +1,5 @@
 import test_tabs { css }
-import ./player { open_saved, take_wing, text_of, wait_for_dusk }
+import ./player { open_ending, open_saved, take_wing, text_of, wait_for_dusk }
 
 with test_tabs
 
@@ -16,6 +16,8 @@ test "the fifth day ends the season, and its score is kept for the next" {
     == "Pip, at 3.00 g, wobbles into the air. Fig, at 2.99 g, needs a few more days in the nest."
   expect tab.texts(css("tbody tr"))
     == ["1 9 120 50 70", "2 9 145 50 95", "3 9 165 50 115", "4 9 169 50 119", "5 0 0 15 0"]
+  expect text_of(tab, "#sips-in") == "Began with 15 Sipped 599 In all 614"
+  expect text_of(tab, "#sips-out") == "Fed 399 Burned 215 Carried 0 In all 614"
   expect text_of(tab, "#score") == "She fed them 399 sips. Your best is 399."
 
   tab.click("Raise another brood")
@@ -33,4 +35,11 @@ test "a better score from an earlier season stands" {
   expect text_of(tab, "h1") == "An empty nest"
   expect tab.has_text(css("#fates"), "Pip, at 5.00 g, is off like an arrow.")
   expect text_of(tab, "#score") == "She fed them 760 sips. Your best is 900."
+}
+
+test "the ending's account adds up, with what she began with and what she still carries" {
+  set_time_limit(3m)
+  tab = open_ending()
+  expect text_of(tab, "#sips-in") == "Began with 15 Sipped 900 In all 915"
+  expect text_of(tab, "#sips-out") == "Fed 610 Burned 250 Carried 55 In all 915"
 }

@@ -17,7 +17,7 @@
 
 @keyframes appear { from { opacity: 0 } }
 
-figure, dl, dd, p { margin: 0 }
+figure, p { margin: 0 }
 canvas { display: block; width: 100%; border-radius: 8px; outline: 1px solid #dccda4 }
 figcaption { margin-top: 10px; color: var(--faint-ink); font-size: 13px; text-align: center }
 h1 { font-size: 32px }
@@ -27,12 +27,7 @@ small { color: var(--faint-ink) }
 footer, .weights { display: grid; gap: 6px }
 footer .primary { min-height: 44px; font-size: 16px }
 
-.accounts { display: grid; grid-template-columns: 1fr 1fr; gap: 22px }
-dl { display: flex; flex-direction: column; gap: 2px }
-dt { color: inherit; font: inherit }
-dl > div, .weight { display: flex; justify-content: space-between }
-dl > div:last-child { margin-top: auto; border-top: 1px solid; border-bottom: 3px double; font-weight: 700 }
-
+.weight { display: flex; justify-content: space-between }
 .growth { position: relative; height: 10px; margin-bottom: 4px; overflow: hidden; border-radius: 5px; background: rgb(43 58 48 / 0.13) }
 .growth > div { height: 100%; background: var(--leaf) }
 

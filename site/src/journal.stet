@@ -1,6 +1,7 @@
 // The page that ends each day, with her route and the day's accounts.
 import browser
 import icons { Icon }
+import ./accounts { Accounts }
 import ./game
 import ./paint/map
 import ./rules/brood { Name, grams_after, sips_to_fledge, sips_to_thrive }
@@ -58,7 +59,7 @@ pub view Journal() {
       </figure>
       <div class="notes">
         <hgroup><h1>"Dusk, day {game.today.number}"</h1><p id="summary">{@summary}</p></hgroup>
-        <Accounts/>
+        <Accounts ledger={game.today.ledger} opening="At dawn"/>
         <Weights/>
         <footer>
           if game.is_overtaken {
@@ -72,28 +73,6 @@ pub view Journal() {
       </div>
     </article>
   </div>
-}
-
-view Accounts() {
-  live ledger = game.today.ledger
-
-  <div class="accounts">
-    <dl id="sips-in">
-      <Figure name="At dawn" sips={@ledger.at_dawn}/>
-      <Figure name="Sipped" sips={@ledger.sipped}/>
-      <Figure name="In all" sips={@ledger.at_dawn + @ledger.sipped}/>
-    </dl>
-    <dl id="sips-out">
-      <Figure name="Fed" sips={@ledger.fed}/>
-      <Figure name="Burned" sips={@ledger.burned}/>
-      <Figure name="Carried" sips={@ledger.carried}/>
-      <Figure name="In all" sips={@ledger.fed + @ledger.burned + @ledger.carried}/>
-    </dl>
-  </div>
-}
-
-view Figure(name: Str, sips: Int) {
-  <div><dt>"{name} "</dt><dd>"{sips}"</dd></div>
 }
 
 view Weights() {

@@ -1,4 +1,4 @@
-// The mother's account of one day's nectar. It counts whole sips, so nothing is lost to rounding.
+// The mother's account of her nectar since a dawn. It counts whole sips, so nothing is lost to rounding.
 
 pub const crop_size = 60
 
@@ -17,6 +17,12 @@ pub type Ledger {
   claim @at_dawn + @sipped == @carried + @burned + @fed
 
 pub fn Ledger.new(at_dawn: Load) -> Ledger { Ledger { at_dawn, carried: at_dawn } }
+
+pub fn Ledger.of_totals(at_dawn: Load, sipped: Sips, burned: Sips, fed: Sips, carried: Load) -> Ledger {
+  proved require at_dawn + sipped == carried + burned + fed
+
+  Ledger { at_dawn, carried, sipped, burned, fed }
+}
 
 pub fn Ledger.is_full(self) -> Bool { @carried == crop_size }
 

@@ -2,7 +2,7 @@
 import json { Json }
 import ./brood { Brood, Chick, sips_to_fledge, sips_to_thrive }
 import ./day { Day }
-import ./ledger { Load }
+import ./ledger { Ledger, Load }
 
 pub const day_count = 5
 
@@ -42,6 +42,17 @@ pub fn Season.brood(self) -> Brood {
 }
 
 pub fn Season.fed(self) -> Int { @entries.sum(entry => entry.fed()) }
+
+// The account of all the days so far, from the first dawn.
+pub fn Season.ledger(self) -> Ledger {
+  claim result.at_dawn == first_breakfast and result.carried == left_over(@entries)
+  claim result.sipped == @entries.sum(entry => Int(entry.sipped))
+  claim result.burned == @entries.sum(entry => Int(entry.burned))
+
+  sipped = @entries.sum(entry => Int(entry.sipped))
+  burned = @entries.sum(entry => Int(entry.burned))
+  Ledger.of_totals(first_breakfast, sipped, burned, @fed(), left_over(@entries))
+}
 
 pub fn Season.next_morning(self) -> Day {
   // She wakes with all that's unspent, and each chick keeps its own meals.
