@@ -52,6 +52,7 @@ dialog h2 { font: 700 24px var(--font-heading) }
   grid-auto-rows: max-content;
   gap: inherit;
   overflow-y: auto;
+  scrollbar-width: thin;
   container-type: inline-size;
   background:
     linear-gradient(transparent, var(--paper) 60%) bottom / 100% 30px no-repeat local,
@@ -63,7 +64,7 @@ dialog h2 { font: 700 24px var(--font-heading) }
 .story .primary { min-height: 46px; font-size: 17px }
 
 .story :is(th, td) { height: auto; padding-block: 3px }
-.story :is(table, tr, th, td) { background: var(--paper) }
+.story :is(table, tr, th, td) { background: none }
 #fates > span { display: block }
 
 @container (max-width: 340px) {
