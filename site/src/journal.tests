@@ -48,3 +48,15 @@ test "a day of one docking and one meal is drawn and added up" {
   tab.reload()
   expect text_of(tab, "h1") == "Day 2 of 5"
 }
+
+test "dusk opens with its heading and its button in view on the smallest screens" {
+  set_time_limit(5m)
+  (width, height) = each((568, 300), (300, 568))
+  tab = first_flight()
+  tab.resize(width, height)
+  tab.set_frame_rate(4)
+  wait(80s)
+  for box in [tab.bounding_box(css("h1")), tab.bounding_box("Sleep until dawn")] {
+    expect 0.0 <= box.y <= F64(height) - box.height
+  }
+}

@@ -1,4 +1,5 @@
-// The mother's account of her nectar since a dawn. It counts whole sips, so nothing is lost to rounding.
+// The mother's account of her nectar since a dawn. It counts whole sips, so nothing is lost to
+// rounding.
 
 pub const crop_size = 60
 
@@ -18,7 +19,13 @@ pub type Ledger {
 
 pub fn Ledger.new(at_dawn: Load) -> Ledger { Ledger { at_dawn, carried: at_dawn } }
 
-pub fn Ledger.of_totals(at_dawn: Load, sipped: Sips, burned: Sips, fed: Sips, carried: Load) -> Ledger {
+pub fn Ledger.of_totals(
+  at_dawn: Load,
+  sipped: Sips,
+  burned: Sips,
+  fed: Sips,
+  carried: Load,
+) -> Ledger {
   proved require at_dawn + sipped == carried + burned + fed
 
   Ledger { at_dawn, carried, sipped, burned, fed }
