@@ -42,7 +42,8 @@ clear of the gauges, buttons, advice, card and other arrows. The pause dialog li
 On a screen too small to have such a spot, the arrow is left out.
 
 On any screen from 568 by 300 up, held either way, each dawn card and the ending open with their
-heading and their button wholly in view. What's between may scroll down, but never sideways.
+heading and their button wholly in view. What's between may scroll down, but never sideways. Dusk's
+page opens with those two in view as well.
 
 ## The numbers
 

@@ -27,6 +27,9 @@ small { color: var(--faint-ink) }
 footer, .weights { display: grid; gap: 6px }
 footer .primary { min-height: 44px; font-size: 16px }
 
+/* The buttons stay in view, or focusing one would scroll the heading away. */
+footer { position: sticky; bottom: -2vmin; background: var(--paper) }
+
 .weight { display: flex; justify-content: space-between }
 .growth { position: relative; height: 10px; margin-bottom: 4px; overflow: hidden; border-radius: 5px; background: rgb(43 58 48 / 0.13) }
 .growth > div { height: 100%; background: var(--leaf) }
@@ -42,4 +45,10 @@ footer .primary { min-height: 44px; font-size: 16px }
   .journal { gap: 12px; width: 100%; padding: 14px; font-size: 13px }
   .notes { gap: 10px }
   h1 { font-size: 24px }
+}
+
+@media (max-height: 360px) {
+  .journal { padding-block: 8px }
+  .notes { gap: 5px }
+  .weights { gap: 2px }
 }
