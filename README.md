@@ -12,13 +12,6 @@ It's written in Stet, whose pages are experimental. It has only been tried in Ch
     stet test --thorough --scripts    # runs the tests, which need Chromium
     stet release                      # writes the site to site/dist
 
-## Questions for the owner
-
-- **Should hovering with an empty crop cost anything?** She's slow, but she burns nothing, so that
-  she can always reach a flower. The alternative is a way to lose the day.
-- **Should more survive a reload?** Only each finished day's totals are saved. A reload loses the
-  day in progress, and at dusk it loses the route, unless its picture has been saved.
-
 ## How to play
 
 - **Steer the tip of her bill.** Point with the mouse. Or use the arrow keys or WASD, where a tap
@@ -27,13 +20,15 @@ It's written in Stet, whose pages are experimental. It has only been tried in Ch
   head, but a tip that strays toward a wall levers her bill out of line. A truer line drinks faster.
 - **Hover by an open beak** to feed it. The nest widens, sags, tilts and bobs as the chicks grow.
 - **Plan a route.** The five kinds of flower refill at their own rates. She holds 60 sips, and burns
-  one every 1.2 seconds, or half as many while darting. With none left she's slow, but still flies.
+  one every 1.2 seconds, or half as many while darting. Hovering with an empty crop costs only
+  speed, so a day can't be lost.
 - **Come home often.** A chick wakes with room for 30 sips and never has room for more than 40.
   It fledges if it has had 200 (3 g) by the end, and flies strongly with 400 (5 g).
 
 A day lasts 80 seconds. The season is saved in the browser at each dusk, so a reload goes back to
-the last dawn. With two tabs, the first to save a day wins, and the other takes up that season at
-dawn. If the device asks for reduced motion, the camera doesn't zoom.
+the last dawn. Neither a day in progress nor a route is saved. With two tabs, the first to save a day
+wins, and the other takes up that season at dawn. If the device asks for reduced motion, the camera
+doesn't zoom.
 
 Except in a close-up and at dusk, the nest and each flower that's at least half full get an **arrow**
 if they're off any edge of the screen. That goes by the middle of the nest's rim, and by where a
@@ -75,14 +70,15 @@ have their own copy of these numbers, so retuning one means changing it there to
 A day is played in steps of up to 8 ms. It's proved that advancing a day does nothing but take such
 steps, and that they cover the time, up to dusk, with no gap or overlap.
 
-**Nectar flows only while the bill is inside the flower's tube and lined up with it.**
+**Nectar flows only while all of the bill that's past the mouth is inside the tube, and lined up.**
 - Proved: in any step, a flower loses nectar, and she gains it, only if her bill passes that tube's
   tests for "inside" and "lined up". It then does give a sip when one is due, if she's docked in it,
   her tongue reaches nectar and her crop has room. A flower gains nectar only when a refill is due,
   and never past full.
 - Only tested: the geometry of those two tests and of her tongue, for each kind of flower, against a
   slow walk along its curve; docking, so that a bill which comes through the side gets nothing until
-  its tip is back within 4 of the mouth; and that every flower can be drained.
+  its tip is back within 4 of the mouth; that the advised nudges bring a shaft back in; and that
+  every flower can be drained in the last day's wind, with the pointer or with the keys alone.
 
 **Every sip is carried, burned or fed, and the totals agree exactly.**
 - Proved: what she had at dawn plus what she has sipped equals what's carried, burned and fed. A sip
@@ -125,9 +121,9 @@ function that's added to rules/day.stet would be held just to the totals.
 
 Flight, the wind, sway, the nest, the camera, the advice, the controls, the cards and pausing are only
 tested. The tests leave room to tune the feel, such as a stem's stiffness or how fast she turns.
-They read a few pixels of the garden and of the route, and the rest of the drawing was judged by
-eye. The sound runs in the tests, but nobody has listened to it. The fledging weights were set by a
-simulated player.
+They find the arrows among the canvas's pixels, and read a few more of the garden and of the route.
+The rest of the drawing was judged by eye. The sound runs in the tests, but nobody has listened to
+it. The fledging weights were set by a simulated player.
 
 ## The code
 
