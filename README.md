@@ -3,7 +3,8 @@
 A game on a 2D canvas. You're a hummingbird with two chicks, Pip and Fig, and five short days to get
 them flying. Ease your bill round the curve of each swaying flower while your own downdraft pushes
 it away, and bring the nectar home before hovering burns it. Each day ends with your route inked
-among the flowers, which you can save as a picture.
+among the flowers, which you can save as a picture. Three dry years follow the first, and in those
+the pollen that she carries makes her route matter.
 
 It's written in Stet, whose pages are experimental. It has only been tried in Chromium.
 
@@ -26,19 +27,40 @@ It's written in Stet, whose pages are experimental. It has only been tried in Ch
   It fledges if it has had 200 (3 g) by the end, and flies strongly with 400 (5 g).
 
 A day lasts 80 seconds. The season is saved in the browser at each dusk, so a reload goes back to
-the last dawn. Neither a day in progress nor a route is saved. With two tabs, the first to save a day
-wins, and the other takes up that season at dawn. If the device asks for reduced motion, the camera
-doesn't zoom.
+the last dawn, with the same year and the same nectar in each flower. Neither a day in progress nor a
+route is saved. With two tabs, the first to save a day wins, and the other takes up that season and
+its year at dawn. If the device asks for reduced motion, the camera doesn't zoom.
 
 Except in a close-up and at dusk, the nest and each flower that's at least half full get an **arrow**
 if they're off any edge of the screen. That goes by the middle of the nest's rim, and by where a
 flower's mouth is in still air. Each arrow points to what it stands for, from the nearest spot that's
 clear of the gauges, buttons, advice, card and other arrows. The pause dialog lies over all of those.
-On a screen too small to have such a spot, the arrow is left out.
+On a screen too small to have such a spot, the arrow is left out. In a dry year every open flower
+gets one, however empty, with its mark and how full it is.
 
 On any screen from 568 by 300 up, held either way, each dawn card and the ending open with their
 heading and their button wholly in view. What's between may scroll down, but never sideways. Dusk's
-page opens with those two in view as well.
+page opens with those two in view as well. The cards and the map name the year. The map's title is
+clear of any route, and the map can be enlarged to read its numbers.
+
+## The four years
+
+- **Finishing a year with both chicks fledged opens the next,** up to year 4. An open year never
+  closes, and no year's best or mark is lost, whatever is restarted in whichever tab.
+- **Day 1's card chooses among the open years.** It shows each one's best, and marks those in which
+  both chicks have flown strongly. "Raise another brood" leads there, with the next year chosen if
+  both fledged and there is one, and otherwise the same year. Starting over keeps the year.
+- **Year 1 has no pollen,** and its flowers are full every dawn. A season or best that was saved
+  before there were years is year 1's.
+- **Years 2, 3 and 4 are dry.** Each looks more parched, and has its own layout of the twelve flowers.
+  A sip takes 3, 4 and 6 times as long to refill, or half of that in a pollinated flower, until dusk.
+- **A flower is full on the day that it opens.** On a dry year's later dawns, it's full if it was
+  pollinated the day before, and otherwise a quarter full, rounded down. It begins unpollinated.
+- **She wakes clean, and only a sip moves pollen.** Each dusts her with that flower's, in place of
+  what she had. It pollinates its flower if she was carrying pollen from another of the same kind.
+- Pollen shows on her head, and the gauges name its kind. Flowers that she could pollinate have one
+  mark, and pollinated ones another. Dusk's map marks the pollinated ones, and its page counts them,
+  as does the next dawn's card.
 
 ## The numbers
 
