@@ -8,6 +8,7 @@ import ./species { supply_of }
 import ./step { Step, steps }
 import ./tube { Bill }
 import ./world { World }
+import ./year { Year }
 
 pub const length_ms = 80_000
 
@@ -44,11 +45,12 @@ pub type Day {
   claim every method except [advance, take_step, feed] {
     eaten(old @brood.pip, @brood.pip) == 0 and eaten(old @brood.fig, @brood.fig) == 0
   }
+  claim every method { @world.year == old @world.year }
 
-pub fn Day.new(number: Int, carried: Load, brood: Brood) -> Day {
+pub fn Day.new(number: Int, carried: Load, brood: Brood, year: Year = 1) -> Day {
   require brood.pip.fed_today == 0 and brood.fig.fed_today == 0
 
-  Day { number, world: World(number, brood), ledger: Ledger(carried), brood }
+  Day { number, world: World(number, brood, year: year), ledger: Ledger(carried), brood }
 }
 
 pub fn Day.is_over(self) -> Bool { @elapsed_ms >= length_ms }
@@ -118,10 +120,10 @@ fn Day.refill(edit self, step: Step) {
   claim @world.flowers.size == old @world.flowers.size and @ledger == old @ledger
   claim every i, flower in old @world.flowers { @world.flowers[i].nectar >= flower.nectar }
   claim every i, flower in old @world.flowers {
-    identical(@world.flowers[i], refilled(flower, step))
+    identical(@world.flowers[i], refilled(flower, @world.year, step))
   }
 
-  for edit flower in @world.flowers { flower.refill(step) }
+  for edit flower in @world.flowers { flower.refill(@world.year, step) }
 }
 
 fn Day.sip(edit self, step: Step) {
@@ -216,14 +218,15 @@ spec fn one_if(condition: Bool) -> Int {
 spec fn gives_when_due(before: Day, after: Day, index: Int, step: Step) -> Bool {
   earlier = before.world.flowers.get(index) else return false
   flower = after.world.flowers.get(index) else return false
-  offered = refilled(Flower { ..earlier, stem: flower.stem }, step)
+  offered = refilled(Flower { ..earlier, stem: flower.stem }, before.world.year, step)
   is_ready = after.world.docked == index and before.ledger.carried < crop_size
   has_given(offered, flower, one_if(is_ready and earns_sip(offered, after.world.bird.bill(), step)))
 }
 
-spec fn refilled(flower: Flower, step: Step) -> Flower {
+spec fn refilled(flower: Flower, year: Year, step: Step) -> Flower {
   supply = supply_of(flower.species)
-  if flower.nectar >= supply.capacity or not step.has_beat(supply.refill_ms) { return flower }
+  period = supply.refill_ms * [1, 3, 4, 6][year - 1]
+  if flower.nectar >= supply.capacity or not step.has_beat(period) { return flower }
   Flower { ..flower, nectar: flower.nectar + 1 }
 }
 

@@ -5,6 +5,7 @@ import ./plane { Point, origin, point }
 import ./species { Species, supply_of }
 import ./step { Step }
 import ./tube { Bill, Tube }
+import ./year { Year, drought_in }
 
 const stem_stiffness = 9.0
 const stem_damping = 2.6
@@ -68,9 +69,10 @@ pub fn Flower.flows_to(self, bill: Bill) -> Bool {
   tube.holds(bill) and tube.is_lined_up(bill) and @nectar > 0 and @is_within_tongue(bill)
 }
 
-pub fn Flower.refill(edit self, step: Step) {
+pub fn Flower.refill(edit self, year: Year, step: Step) {
   supply = supply_of(@species)
-  if @nectar < supply.capacity and step.has_beat(supply.refill_ms) { @nectar += 1 }
+  period = supply.refill_ms * drought_in(year)
+  if @nectar < supply.capacity and step.has_beat(period) { @nectar += 1 }
 }
 
 // `air` is how far it would hold an ordinary blossom from home if it blew steadily.

@@ -139,15 +139,23 @@ test "the last sip is at the end of the curve" (species: Species) {
   expect not flower.flows_to(bill_in(flower, species.length - 10.0))
 }
 
-fn refilled_in(species: Species, ms: Int) -> Int {
+fn refilled_in(species: Species, ms: Int, year: Year = 1) -> Int {
   var flower = Flower { ..Flower(species, origin, :right), nectar: 0 }
-  for step in steps(0, ms) { flower.refill(step) }
+  for step in steps(0, ms) { flower.refill(year, step) }
   flower.nectar
 }
 
 test "each kind refills at its own rate, until it's full" {
   expect Species.all.map(species => refilled_in(species, 10_000)) == [5, 10, 6, 4, 3]
   expect Species.all.map(species => refilled_in(species, 120_000)) == [16, 12, 22, 28, 38]
+}
+
+test "a sip takes 3, 4 and 6 times as long in the dry years" {
+  (year, times) = each((2, 3), (3, 4), (4, 6))
+  for i, ms in [2000, 1000, 1500, 2500, 3000] {
+    expect refilled_in(Species.all[i], ms * times - 1, year: year) == 0
+    expect refilled_in(Species.all[i], ms * times, year: year) == 1
+  }
 }
 
 test "a blossom leans with the air, and springs back" {

@@ -8,11 +8,13 @@ import ./nest { Nest }
 import ./plane { distance, point }
 import ./route { Site }
 import ./step { Step }
+import ./year { Year }
 
 // She turns to face a flower or the nest from this far away.
 const notice_distance = 130.0
 
 pub data World {
+  year: Year,
   bird: Bird,
   flowers: List<Flower>,
   nest: Nest,
@@ -21,8 +23,9 @@ pub data World {
   docked: Int? = none,
 }
 
-pub fn World.new(day: Int, brood: Brood) -> World {
+pub fn World.new(day: Int, brood: Brood, year: Year = 1) -> World {
   World {
+    year,
     bird: Bird { tip: garden.nest_site + point(46, -170) },
     flowers: garden.open_on(day),
     nest: Nest(brood),
