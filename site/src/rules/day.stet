@@ -41,6 +41,7 @@ pub type Day {
     @ledger.sipped == old @ledger.sipped
       and @ledger.carried <= old @ledger.carried
       and loses_no_nectar(old @world.flowers, @world.flowers)
+      and moves_no_pollen(old @world, @world)
   }
   claim every method except [advance, take_step, feed] {
     eaten(old @brood.pip, @brood.pip) == 0 and eaten(old @brood.fig, @brood.fig) == 0
@@ -96,6 +97,12 @@ fn Day.take_step(edit self, step: Step, steering: Steering) {
   claim feeds_the_chosen(old self, self, step)
   claim hunger_follows_meals(old @brood.pip, @brood.pip, step)
   claim hunger_follows_meals(old @brood.fig, @brood.fig, step)
+
+  // Pollen goes with each sip of a dry year, and nothing else moves it.
+  claim every i in 0..@world.flowers.size { pollen_follows_sip(old @world, @world, i) }
+  claim if @world.year == 1 or @ledger.sipped == old @ledger.sipped {
+    moves_no_pollen(old @world, @world)
+  }
 
   @elapsed_ms = step.end_ms
   @world.move(steering, @ledger.is_empty(), @brood, step)
@@ -158,6 +165,7 @@ fn Day.sip(edit self, step: Step) {
   flower.nectar -= 1
   flower.given += 1
   @ledger.sip()
+  @world.trade_pollen(index)
   @route.note_sip(:flower(index), step.end_ms)
 }
 
@@ -225,7 +233,8 @@ spec fn gives_when_due(before: Day, after: Day, index: Int, step: Step) -> Bool 
 
 spec fn refilled(flower: Flower, year: Year, step: Step) -> Flower {
   supply = supply_of(flower.species)
-  period = supply.refill_ms * [1, 3, 4, 6][year - 1]
+  slowed = supply.refill_ms * [1, 3, 4, 6][year - 1]
+  period = if flower.is_pollinated { slowed / 2 } else { slowed }
   if flower.nectar >= supply.capacity or not step.has_beat(period) { return flower }
   Flower { ..flower, nectar: flower.nectar + 1 }
 }
@@ -240,9 +249,29 @@ spec fn earns_sip(flower: Flower, bill: Bill, step: Step) -> Bool {
 }
 
 spec fn has_given(before: Flower, after: Flower, sips: Int) -> Bool {
-  after.nectar == before.nectar - sips
-    and after.given == before.given + sips
-    and identical(after, Flower { ..before, nectar: after.nectar, given: after.given })
+  (nectar, given, is_pollinated) = (after.nectar, after.given, after.is_pollinated)
+  nectar == before.nectar - sips
+    and given == before.given + sips
+    and identical(after, Flower { ..before, nectar, given, is_pollinated })
+}
+
+// A flower is pollinated just when she sips from it with pollen from another of its kind, and stays
+// so. She leaves with its pollen.
+spec fn pollen_follows_sip(before: World, after: World, index: Int) -> Bool {
+  earlier = before.flowers.get(index) else return false
+  flower = after.flowers.get(index) else return false
+  is_dry_sip = before.year >= 2 and flower.given > earlier.given
+  is_match = before.pollen is some(source)
+    and source != index
+    and before.flowers.get(source)?.species == flower.species
+  flower.is_pollinated == (earlier.is_pollinated or (is_dry_sip and is_match))
+    and (not is_dry_sip or after.pollen == index)
+}
+
+spec fn moves_no_pollen(before: World, after: World) -> Bool {
+  after.pollen == before.pollen and every i, flower in before.flowers {
+    after.flowers.get(i)?.is_pollinated == flower.is_pollinated
+  }
 }
 
 // She burns a sip on the beat that her speed sets, if she has one left after sipping and feeding.

@@ -3,7 +3,7 @@ import ./bird { Bird }
 import ./brood { Chick }
 import ./docking
 import ./flower { Stem }
-import ./pilot
+import ./pilot { sage_a, sage_b, sage_c, trumpet }
 import ./plane { direction, origin, point }
 
 const hatchlings = Brood { pip: Chick {}, fig: Chick {} }
@@ -263,4 +263,80 @@ test "pointing from a flower's mouth to its base eases her in, and doesn't dart 
   day.advance(3000, :toward(day.world.flowers[0].tube().point_at(-15)))
   day.advance(1000, :toward(day.world.flowers[0].tube().point_at(60)))
   expect day.world.docked == 0 and day.ledger.sipped > 0
+}
+
+test "pollen lasts through a meal, and a sip of another kind replaces it" {
+  var day = Day(1, 15, hatchlings, year: each(2..=4))
+  pilot.tour_the_sages(edit day)
+  expect day.route.stops.map(stop => stop.site)
+    == [:flower(sage_a), :flower(sage_b), :nest, :flower(sage_c), :flower(trumpet), :flower(sage_a)]
+  expect day.world.pollinated() == [sage_b, sage_c] and day.world.pollen == sage_a
+  for index in 0..6 { expect not day.world.can_pollinate(index) }
+}
+
+test "year 1 has no pollen" {
+  var day = Day(1, 15, hatchlings)
+  pilot.tour_the_sages(edit day)
+  expect day.route.dockings().size == 5
+  expect day.world.pollinated() == [] and day.world.pollen is none
+}
+
+// Puts her 30 deep in a flower, with her bill tilted this far from its line, as a sip falls due.
+fn dip(edit day: Day, index: Int, tilt: F64 = 0.0) {
+  flower = day.world.flowers[index]
+  tip = flower.tube().point_at(30)
+  pitch = docking.focus_on(flower, tip, true).pitch + tilt
+  day.world.bird = Bird { tip, facing: flower.entry, turn: flower.entry.sign, pitch }
+  day.world.docked = index
+  day.take_step(sipping_step, :hover)
+}
+
+test "a flower's own pollen does nothing for it, and a docking with no sip moves none" {
+  var day = Day(1, 58, hatchlings, year: each(2..=4))
+  dip(edit day, sage_a)
+  dip(edit day, trumpet, tilt: 0.4)
+  expect day.world.docked == trumpet and day.world.pollen == sage_a
+  dip(edit day, sage_a)
+  expect day.ledger.sipped == 2 and day.world.pollinated() == []
+
+  dip(edit day, trumpet, tilt: 0.4)
+  dip(edit day, sage_b)
+  expect day.ledger.is_full() and day.world.docked == sage_b
+  expect day.world.pollinated() == [] and day.world.pollen == sage_a
+
+  day.burn(Step { start_ms: 2399, end_ms: 2400 })
+  dip(edit day, sage_b)
+  expect day.world.pollinated() == [sage_b] and day.world.pollen == sage_b
+}
+
+test "any run of sips pollinates, and marks, what a plain list says" (visits: [u8; 40]) {
+  kinds = "TTTSSSFFCCHH"
+  var day = Day(5, 0, hatchlings, year: each(2..=4))
+  var pollinated = List<Int>()
+  var last: Int? = none
+  for visit in visits {
+    index = Int(visit % 12)
+    if last is some(from) and from != index and kinds[from] == kinds[index] {
+      pollinated.push(index)
+    }
+
+    last = index
+
+    day.world.flowers[index].nectar = supply_of(day.world.flowers[index].species).capacity
+    dip(edit day, index)
+    for i, flower in day.world.flowers {
+      expect flower.is_pollinated == pollinated.has(i)
+      expect day.world.can_pollinate(i)
+        == (i != index and kinds[i] == kinds[index] and not pollinated.has(i))
+    }
+  }
+}
+
+test "a sage that she has pollinated refills twice as fast as one that she hasn't" {
+  var day = Day(1, 15, hatchlings, year: 2)
+  for index in [sage_a, sage_b] { pilot.drain(edit day, index) }
+  pilot.go_home(edit day)
+  for index in [sage_a, sage_b] { day.world.flowers[index].nectar = 0 }
+  day.advance(12_000, :hover)
+  expect [sage_a, sage_b].map(index => day.world.flowers[index].nectar) == [4, 8]
 }

@@ -35,6 +35,7 @@ pub data Flower {
   entry: Side,
   nectar: Sips,
   given: Sips = 0,
+  is_pollinated: Bool = false,
   stem: Stem = Stem {},
 }
 
@@ -71,7 +72,7 @@ pub fn Flower.flows_to(self, bill: Bill) -> Bool {
 
 pub fn Flower.refill(edit self, year: Year, step: Step) {
   supply = supply_of(@species)
-  period = supply.refill_ms * drought_in(year)
+  period = supply.refill_ms * drought_in(year) / (if @is_pollinated { 2 } else { 1 })
   if @nectar < supply.capacity and step.has_beat(period) { @nectar += 1 }
 }
 

@@ -139,8 +139,8 @@ test "the last sip is at the end of the curve" (species: Species) {
   expect not flower.flows_to(bill_in(flower, species.length - 10.0))
 }
 
-fn refilled_in(species: Species, ms: Int, year: Year = 1) -> Int {
-  var flower = Flower { ..Flower(species, origin, :right), nectar: 0 }
+fn refilled_in(species: Species, ms: Int, year: Year = 1, is_pollinated: Bool = false) -> Int {
+  var flower = Flower { ..Flower(species, origin, :right), nectar: 0, is_pollinated }
   for step in steps(0, ms) { flower.refill(year, step) }
   flower.nectar
 }
@@ -156,6 +156,16 @@ test "a sip takes 3, 4 and 6 times as long in the dry years" {
     expect refilled_in(Species.all[i], ms * times - 1, year: year) == 0
     expect refilled_in(Species.all[i], ms * times, year: year) == 1
   }
+}
+
+test "a pollinated flower refills in half the time" {
+  (species, ms, year, sips) = each(
+    (Species.sage, 12_000, 2, 4),
+    (Species.sage, 12_000, 3, 3),
+    (Species.heliconia, 36_000, 4, 2),
+  )
+  expect refilled_in(species, ms, year: year) == sips
+  expect refilled_in(species, ms, year: year, is_pollinated: true) == 2 * sips
 }
 
 test "a blossom leans with the air, and springs back" {

@@ -44,6 +44,19 @@ pub fn go_home(edit day: Day) {
   }
 }
 
+// The first trumpet, and the three sages.
+pub const trumpet = 0
+pub const sage_a = 3
+pub const sage_b = 4
+pub const sage_c = 5
+
+// In a dry year, this pollinates sages B and C.
+pub fn tour_the_sages(edit day: Day) {
+  for index in [sage_a, sage_b] { drain(edit day, index) }
+  go_home(edit day)
+  for index in [sage_c, trumpet, sage_a] { drain(edit day, index) }
+}
+
 fn best_flower(day: Day) -> Int {
   tip = day.world.bird.tip
   worth =

@@ -8,7 +8,7 @@ import ./nest { Nest }
 import ./plane { distance, point }
 import ./route { Site }
 import ./step { Step }
-import ./year { Year }
+import ./year { Year, is_dry }
 
 // She turns to face a flower or the nest from this far away.
 const notice_distance = 130.0
@@ -21,6 +21,8 @@ pub data World {
   wind: F64,
   // The flower that she has entered by its mouth.
   docked: Int? = none,
+  // The flower whose pollen she carries.
+  pollen: Int? = none,
 }
 
 pub fn World.new(day: Int, brood: Brood, year: Year = 1) -> World {
@@ -53,6 +55,32 @@ pub fn World.focus(self, brood: Brood) -> Focus? {
     :flower(index) => docking.focus_on(@flowers[index], @bird.tip, @docked == index)
     :nest => @nest.focus(brood, @bird)
   }
+}
+
+// Whether a sip from this flower would pollinate it, where nothing has yet.
+pub fn World.can_pollinate(self, index: Int) -> Bool {
+  source = @pollen else return false
+  flower = @flowers[index]
+  source != index and @flowers[source].species == flower.species and not flower.is_pollinated
+}
+
+// She has taken a sip from this flower.
+pub fn World.trade_pollen(edit self, index: Int) {
+  if not is_dry(@year) { return }
+  if @can_pollinate(index) { @flowers[index].is_pollinated = true }
+  @pollen = index
+}
+
+pub fn World.pollinated(self) -> List<Int> {
+  claim every i, flower in @flowers { result.has(i) == flower.is_pollinated }
+  claim result.size == @flowers.count(flower => flower.is_pollinated)
+
+  var indexes = List<Int>()
+  for index, flower in @flowers {
+    if flower.is_pollinated { indexes.push(index) }
+  }
+
+  indexes
 }
 
 pub fn World.move(edit self, steering: Steering, is_tired: Bool, brood: Brood, step: Step) {
