@@ -48,10 +48,17 @@ pub type Day {
   }
   claim every method { @world.year == old @world.year }
 
-pub fn Day.new(number: Int, carried: Load, brood: Brood, year: Year = 1) -> Day {
+pub fn Day.new(
+  number: Int,
+  carried: Load,
+  brood: Brood,
+  year: Year = 1,
+  pollinated_yesterday: [Int] = [],
+) -> Day {
   require brood.pip.fed_today == 0 and brood.fig.fed_today == 0
 
-  Day { number, world: World(number, brood, year: year), ledger: Ledger(carried), brood }
+  world = World(number, brood, year: year, pollinated_yesterday: pollinated_yesterday)
+  Day { number, world, ledger: Ledger(carried), brood }
 }
 
 pub fn Day.is_over(self) -> Bool { @elapsed_ms >= length_ms }

@@ -2,26 +2,40 @@
 import json { Json }
 import ./brood { Brood, Chick, sips_to_fledge, sips_to_thrive }
 import ./day { Day }
+import ./flower { Flower }
 import ./ledger { Ledger, Load }
+import ./species { supply_of }
+import ./year { Year }
 
 pub const day_count = 5
 
 // What she's carrying on the first morning.
 pub const first_breakfast = 15
 
-// What's remembered of a day. `pip` and `fig` are the sips that each was fed.
-pub data Entry { dockings: u16, sipped: u16, burned: u16, pip: u16, fig: u16, carried: Load }
+// What's remembered of a day. `pip` and `fig` are the sips that each was fed, and `pollinated` has
+// the positions of the flowers that were.
+pub data Entry {
+  dockings: u16,
+  sipped: u16,
+  burned: u16,
+  pip: u16,
+  fig: u16,
+  carried: Load,
+  pollinated: List<Int> = [],
+}
+
 Entry is Json
 
 pub fn Entry.fed(self) -> Int { Int(@pip) + @fig }
 
-pub type Season { pub readonly entries: List<Entry> }
+// A season that was saved before there were years is year 1's.
+pub type Season { pub readonly entries: List<Entry>, pub readonly year: Year = 1 }
   claim @entries.size <= day_count
   // The totals agree over the whole season, so nothing is lost or gained overnight.
   claim first_breakfast + @entries.sum(gain) == left_over(@entries)
   // They agree for each day too. A saved season that breaks any of these isn't loaded.
   claim every i, entry in @entries { left_over(@entries[..i]) + gain(entry) == entry.carried }
-  // A day that has been recorded is never changed or lost.
+  // A day that has been recorded is never changed, lost or moved to another year.
   claim every method { keeps_days(old self, self) }
 
 pub Season is Json
@@ -30,7 +44,7 @@ fn gain(entry: Entry) -> Int { Int(entry.sipped) - entry.burned - entry.pip - en
 
 fn left_over(entries: [Entry]) -> Load { entries.last()?.carried else first_breakfast }
 
-pub fn Season.new() -> Season { Season { entries: [] } }
+pub fn Season.new(year: Year = 1) -> Season { Season { entries: [], year } }
 
 pub fn Season.is_over(self) -> Bool { @entries.size == day_count }
 
@@ -42,6 +56,8 @@ pub fn Season.brood(self) -> Brood {
 }
 
 pub fn Season.fed(self) -> Int { @entries.sum(entry => entry.fed()) }
+
+pub fn Season.pollinated_yesterday(self) -> List<Int> { @entries.last()?.pollinated else [] }
 
 // The account of all the days so far, from the first dawn.
 pub fn Season.ledger(self) -> Ledger {
@@ -61,21 +77,46 @@ pub fn Season.next_morning(self) -> Day {
   claim result.brood.pip.fed_before == @entries.sum(entry => Int(entry.pip))
   claim result.brood.fig.fed_before == @entries.sum(entry => Int(entry.fig))
 
-  Day(@entries.size + 1, left_over(@entries), @brood())
+  // She wakes clean, among unpollinated flowers that hold just what yesterday earned them.
+  claim result.world.year == @year and result.world.pollen is none
+  claim every i, flower in result.world.flowers {
+    not flower.is_pollinated and flower.nectar == nectar_at_dawn(self, i, flower)
+  }
+
+  Day(
+    @entries.size + 1,
+    left_over(@entries),
+    @brood(),
+    year: @year,
+    pollinated_yesterday: @pollinated_yesterday(),
+  )
+}
+
+spec fn nectar_at_dawn(season: Season, index: Int, flower: Flower) -> Int {
+  supply = supply_of(flower.species)
+  if season.year == 1 or supply.opens_on_day == season.entries.size + 1 { return supply.capacity }
+  was_pollinated = season.entries.last() is some(yesterday) and yesterday.pollinated.has(index)
+  if was_pollinated { supply.capacity } else { supply.capacity / 4 }
 }
 
 fn Season.is_due(self, day: Day) -> Bool {
-  not @is_over() and day.number == @entries.size + 1 and day.ledger.at_dawn == left_over(@entries)
+  not @is_over()
+    and day.world.year == @year
+    and day.number == @entries.size + 1
+    and day.ledger.at_dawn == left_over(@entries)
 }
 
-// A day that doesn't follow on from the last is ignored, so none is counted twice.
+// A day that doesn't follow on from the last is ignored, so none is counted twice or in another
+// year.
 pub fn Season.record(edit self, day: Day) {
   claim @fed() == old @fed() + (if old @is_due(day) { day.ledger.fed } else { 0 })
 
   // This doesn't call is_due, so that a slip there can't lose a day or count one twice.
   spec follows_on = day.number == old @entries.size + 1
     and day.number <= day_count
+    and day.world.year == old @year
     and day.ledger.at_dawn == first_breakfast + old @entries.sum(gain)
+  claim @year == old @year
   claim if not follows_on { identical(self, old self) }
   claim if follows_on {
     @entries.last() is some(entry)
@@ -91,6 +132,7 @@ pub fn Season.record(edit self, day: Day) {
     pip: u16(day.brood.pip.fed_today),
     fig: u16(day.brood.fig.fed_today),
     carried: day.ledger.carried,
+    pollinated: day.world.pollinated(),
   })
 }
 
@@ -101,19 +143,25 @@ spec fn is_record_of(entry: Entry, day: Day) -> Bool {
     and entry.carried == day.ledger.carried
     and entry.pip == day.brood.pip.fed_today
     and entry.fig == day.brood.fig.fed_today
+    and entry.pollinated.size == day.world.flowers.count(flower => flower.is_pollinated)
+    and every i, flower in day.world.flowers { entry.pollinated.has(i) == flower.is_pollinated }
 }
 
-pub fn Season.goes_on_from(self, earlier: Season) -> Bool { @entries.starts_with(earlier.entries) }
+// A season isn't tied to its year until it has a day.
+pub fn Season.goes_on_from(self, earlier: Season) -> Bool {
+  earlier.entries.is_empty() or (@year == earlier.year and @entries.starts_with(earlier.entries))
+}
 
 // Adds the other's later days, if it's the same season further on.
 pub fn Season.catch_up(edit self, other: Season) {
   claim @entries == if keeps_days(old self, other) { other.entries } else { old @entries }
+  claim @year == if keeps_days(old self, other) { other.year } else { old @year }
 
-  if other.goes_on_from(self) { @entries = other.entries }
+  if other.goes_on_from(self) { self = other }
 }
 
 spec fn keeps_days(before: Season, after: Season) -> Bool {
-  every i, entry in before.entries { after.entries.get(i) == entry }
+  every i, entry in before.entries { after.entries.get(i) == entry and after.year == before.year }
 }
 
 pub table Fate | words: Str {

@@ -101,3 +101,59 @@ test "a saved season loads just when each of its days adds up" (loads: [Load; 5]
     expect is_loadable(miscounted) == (miscounted == entries)
   }
 }
+
+fn nectar_of(day: Day) -> List<Int> { day.world.flowers.map(flower => Int(flower.nectar)) }
+
+test "in a dry year, only the new flowers and yesterday's pollinated ones are full at dawn" {
+  var season = Season(year: each(2..=4))
+  var day = season.next_morning()
+  expect nectar_of(day) == [16, 16, 16, 12, 12, 12]
+  pilot.tour_the_sages(edit day)
+  season.record(day)
+
+  day = season.next_morning()
+  expect nectar_of(day) == [4, 4, 4, 3, 12, 12, 22, 22]
+  expect json.decode<Season>(json.encode(season)).next_morning() == day
+  pilot.go_home(edit day)
+  pilot.drain(edit day, pilot.sage_b)
+  expect day.ledger.sipped >= 12 and day.world.pollinated() == []
+  season.record(day)
+
+  expect nectar_of(season.next_morning()) == [4, 4, 4, 3, 3, 3, 5, 5, 28, 28]
+  season.record(season.next_morning())
+  expect nectar_of(season.next_morning()) == [4, 4, 4, 3, 3, 3, 5, 5, 7, 7, 38, 38]
+  season.record(season.next_morning())
+  expect nectar_of(season.next_morning()) == [4, 4, 4, 3, 3, 3, 5, 5, 7, 7, 9, 9]
+}
+
+test "an old save is year 1's, where every flower is full at dawn" {
+  saved = `{"entries":[{"dockings":1,"sipped":20,"burned":9,"pip":8,"fig":7,"carried":11}]}`
+  season = json.decode<Season>(saved)
+  expect season.year == 1 and nectar_of(season.next_morning()) == [16, 16, 16, 12, 12, 12, 22, 22]
+}
+
+test "a saved season is refused if there's no such year" {
+  number = each(0..=5)
+  expect json.try_decode<Season>("\{\"entries\":[],\"year\":{number}}")?.year == Year.of(number)
+}
+
+fn idled(year: Year, days: Int) -> Season {
+  var season = Season(year: year)
+  for _ in 0..days { season.record(season.next_morning()) }
+  season
+}
+
+test "a day joins only its own year's season, even if the days before it were just alike" {
+  (ours, theirs) = (each(1..=4), each(1..=4))
+  var recorded = idled(ours, 1), caught_up = idled(ours, 1)
+  recorded.record(idled(theirs, 1).next_morning())
+  caught_up.catch_up(idled(theirs, 2))
+  expect recorded == caught_up == idled(ours, if ours == theirs { 2 } else { 1 })
+}
+
+test "a season with no days gives way to any year's" {
+  var season = Season(year: each(1..=4))
+  other = idled(each(1..=4), each(0, 1))
+  season.catch_up(other)
+  expect season == other
+}

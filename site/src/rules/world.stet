@@ -25,11 +25,16 @@ pub data World {
   pollen: Int? = none,
 }
 
-pub fn World.new(day: Int, brood: Brood, year: Year = 1) -> World {
+pub fn World.new(
+  day: Int,
+  brood: Brood,
+  year: Year = 1,
+  pollinated_yesterday: [Int] = [],
+) -> World {
   World {
     year,
     bird: Bird { tip: garden.nest_site + point(46, -170) },
-    flowers: garden.open_on(day),
+    flowers: garden.open_on(day, year, pollinated_yesterday),
     nest: Nest(brood),
     wind: garden.wind_on(day),
   }
