@@ -35,7 +35,7 @@ fn in_garden(pen: Pen, camera: Camera, paint_part: fn()) {
 
 fn paint_stalks(pen: Pen, day: Day, clock: F64) {
   home.paint_sapling(pen, clock)
-  for bud in garden.in_bud_on(day.number) {
+  for bud in garden.in_bud_on(day.number, day.world.year) {
     stalk.paint(pen, bud, clock)
     blossom.paint_bud(pen, bud)
   }

@@ -165,7 +165,7 @@ test "every flower can be drained in a few seconds, even on the windy day" {
 
 test "the pointer or the keys alone drain every flower, whenever she sets out in the last day's wind" {
   (index, uses_keys) = (each(0..12), each(false, true))
-  var waiting = Day(5, 10, hatchlings)
+  var waiting = Day(5, 10, hatchlings, year: each(1..=4), pollinated_yesterday: [index])
   for _ in 0..15 {
     var day = copy waiting
     pilot.drain(edit day, index, uses_keys: uses_keys)

@@ -57,10 +57,14 @@ pub fn tour_the_sages(edit day: Day) {
   for index in [sage_c, trumpet, sage_a] { drain(edit day, index) }
 }
 
-fn best_flower(day: Day) -> Int {
+fn best_flower(day: Day, pollen_worth: Int) -> Int {
   tip = day.world.bird.tip
-  worth =
-    day.world.flowers.map(flower => F64(flower.nectar) / (distance(tip, flower.home) + 1200.0))
+  worth = List.filled_by(day.world.flowers.size, index => {
+    flower = day.world.flowers[index]
+    bonus = if flower.nectar > 0 and day.world.can_pollinate(index) { pollen_worth } else { 0 }
+    F64(flower.nectar + bonus) / (distance(tip, flower.home) + 1200.0)
+  })
+
   var best = 0
   for index, value in worth {
     if value > worth[best] { best = index }
@@ -69,11 +73,12 @@ fn best_flower(day: Day) -> Int {
   best
 }
 
-// Forages until dusk, and dithers for a while before each flower.
-pub fn play(edit day: Day, dither_ms: Int = 0) {
+// Forages until dusk, and dithers for a while before each flower. She values pollinating one at
+// `pollen_worth` sips.
+pub fn play(edit day: Day, dither_ms: Int = 0, pollen_worth: Int = 0) {
   while not day.is_over() {
     day.advance(dither_ms + reaction_ms, :hover)
-    drain(edit day, best_flower(day))
+    drain(edit day, best_flower(day, pollen_worth))
     if day.ledger.carried >= 36 { go_home(edit day) }
   }
 }

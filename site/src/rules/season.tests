@@ -2,11 +2,11 @@ import json
 import ./pilot
 import ./plane { point }
 
-fn played(dither_ms: Int) -> Season {
-  var season = Season()
+fn played(dither_ms: Int, year: Year = 1, pollen_worth: Int = 0) -> Season {
+  var season = Season(year: year)
   for _ in 0..day_count {
     var day = season.next_morning()
-    pilot.play(edit day, dither_ms: dither_ms)
+    pilot.play(edit day, dither_ms: dither_ms, pollen_worth: pollen_worth)
     season.record(day)
   }
 
@@ -19,6 +19,16 @@ test "how the chicks fare depends on how well she flies" {
   expect season.is_over()
   expect fate_of(season.brood().pip) == fate and fate_of(season.brood().fig) == fate
   expect json.try_decode<Season>(json.encode(season)) == season
+}
+
+test "in each dry year, a player who minds the pollen gets both chicks flying strongly" {
+  brood = played(0, year: each(2..=4), pollen_worth: 10).brood()
+  expect fate_of(brood.pip) == :thrives and fate_of(brood.fig) == :thrives
+}
+
+test "in the last year, flying just as well isn't enough if she ignores the pollen" {
+  brood = played(0, year: 4).brood()
+  expect fate_of(brood.pip) == :fledges and fate_of(brood.fig) == :fledges
 }
 
 expect [199, 200, 399, 400].map(fed => fate_of(Chick { fed_before: fed }))
