@@ -5,7 +5,7 @@ import ./day { Day }
 import ./flower { Flower }
 import ./ledger { Ledger, Load }
 import ./species { supply_of }
-import ./year { Year }
+import ./year { Year, last_year }
 
 pub const day_count = 5
 
@@ -173,4 +173,24 @@ pub table Fate | words: Str {
 pub fn fate_of(chick: Chick) -> Fate {
   fed = chick.fed_in_all()
   if fed >= sips_to_thrive { :thrives } else if fed >= sips_to_fledge { :fledges } else { :stays }
+}
+
+// How the lighter chick fares, so both do at least this well. Neither flies before the end.
+pub fn Season.outcome(self) -> Fate {
+  Brood { pip, fig } = @brood()
+  if not @is_over() { return :stays }
+  fate_of(if pip.fed_in_all() < fig.fed_in_all() { pip } else { fig })
+}
+
+// The year that's offered for the next brood.
+pub fn Season.next_year(self) -> Year {
+  claim result == if has_fed_both(self, 200) and @year < 4 { @year + 1 } else { @year }
+
+  if @outcome() != :stays and @year < last_year { @year + 1 } else { @year }
+}
+
+pub spec fn has_fed_both(season: Season, sips: Int) -> Bool {
+  season.entries.size == 5
+    and season.entries.sum(entry => Int(entry.pip)) >= sips
+    and season.entries.sum(entry => Int(entry.fig)) >= sips
 }
