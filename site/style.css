@@ -60,7 +60,8 @@ dialog h2 { font: 700 24px var(--font-heading) }
 }
 
 .story > *, .story-text > * { margin: 0 }
-.story h1 { font-size: 42px; line-height: 1.05 }
+.story h1 { margin: 0; font-size: 42px; line-height: 1.05 }
+#year { margin: 0; color: var(--faint-ink); font-size: 0.8em; font-weight: 700; letter-spacing: 0.08em }
 .story .primary { min-height: 46px; font-size: 17px }
 
 .story :is(th, td) { height: auto; padding-block: 3px }

@@ -9,8 +9,8 @@ import ./menu { Menu }
 import ./sound
 import ./stage { Stage }
 
-// Only these write to the browser's storage, so no other code can lose a saved day.
-claim never uses Storage.set except [game.save_days, game.save_score, game.start_over, sound.toggle]
+// Only these write to the browser's storage, so no other code can lose a saved day or a record.
+claim never uses Storage.set except [game.save_days, game.save_records, game.start_over, sound.toggle]
 
 view Page() {
   <main

@@ -19,6 +19,7 @@ table headline(fledglings: Int) -> Str {
 pub view EndingCard() {
   live brood = game.so_far.brood()
   live fledglings = Name.all.count(name => fate_of(@brood.chick(name)) != :stays)
+  live best = game.achieved.standing(game.so_far.year).best
 
   <Card heading={headline(@fledglings)}>
     <p id="fates">
@@ -32,10 +33,12 @@ pub view EndingCard() {
     <Days/>
     <Accounts ledger={game.so_far.ledger()} opening="Began with"/>
     <p id="score" class="muted">
-      "She fed them {game.so_far.fed().with_noun("sip", "sips")}. Your best is {game.best}."
+      "She fed them {game.so_far.fed().with_noun("sip", "sips")}. Your best is {@best}."
     </p>
     view footer() {
-      <button class="primary" on.click={game.start_over()}>"Raise another brood"</button>
+      <button class="primary" on.click={game.start_over(game.so_far.next_year())}>
+        "Raise another brood"
+      </button>
     }
   </Card>
 }

@@ -1,5 +1,7 @@
-import test_tabs { css }
-import ./player { open_ending, open_saved, take_wing, text_of, wait_for_dusk }
+import test_tabs { css, open_blank_tab, open_tab }
+import ./player {
+  open_ending, open_saved, saved_season, start_over, take_wing, text_of, wait_for_dusk,
+}
 
 with test_tabs
 
@@ -22,7 +24,10 @@ test "the fifth day ends the season, and its score is kept for the next" {
 
   tab.click("Raise another brood")
   expect text_of(tab, "h1") == "Hovering for Two Chicks"
-  expect tab.stored(:local, "best") == "399"
+  expect text_of(tab, "#year") == "Year 1"
+  tab.close()
+  expect text_of(open_saved(List.filled(5, (1, 1))), "#score")
+    == "She fed them 10 sips. Your best is 399."
 }
 
 test "a better score from an earlier season stands" {
@@ -42,4 +47,24 @@ test "the ending's account adds up, with what she began with and what she still 
   tab = open_ending()
   expect text_of(tab, "#sips-in") == "Began with 15 Sipped 900 In all 915"
   expect text_of(tab, "#sips-out") == "Fed 610 Burned 250 Carried 55 In all 915"
+}
+
+test "another brood is raised in the next year if both fledged, and starting over keeps the year" {
+  set_time_limit(3m)
+  (year, fig, next) = each((1, 40, 2), (2, 39, 2), (3, 40, 4), (4, 40, 4))
+  tab = open_saved(List.filled(5, (40, fig)), year: year)
+  expect text_of(tab, "#year") == "Year {year}"
+  tab.click("Raise another brood")
+  expect text_of(tab, "#year, h1") == "Year {next} | Hovering for Two Chicks"
+  start_over(tab)
+  expect text_of(tab, "#year") == "Year {next}"
+  tab.close()
+  expect text_of(open_tab("/"), "#year") == "Year {next}"
+}
+
+test "a dry year's ending gives its own best, and not year 1's" {
+  set_time_limit(3m)
+  tab = open_saved(List.filled(5, (40, 30)), year: 2)
+  tab.store(:local, "best", "900")
+  expect text_of(tab, "#score") == "She fed them 350 sips. Your best is 350."
 }

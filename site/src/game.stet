@@ -5,7 +5,9 @@ import ./rules/advice { Advice, advise }
 import ./rules/camera { Camera, Shot }
 import ./rules/garden { nest_site }
 import ./rules/plane { Point, mix, point }
+import ./rules/records { Records }
 import ./rules/season { Season }
+import ./rules/year { Year }
 
 // The hint changes no more often than this, so that it can be read.
 const hint_ms = 200
@@ -13,10 +15,10 @@ const hint_ms = 200
 pub type Phase = dawn | flying | paused | dusk
 
 live saved = storage.slot("season", Season())
-live saved_best = storage.slot("best", 0)
+live saved_records = storage.slot("records", Records())
 
-// The most sips fed in one season.
-pub live best = @saved_best.value
+// This was the only score before there were years. Nothing writes it now.
+live old_best = storage.slot("best", 0)
 
 // A tab plays its own copy of the season, so another tab can't change it in the middle of a day.
 pub var so_far = @saved.value
@@ -30,6 +32,14 @@ pub live is_still = @phase is :paused | :dusk
 
 // Whether another tab has saved a day that this one doesn't have.
 pub live is_overtaken = not @so_far.goes_on_from(@saved.value)
+
+pub live achieved = {
+  var all = Records(old_best: @old_best.value)
+  all.merge(@saved_records.value)
+  all.note(@saved.value)
+  all.note(@so_far)
+  all
+}
 
 pub fn take_off() {
   controls.release_all()
@@ -52,14 +62,21 @@ task pause_when_away {
 fn end_day() {
   @so_far.record(@today)
   save_days(@so_far)
-  if @so_far.is_over() { save_score(@so_far.fed()) }
+  if @so_far.is_over() { save_records(@achieved) }
   controls.release_all()
   @phase = :dusk
 }
 
 fn save_days(played: Season) { @saved.change(it => it.catch_up(played)) }
 
-fn save_score(fed: Int) { @saved_best.set(max(@best, fed)) }
+fn save_records(known: Records) { @saved_records.change(it => it.merge(known)) }
+
+// A season from before there were years has no records, and another tab could replace it.
+task record_old_saves {
+  run while @achieved != @saved_records.value
+
+  save_records(@achieved)
+}
 
 pub fn wake() {
   if @is_overtaken { @so_far = @saved.value }
@@ -74,9 +91,14 @@ task follow_other_tabs {
   wake()
 }
 
-pub fn start_over() {
-  @so_far = Season()
+pub fn start_over(year: Year) {
+  @saved.read_again()
+  known = @achieved
+  @so_far = Season(year: year)
   @saved.set(@so_far)
+
+  // If storage was too full for the last season's records, dropping its days has made room.
+  save_records(known)
   wake()
 }
 

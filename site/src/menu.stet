@@ -37,7 +37,7 @@ action ask_to_start_over() {
     accept: "Go back",
     is_destructive: true,
   ) {
-    game.start_over()
+    game.start_over(game.so_far.year)
   }
 }
 

@@ -39,6 +39,10 @@ pub fn drain_trumpet(tab: BrowserTab) {
 
 pub fn hover_over_chicks(tab: BrowserTab) { point_for(tab, 640.0, 350.0, 3s) }
 
+pub fn start_over(tab: BrowserTab) {
+  for button in ["Take wing", "Pause", "Start the season over", "Go back"] { tab.click(button) }
+}
+
 pub fn text_of(tab: BrowserTab, selector: Str) -> Text { tab.texts(css(selector)).join(" | ") }
 
 // The number before a word such as "sipped" in the nectar gauge.
@@ -58,8 +62,10 @@ pub fn wait_for_dusk(tab: BrowserTab) {
 }
 
 // Opens a saved season, given what Pip and Fig ate on each day. Each day burned 50 sips.
-pub fn open_saved(meals: [(Int, Int)]) -> BrowserTab {
-  open_entries(meals.map(((pip, fig)) => entry(pip + fig + 50, pip, fig, 15)))
+pub fn open_saved(meals: [(Int, Int)], year: Int = 1) -> BrowserTab { open_season(saved_season(meals, year: year)) }
+
+pub fn saved_season(meals: [(Int, Int)], year: Int = 1) -> Text {
+  season_of(meals.map(((pip, fig)) => entry(pip + fig + 50, pip, fig, 15)), year)
 }
 
 fn entry(sipped: Int, pip: Int, fig: Int, carried: Int) -> Text {
@@ -67,9 +73,14 @@ fn entry(sipped: Int, pip: Int, fig: Int, carried: Int) -> Text {
   "\{{common},\"carried\":{carried},\"sipped\":{sipped},\"pip\":{pip},\"fig\":{fig}}"
 }
 
-fn open_entries(entries: [Text]) -> BrowserTab {
+// Year 1's is written as it was before there were years.
+fn season_of(entries: [Text], year: Int) -> Text {
+  `{"entries":[` + entries.join(",") + (if year == 1 { `]}` } else { "],\"year\":{year}}" })
+}
+
+fn open_season(saved: Str) -> BrowserTab {
   tab = open_blank_tab()
-  tab.store(:local, "season", `{"entries":[` + entries.join(",") + `]}`)
+  tab.store(:local, "season", saved)
   tab.visit("/")
   tab
 }
@@ -77,5 +88,6 @@ fn open_entries(entries: [Text]) -> BrowserTab {
 // Opens the ending of a season that left her carrying 55 sips.
 pub fn open_ending() -> BrowserTab {
   days = [(230, 90, 15), (230, 90, 15), (170, 60, 15), (150, 50, 15), (120, 15, 55)]
-  open_entries(days.map(((sipped, meal, carried)) => entry(sipped, meal, meal, carried)))
+  entries = days.map(((sipped, meal, carried)) => entry(sipped, meal, meal, carried))
+  open_season(season_of(entries, 1))
 }
