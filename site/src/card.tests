@@ -1,5 +1,5 @@
-import test_tabs { BoundingBox, BrowserTab, css, open_tab, wait }
-import ./player { garden, open_ending, open_saved }
+import test_tabs { BoundingBox, BrowserTab, css, open_blank_tab, open_tab, wait }
+import ./player { garden, open_ending, open_saved, saved_season, text_of, year_button }
 
 with test_tabs
 
@@ -67,4 +67,33 @@ test "the rest of a card scrolls into view, while its heading and button stay" {
   wait(500ms)
   expect tab.bounding_box(text).overlaps(tab.bounding_box(css("#score")))
   expect_card_to_fit(tab)
+}
+
+test "on the smallest phones, any of the four years can be chosen by touch or by the keys" {
+  set_time_limit(3m)
+  (width, height) = each((320, 568), (568, 300))
+  tab = open_blank_tab()
+  tab.add_touch_screen()
+  tab.resize(width, height)
+  marked = `{"best":888,"has_mark":true}`
+  tab.store(:local, "records", `{"last_open":4,"standings":[?,?,?,?]}`.replace("?", marked))
+  tab.visit("/")
+  expect_card_to_fit(tab)
+  middle = tab.bounding_box(css(".story-text"))
+  for box in tab.bounding_boxes(css("#years label")) {
+    expect encloses(middle, box) and min(box.width, box.height) >= 44.0
+  }
+
+  expect tab.count(css(".star")) == 4 and not tab.overflows_horizontally(css("#years label"))
+  tab.press("shift+tab")
+  for year in 2..=4 {
+    tab.press("right")
+    expect text_of(tab, "#year") == "Year {year}" and tab.is_checked(year_button(year))
+  }
+
+  for year in [1, 4, 2, 3] {
+    tab.tap(year_button(year))
+    expect text_of(tab, "#year") == "Year {year}" and tab.is_checked(year_button(year))
+    expect_card_to_fit(tab)
+  }
 }

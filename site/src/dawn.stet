@@ -2,6 +2,7 @@
 import ./card { Card }
 import ./game
 import ./rules/season { day_count }
+import ./years { Years }
 
 table news(day: Int) -> Str {
   1    => "Ease her bill into swaying flowers, and bring the nectar home before hovering burns it. Pip and Fig have five days to grow strong enough to fly."
@@ -20,6 +21,7 @@ pub view DawnCard() {
   }
 
   <Card heading={@heading}>
+    if @number == 1 { <Years/> }
     <p>{news(@number)}</p>
     if @number == 1 { <Instructions/> }
     view footer() {

@@ -20,8 +20,11 @@ live saved_records = storage.slot("records", Records())
 // This was the only score before there were years. Nothing writes it now.
 live old_best = storage.slot("best", 0)
 
+// Until a day is saved, two tabs can be in different years.
+live own_year = storage.slot<Year>("year", 1, area: :tab, shows_notice: false)
+
 // A tab plays its own copy of the season, so another tab can't change it in the middle of a day.
-pub var so_far = @saved.value
+pub var so_far = last_dawn()
 pub var phase = Phase.dawn
 pub var today = @so_far.next_morning()
 pub var hint = Advice.forage
@@ -39,6 +42,26 @@ pub live achieved = {
   all.note(@saved.value)
   all.note(@so_far)
   all
+}
+
+fn last_dawn() -> Season {
+  if @saved.value.entries.is_empty() and @own_year.found is some(year) { return Season(year: year) }
+  @saved.value
+}
+
+task remember_year {
+  restart on @so_far.year
+
+  save_year()
+}
+
+fn save_year() { @own_year.set(@so_far.year) }
+
+// Unlike starting over, this gives way to a day that another tab has just saved.
+pub fn choose_year(year: Year) {
+  @so_far = Season(year: year)
+  save_days(@so_far)
+  wake()
 }
 
 pub fn take_off() {

@@ -39,6 +39,8 @@ pub fn drain_trumpet(tab: BrowserTab) {
 
 pub fn hover_over_chicks(tab: BrowserTab) { point_for(tab, 640.0, 350.0, 3s) }
 
+pub fn year_button(year: Int) -> Text { css("#year-{year}") }
+
 pub fn start_over(tab: BrowserTab) {
   for button in ["Take wing", "Pause", "Start the season over", "Go back"] { tab.click(button) }
 }
