@@ -83,6 +83,7 @@ dialog h2 { font: 700 24px var(--font-heading) }
 
 .instructions li { margin: 0 }
 .instructions b { color: var(--ink) }
+.badge-icon { display: inline-block; width: 1.2em; margin-right: 0.3em; vertical-align: -0.22em }
 
 @media (pointer: coarse) { .for-mouse { display: none } }
 @media not (pointer: coarse) { .for-touch { display: none } }

@@ -47,7 +47,10 @@ const screens = [
 
 test "every card opens with its heading and button in view, and nothing cut off at a side" {
   set_time_limit(5m)
-  tab = open_saved(List.filled(each(0..=5), (444, 444)))
+
+  // A dry year's first card and its longest later one have the most to say.
+  (year, days) = each((1, 0), (1, 1), (1, 2), (1, 3), (1, 4), (1, 5), (4, 0), (4, 3))
+  tab = open_saved(List.filled(days, (444, 444)), year: year)
   for (long, short) in screens {
     for (width, height) in [(long, short), (short, long)] {
       tab.resize(width, height)

@@ -1,7 +1,9 @@
 // The card that opens each day.
 import ./card { Card }
 import ./game
+import ./paint/badges { BadgeIcon }
 import ./rules/season { day_count }
+import ./rules/year { drought_in, is_dry }
 import ./years { Years }
 
 table news(day: Int) -> Str {
@@ -14,6 +16,8 @@ table news(day: Int) -> Str {
 
 pub view DawnCard() {
   live number = game.today.number
+  live has_pollen = is_dry(game.so_far.year)
+  live pollinated = game.so_far.pollinated_yesterday().size
   live heading = if @number == 1 {
     "Hovering for Two Chicks"
   } else {
@@ -22,12 +26,45 @@ pub view DawnCard() {
 
   <Card heading={@heading}>
     if @number == 1 { <Years/> }
-    <p>{news(@number)}</p>
-    if @number == 1 { <Instructions/> }
+    if @has_pollen and @number > 1 {
+      <p id="yesterday">
+        <b>"Yesterday she pollinated {@pollinated.with_noun("flower", "flowers")}."</b>
+      </p>
+    }
+    if @has_pollen and @number == 1 {
+      <AboutPollen/>
+    } else {
+      <p>{news(@number)}</p>
+      if @number == 1 { <Instructions/> }
+    }
+    if @number == 1 {
+      <small class="muted">
+        "Fledge both chicks to open the next year. If both fly strongly, the year gets a star."
+      </small>
+    }
     view footer() {
       <button class="primary" autofocus on.click={game.take_off()}>"Take wing"</button>
     }
   </Card>
+}
+
+view AboutPollen() {
+  <p id="drought">
+    "In this drought, flowers take {drought_in(game.so_far.year)} times as long to refill, and are only a quarter full each morning, unless she pollinates them."
+  </p>
+  <ul class="instructions">
+    <li><b>"Each sip dusts her"</b>" with that flower’s pollen, in place of what she had."</li>
+    <li>
+      <BadgeIcon badge={:ready}/>
+      <b>"Sip next from another of its kind"</b>
+      ", marked with a diamond, to pollinate that one."
+    </li>
+    <li>
+      <BadgeIcon badge={:pollinated}/>
+      <b>"A pollinated flower"</b>
+      " gets a check. It refills twice as fast until dusk, and is full at dawn."
+    </li>
+  </ul>
 }
 
 pub view Instructions() {

@@ -3,6 +3,7 @@ import ./game
 import ./rules/brood { Name, max_hunger }
 import ./rules/day
 import ./rules/ledger { crop_size }
+import ./rules/year { is_dry }
 
 pub view Gauges() {
   <div class="gauges">
@@ -29,6 +30,11 @@ view Nectar() {
       <span>"− {@ledger.burned} burned "</span>
       <span>"− {@ledger.fed} fed"</span>
     </p>
+    if is_dry(game.today.world.year) {
+      <p class="reading" id="pollen">
+        <b>"Pollen "</b><span>{game.today.world.pollen_kind()?.label else "none"}</span>
+      </p>
+    }
   </section>
 }
 

@@ -1,5 +1,5 @@
 import test_tabs { BoundingBox, css }
-import ./player { first_flight }
+import ./player { first_flight, open_saved, take_wing }
 import ./rules/camera { Camera, Shot }
 import ./rules/plane { Point, point }
 import ./rules/season { Season }
@@ -21,10 +21,12 @@ test "the gauges don't hide her on a small phone that's held sideways" {
 
 test "on any screen, the wide view shows her, the nest and each flower clear of the gauges" {
   set_time_limit(3m)
-  world = World(5, Season().brood())
+  year = each(1..=4)
+  world = World(5, Season().brood(), year: year)
   sights =
     world.flowers.map(flower => flower.home) + [world.bird.tip, world.bird.head(), world.nest.rim()]
-  tab = first_flight()
+  tab = open_saved([], year: year)
+  take_wing(tab)
   for long in [568, 640, 667, 700, 701, 740, 844, 932, 1280] {
     for short in [300, 320, 360, 390, 430, 501] {
       for (width, height) in [(long, short), (short, long)] {

@@ -1,5 +1,7 @@
 // Things that a player does and reads, for the page tests.
 import test_tabs { BrowserTab, css, open_blank_tab, open_tab, wait }
+import ./rules/plane { point }
+import ./rules/season { Season }
 
 pub fn garden() -> Text { css("#garden") }
 
@@ -35,6 +37,24 @@ pub fn drain_trumpet(tab: BrowserTab) {
   }
 
   wait(600ms)
+}
+
+// From the wide view on day 1, eases her into a flower until she sips, and then goes back up into
+// the open, to (960, 60).
+pub fn sip_from(tab: BrowserTab, year: Int, index: Int) {
+  tube = Season(year: year).next_morning().world.flowers[index].tube()
+  start = tube.point_at(-15)
+  pixel = start * (2.0 / 3.0)
+  point_for(tab, pixel.x, pixel.y, 5s)
+  sipped = tally(tab, "sipped")
+  for depth in 0..70 by 8 {
+    if tally(tab, "sipped") > sipped { break }
+    closer = pixel + (tube.point_at(F64(depth)) - start + point(0, 8)) * 1.93
+    point_for(tab, closer.x, closer.y, 400ms)
+  }
+
+  expect tally(tab, "sipped") > sipped
+  point_for(tab, 640.0, 40.0, 5s)
 }
 
 pub fn hover_over_chicks(tab: BrowserTab) { point_for(tab, 640.0, 350.0, 3s) }

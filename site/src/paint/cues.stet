@@ -8,6 +8,7 @@ import ../rules/day { Day }
 import ../rules/nest { half_width, reach_length, side_of }
 import ../rules/plane { direction, distance, origin, point, ramp }
 import ../rules/route { Site }
+import ./badges
 import ./blossom { livery }
 import ./brush { Pen, dot, glow, hex, label, line, placed, ring, scatter, shape }
 
@@ -52,6 +53,14 @@ pub fn paint_reach(pen: Pen, day: Day) {
     ring(pen, home.gape(day.brood, name), reach_length, 1.2, hex(color).css(0.85 * opacity))
     beside = point(side_of(name).sign * (half_width(day.brood) + 10.0), 62.0)
     label(pen, name.label, home.rim() + beside, 13.0, hex(0x2b3a30).css(opacity))
+  }
+}
+
+// However far off the camera is, a mark keeps a radius of 7 pixels.
+pub fn paint_badges(pen: Pen, day: Day, camera: Camera) {
+  for index, flower in day.world.flowers {
+    badge = day.world.badge(index) else continue
+    badges.paint_under(pen, badge, flower.tube().mouth, max(16.0, 7.0 / camera.scale()))
   }
 }
 

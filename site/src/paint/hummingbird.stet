@@ -1,14 +1,16 @@
 // The hummingbird. Her parts are drawn facing right, with the origin in the middle of her head.
 import browser
 import ../rules/bird { Bird }
-import ../rules/plane { Point, mix, point, ramp }
+import ../rules/plane { Point, direction, mix, point, ramp }
+import ../rules/species { Species }
+import ./blossom { livery }
 import ./brush { Pen, dot, hex, leaf, oval, placed, polygon, scatter, shape }
 
 const body = "M4 -14 C-14 -25 -52 -22 -80 -3 L-80 7 C-58 27 -14 34 9 10 Z"
 const wing = "M0 4 C-17 -14 -25 -58 -7 -98 C8 -70 16 -26 8 2 Z"
 
 // `load` is how full her crop is, from 0 to 1.
-pub fn paint(pen: Pen, bird: Bird, load: F64, clock: F64) {
+pub fn paint(pen: Pen, bird: Bird, load: F64, clock: F64, pollen: Species? = none) {
   head = bird.head()
 
   // Halfway through a turn she's seen head on, and is still not flat.
@@ -19,6 +21,9 @@ pub fn paint(pen: Pen, bird: Bird, load: F64, clock: F64) {
   placed(pen, head, () => paint_body(pen, load, clock), angle: lean, flip: flip)
   paint_bill(pen, head, bird.tip)
   placed(pen, head, () => paint_head(pen, clock), angle: bird.pitch, flip: flip)
+  if pollen is some(kind) {
+    placed(pen, head, () => paint_pollen(pen, kind), angle: bird.pitch, flip: flip)
+  }
 }
 
 fn paint_body(pen: Pen, load: F64, clock: F64) {
@@ -80,4 +85,14 @@ fn paint_head(pen: Pen, clock: F64) {
   dot(pen, point(-1.5, -4), 1.7, "#f6f1e2")
   dot(pen, point(4, -4), 3.6, "#15131a")
   dot(pen, point(5.2, -5.2), 1.1, "#ffffff")
+}
+
+// A cap of yellow dust, flecked with the color of the flower that it came from.
+fn paint_pollen(pen: Pen, kind: Species) {
+  (dust, fleck) = (hex(0xfff04d), hex(livery(kind).wall))
+  shape(pen, "M24 -1 C15 -8 12 -19 -3 -19 C-10 -19 -14 -16 -16 -11 C-4 -10 8 -11 13 -3 Z", dust.css())
+  for grain in 0..12 {
+    at = direction(F64(grain) * 0.19 - 2.4) * (14.0 + 8.0 * scatter(grain + 1))
+    dot(pen, at, 1.6, (if grain % 3 == 1 { fleck } else { dust }).css())
+  }
 }

@@ -24,7 +24,7 @@ pub fn paint(pen: Pen, backdrop: Scenery, day: Day, camera: Camera, screen: Scre
   in_garden(pen, camera, () => paint_stalks(pen, day, clock))
   backdrop.meadow.paint(pen, camera)
   backdrop.canopy.paint(pen, camera)
-  in_garden(pen, camera, () => paint_actors(pen, day, clock))
+  in_garden(pen, camera, () => paint_actors(pen, day, camera, clock))
   sky.cast_light(pen, camera.size, day.progress())
   cues.paint_signposts(pen, day, camera, screen)
 }
@@ -43,8 +43,9 @@ fn paint_stalks(pen: Pen, day: Day, clock: F64) {
   for flower in day.world.flowers { stalk.paint(pen, flower, clock) }
 }
 
-fn paint_actors(pen: Pen, day: Day, clock: F64) {
+fn paint_actors(pen: Pen, day: Day, camera: Camera, clock: F64) {
   for flower in day.world.flowers { blossom.paint(pen, flower) }
+  cues.paint_badges(pen, day, camera)
   if day.world.nearby(day.brood) is some(:flower(index)) {
     blossom.paint_guide(pen, day.world.flowers[index], clock)
   }
@@ -52,7 +53,8 @@ fn paint_actors(pen: Pen, day: Day, clock: F64) {
   home.paint(pen, day.world.nest, day.brood, clock, is_fledging: day.number > day_count)
   cues.paint_reach(pen, day)
   cues.paint_downdraft(pen, day.world.bird, clock)
-  hummingbird.paint(pen, day.world.bird, F64(day.ledger.carried) / F64(crop_size), clock)
+  load = F64(day.ledger.carried) / F64(crop_size)
+  hummingbird.paint(pen, day.world.bird, load, clock, pollen: day.world.pollen_kind())
   if day.world.docked is some(index) { blossom.paint_near_wall(pen, day.world.flowers[index]) }
   cues.paint_flow(pen, day, clock)
   cues.paint_meal(pen, day)

@@ -7,11 +7,15 @@ import ./garden
 import ./nest { Nest }
 import ./plane { distance, point }
 import ./route { Site }
+import ./species { Species }
 import ./step { Step }
 import ./year { Year, is_dry }
 
 // She turns to face a flower or the nest from this far away.
 const notice_distance = 130.0
+
+// What a flower's mark says: she could pollinate it now, or already has.
+pub type Badge = ready | pollinated
 
 pub data World {
   year: Year,
@@ -62,11 +66,18 @@ pub fn World.focus(self, brood: Brood) -> Focus? {
   }
 }
 
+pub fn World.pollen_kind(self) -> Species? { @flowers[try @pollen].species }
+
 // Whether a sip from this flower would pollinate it, where nothing has yet.
 pub fn World.can_pollinate(self, index: Int) -> Bool {
   source = @pollen else return false
   flower = @flowers[index]
   source != index and @flowers[source].species == flower.species and not flower.is_pollinated
+}
+
+pub fn World.badge(self, index: Int) -> Badge? {
+  if @flowers[index].is_pollinated { return :pollinated }
+  if @can_pollinate(index) { :ready } else { none }
 }
 
 // She has taken a sip from this flower.
