@@ -1,16 +1,19 @@
 // Marks that show what the rules are doing: the air, the flow of nectar, and who's in reach.
 import browser
+import math { tau }
 import ../rules/arrows { Screen }
 import ../rules/bird { Bird }
 import ../rules/brood { Name }
 import ../rules/camera { Camera }
 import ../rules/day { Day }
+import ../rules/flower { Flower }
 import ../rules/nest { half_width, reach_length, side_of }
 import ../rules/plane { direction, distance, origin, point, ramp }
 import ../rules/route { Site }
+import ../rules/year { is_dry }
 import ./badges
 import ./blossom { livery }
-import ./brush { Pen, dot, glow, hex, label, line, placed, ring, scatter, shape }
+import ./brush { Pen, dot, glow, hex, label, line, placed, polygon, ring, scatter, shape }
 
 const drop_color = "#ffcf3d"
 const drop_fall_ms = 220
@@ -85,11 +88,17 @@ pub fn paint_signposts(pen: Pen, day: Day, camera: Camera, screen: Screen) {
     outline = "M27 0 L11 13 A17 17 0 1 1 11 -13 Z"
     placed(pen, at, () => shape(pen, outline, "#fbf5e4"), angle: way.y.atan2(way.x), size: size)
     placed(pen, at, () => paint_emblem(pen, day, arrow.site), size: size)
+
+    // A mark rides on the tail, where it hides neither the point nor the emblem.
+    if arrow.site is :flower(index) and day.world.badge(index) is some(badge) {
+      badges.paint(pen, badge, at - way.normalize_or_zero() * (21.0 * size), 9.0 * size)
+    }
   }
 }
 
 fn paint_emblem(pen: Pen, day: Day, site: Site) {
   match site {
+    :flower(index) if is_dry(day.world.year) => paint_dial(pen, day.world.flowers[index])
     :flower(index) =>
       dot(pen, origin, 11.0, hex(livery(day.world.flowers[index].species).wall).css())
     :nest => {
@@ -97,4 +106,13 @@ fn paint_emblem(pen: Pen, day: Day, site: Site) {
       shape(pen, "M-11 -1 C-11 15 11 15 11 -1 Z", "#8a6c48")
     }
   }
+}
+
+// A flower's throat, which fills with gold clockwise from the top.
+fn paint_dial(pen: Pen, flower: Flower) {
+  colors = livery(flower.species)
+  dot(pen, origin, 13.0, hex(colors.wall).css())
+  dot(pen, origin, 9.0, hex(colors.throat).css())
+  arc = List.filled_by(25, i => direction(tau * (flower.fullness() * F64(i) / 24.0 - 0.25)) * 9.0)
+  polygon(pen, arc + [origin], drop_color)
 }

@@ -1,7 +1,8 @@
 import math { tau }
 import test_tabs { BoundingBox, BrowserTab, becomes_true, css, wait }
-import ../player { garden, hold_key, open_saved, take_wing, text_of }
+import ../player { garden, hold_key, open_saved, sip_from, take_wing, text_of }
 import ../rules/camera { Shot }
+import ../rules/pilot { sage_a, sage_b }
 import ../rules/plane { Point }
 import ../rules/season { Season }
 import ../rules/species { Species }
@@ -81,8 +82,8 @@ fn expect_in_plain_view(tab: BrowserTab, arrows: [Sighting]) {
   }
 }
 
-fn open_day(number: Size, width: Int, height: Int, is_calm: Bool) -> BrowserTab {
-  tab = open_saved(List.filled(number - 1, (50, 50)))
+fn open_day(number: Size, width: Int, height: Int, is_calm: Bool, year: Int = 1) -> BrowserTab {
+  tab = open_saved(List.filled(number - 1, (50, 50)), year: year)
   tab.resize(width, height)
   tab.set_reduced_motion(is_calm)
   tab.reload()
@@ -164,16 +165,16 @@ test "an arrow makes way in the very frame that the advice grows" {
 
 test "wherever she is, even the smallest screens have room for every arrow" {
   set_time_limit(3m)
-  tab = open_day(5, 568, 300, true)
+  year = each(1..=4)
+  tab = open_day(5, 568, 300, true, year: year)
   take_wing(tab)
 
   // By then she's tired, which gets the longest advice.
   wait(17s)
-  world = World(5, Season().brood())
-  for (width, height) in [(568, 300), (300, 568), (667, 375), (390, 844), (1280, 800)] {
+  world = World(5, Season().brood(), year: year)
+  for (width, height) in [(568, 300), (300, 568), (320, 568), (667, 375), (390, 844), (1280, 800)] {
     tab.resize(width, height)
-    covers = tab.bounding_boxes(css(".panel, button")).map(box => rect_round(box))
-    screen = Screen { edges: rect_round(tab.bounding_box(garden())), covers }
+    screen = screen_of(tab)
     for is_calm in [true, false] {
       for spot in 0..40 * 25 {
         subject = point(F64(spot % 40), F64(spot / 40)) * 49.0
@@ -186,11 +187,81 @@ test "wherever she is, even the smallest screens have room for every arrow" {
   }
 }
 
+fn screen_of(tab: BrowserTab) -> Screen {
+  covers = tab.bounding_boxes(css(".panel, button, section")).map(box => rect_round(box))
+  Screen { edges: rect_round(tab.bounding_box(garden())), covers }
+}
+
 fn rect_round(box: BoundingBox) -> arrows.Rect {
   arrows.Rect {
     left: box.x.floor().to_int_clamped(),
     top: box.y.floor().to_int_clamped(),
     right: (box.x + box.width).ceil().to_int_clamped(),
     bottom: (box.y + box.height).ceil().to_int_clamped(),
+  }
+}
+
+// Reads a dry year's arrow from the canvas: how many quarters of it are gold, and then its mark.
+fn read_dial(tab: BrowserTab, arrow: arrows.Arrow, kind: Species) -> Text {
+  center = arrow.square.center()
+  way = (arrow.target - center).normalize_or_zero()
+  expect color_at(tab, center + point(8.5, 0.5)) == livery(kind).wall
+  expect color_at(tab, center + way * 17.0) == paper
+
+  quarters = [point(3, -3), point(3, 3), point(-3, 3), point(-3, -3)]
+  tail = [-3.0, 0.0, 3.0].map(across => color_at(tab, center - way * 17.0 + point(across, -3.0)))
+  mark = if tail.has(0x146b46) { "✓" } else if tail.has(0xfff04d) { "◆" } else { "" }
+  "{quarters.count(out => color_at(tab, center + out) == 0xffcf3d)}{mark}"
+}
+
+// What each flower's arrow shows, or "-" if the flower is on the screen, with the camera on her.
+fn read_dials(tab: BrowserTab, world: World, tip: Point, is_calm: Bool) -> List<Text> {
+  screen = screen_of(tab)
+  var camera = Camera { size: screen.edges.center() * 2.0 }
+  camera.follow(Shot { subject: tip, pointer: none, is_close: false }, 60.0, is_calm: is_calm)
+  laid_out = arrows.lay_out(world, camera, screen)
+  List.filled_by(world.flowers.size, index => {
+    flower = world.flowers[index]
+    if camera.shows(flower.home) { return "-" }
+    arrow = laid_out.first_where(other => other.site == :flower(index)) else return "missing"
+    read_dial(tab, arrow, flower.species)
+  })
+}
+
+test "on day 5 of year 4, each flower that's off a small screen has an arrow, a quarter full" {
+  set_time_limit(3m)
+  (width, height, is_calm) = each((320, 568, false), (320, 568, true), (568, 300, true))
+  tab = open_day(5, width, height, is_calm, year: 4)
+  take_wing(tab)
+  wait(1s)
+  world = World(5, Season().brood(), year: 4)
+  shown = read_dials(tab, world, world.bird.tip, is_calm).filter(dial => dial != "-")
+  expect shown.size >= 4 and shown == List.filled(shown.size, "1")
+}
+
+test "an arrow carries its flower's mark" {
+  set_time_limit(5m)
+  tab = open_day(1, 1280, 800, false, year: 2)
+  take_wing(tab)
+  for index in [sage_a, sage_b] { sip_from(tab, 2, index) }
+  tab.press("up")
+  tab.resize(300, 900)
+  wait(6s)
+  expect read_dials(tab, World(1, Season().brood(), year: 2), point(960, 60), false)
+    == ["4", "4", "4", "4◆", "4✓", "4◆"]
+}
+
+test "with reduced motion, a dry year's cards leave room for every arrow" {
+  set_time_limit(3m)
+  (year, day) = (each(2..=4), each(1, 4))
+  tab = open_day(day, 568, 300, true, year: year)
+  world = World(day, Season().brood(), year: year)
+  for (width, height) in [(568, 300), (300, 568), (320, 568)] {
+    tab.resize(width, height)
+    subject = if width > height { point(840, 488) } else { point(930, 605) }
+    var camera = Camera { size: point(F64(width), F64(height)) }
+    camera.follow(Shot { subject, pointer: none, is_close: true }, 60.0, is_calm: true)
+    targets = arrows.lay_out(world, camera, screen_of(tab)).map(arrow => arrow.target)
+    expect targets == out_of_view(world, camera).map(sight => sight.1)
   }
 }

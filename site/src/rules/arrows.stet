@@ -4,6 +4,7 @@ import ./camera { Camera }
 import ./plane { Point, distance, point }
 import ./route { Site }
 import ./world { World }
+import ./year { is_dry }
 
 pub data Rect { left: Int, top: Int, right: Int, bottom: Int }
 
@@ -23,12 +24,15 @@ pub data Screen { edges: Rect, covers: List<Rect> }
 // An arrow stays within its `square`, whichever way it points. `target` is in the screen's pixels.
 pub data Arrow { site: Site, target: Point, square: Rect }
 
-table half_width(site: Site) -> Int {
-  :nest      => 30
-  :flower(_) => 18
+// A dry year's arrows have more to show.
+table half_width(site: Site, is_dry_year: Bool) -> Int {
+  :nest      | _     => 30
+  :flower(_) | true  => 24
+  :flower(_) | false => 18
 }
 
-// Arrows for the nest and each flower that's worth a visit, if they're off the screen.
+// Arrows for the nest and each flower that's worth a visit, if they're off the screen. In a dry
+// year, even an empty one may be.
 pub fn lay_out(world: World, camera: Camera, screen: Screen) -> List<Arrow> {
   // No arrow is cut off, covered, or under another.
   claim every i, arrow in result { is_in_plain_view(arrow.square, screen, result[..i]) }
@@ -38,7 +42,8 @@ pub fn lay_out(world: World, camera: Camera, screen: Screen) -> List<Arrow> {
     if camera.shows(at) { continue }
     target = camera.to_screen(at)
     taken = arrows.map(arrow => arrow.square) + copy screen.covers
-    square = nearest_room(target, half_width(site), screen.edges, taken) else continue
+    half = half_width(site, is_dry(world.year))
+    square = nearest_room(target, half, screen.edges, taken) else continue
     arrows.push(Arrow { site, target, square })
   }
 
@@ -49,7 +54,7 @@ pub fn lay_out(world: World, camera: Camera, screen: Screen) -> List<Arrow> {
 fn destinations(world: World) -> List<(Site, Point)> {
   var found: List<(Site, Point)> = [(:nest, world.nest.rim())]
   for index, flower in world.flowers {
-    if flower.fullness() >= 0.5 { found.push((:flower(index), flower.home)) }
+    if is_dry(world.year) or flower.fullness() >= 0.5 { found.push((:flower(index), flower.home)) }
   }
 
   found

@@ -22,6 +22,13 @@ test "a flower gets an arrow only if it's at least half full" {
   expect sites(world, point(0, 600)).has(:flower(0)) == has_arrow
 }
 
+test "in a dry year, even an empty flower gets an arrow" {
+  var world = World(1, Season().brood(), year: each(2..=4))
+  world.flowers[1].nectar = 0
+  expect sites(world, point(0, 600)).has(:flower(1))
+  expect not sites(world, world.flowers[1].home).has(:flower(1))
+}
+
 test "an arrow steps just clear of what's in its way, and is left out if there's no room" {
   gauge = Rect { left: 10, top: 10, right: 200, bottom: 90 }
   expect nearest_room(point(-100, 60), 18, edges, [])?.center() == point(18, 60)
