@@ -15,7 +15,7 @@ const highest_pixel_ratio = 2.0
 
 fn animate(canvas: HTMLCanvasElement) {
   pen = canvas.get_context("2d", alpha: false) else return
-  backdrop = scenery.Scenery()
+  var backdrop = scenery.Scenery(game.today.world.year)
   var last_frame: F64? = none
   loop {
     now = (await Window.next_frame()).round()
@@ -32,6 +32,7 @@ fn animate(canvas: HTMLCanvasElement) {
 
     // The advice may have just changed its size.
     await next_draw()
+    if backdrop.year != game.today.world.year { backdrop = scenery.Scenery(game.today.world.year) }
     pen.set_transform(ratio, 0, 0, ratio, 0, 0)
     scene.paint(pen, backdrop, game.today, game.lens, measure(canvas), now / 1000.0)
   }

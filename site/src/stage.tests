@@ -1,5 +1,5 @@
 import test_tabs { wait }
-import ./player { garden, first_flight }
+import ./player { garden, first_flight, open_saved, year_button }
 
 with test_tabs
 
@@ -53,4 +53,20 @@ test "the ground reaches both sides of a screen of any shape" {
       expect ground.g > ground.b > ground.r
     }
   }
+}
+
+test "the land is browner in each year, as soon as it's chosen" {
+  set_time_limit(3m)
+  tab = open_saved([], year: 4)
+  tab.set_frame_rate(10)
+  wait(2s)
+  browns = [1, 2, 3, 4].map(year => {
+    tab.click(year_button(year))
+    wait(300ms)
+    land = tab.color_at(garden(), 640.0, 780.0)
+    land.r - land.g
+  })
+
+  expect browns[0] < 0 < browns[3]
+  for i in 1..4 { expect browns[i] > browns[i - 1] + 10 }
 }

@@ -2,6 +2,7 @@
 import browser
 import math { tau }
 import ../rules/plane { Point, direction }
+import ../rules/year { Year }
 
 pub type Pen = CanvasRenderingContext2D
 
@@ -13,6 +14,13 @@ pub fn hex(code: Int) -> Color {
 }
 
 pub fn Color.mix(self, other: Color, share: F64) -> Color { self + (other - self) * share }
+
+// Greenery turns further to straw in each dry year, and stays about as light or dark as it was.
+pub fn Color.parched(self, year: Year) -> Color {
+  light = 0.3 * @red + 0.59 * @green + 0.11 * @blue
+  straw = Color { red: light + 48.0, green: light + 6.0, blue: light * 0.72 - 8.0 }
+  @mix(straw, [0.0, 0.36, 0.62, 0.88][year - 1])
+}
 
 pub fn Color.css(self, opacity: F64 = 1.0) -> Text {
   "rgb({@red.to_fixed(0)} {@green.to_fixed(0)} {@blue.to_fixed(0)} / {opacity.to_fixed(3)})"

@@ -7,6 +7,7 @@ import ../rules/garden { nest_site }
 import ../rules/nest { Nest, half_width, side_of, slope, stretch }
 import ../rules/plane { Point, direction, mix, origin, point }
 import ../rules/season { Fate, fate_of }
+import ../rules/year { Year }
 import ./brush { Pen, curve, dot, line, oval, placed, polygon, scatter }
 import ./chick
 import ./hummingbird
@@ -20,7 +21,7 @@ fn limb(side: F64) -> List<Point> {
   curve(fork, fork + point(side * 125.0, -70), nest_site + point(side * 85.0, 0), top)
 }
 
-pub fn paint_sapling(pen: Pen, clock: F64) {
+pub fn paint_sapling(pen: Pen, year: Year, clock: F64) {
   root = point(nest_site.x - 20.0, garden.ground)
   paint_wood(pen, curve(root, root + point(40, -130), fork + point(-22, 120), fork), 30.0, 19.0)
   for side in [-1.0, 1.0] {
@@ -29,7 +30,7 @@ pub fn paint_sapling(pen: Pen, clock: F64) {
     for i in [5, 9, 13, 17, 19, 21, 22, 23, 24] {
       outward = if i == 22 { -0.5 } else if i == 24 { 0.3 } else { 1.1 + 0.6 * scatter(i) }
       angle = side * outward - pi / 2.0 + 0.06 * (clock * 1.2 + F64(i)).sin()
-      stalk.paint_leaf(pen, points[i], angle, 48.0 + 26.0 * scatter(i + 9))
+      stalk.paint_leaf(pen, points[i], angle, 48.0 + 26.0 * scatter(i + 9), year)
     }
   }
 }

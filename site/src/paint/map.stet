@@ -17,11 +17,12 @@ const ink = "#2b3a30"
 pub fn paint_page(pen: Pen, day: Day) {
   flowers = day.world.flowers.map(flower => Flower { ..flower, stem: Stem {} })
   wash(pen, paper)
-  home.paint_sapling(pen, 0.0)
-  for flower in flowers { stalk.paint(pen, flower, 0.0) }
+  home.paint_sapling(pen, day.world.year, 0.0)
+  for flower in flowers { stalk.paint(pen, flower, day.world.year, 0.0) }
+  grass = hex(0x448f51).parched(day.world.year).css()
   for blade in 0..320 {
     root = point(F64(blade) * 6.0, garden.ground + 16.0 + 8.0 * scatter(blade + 1))
-    leaf(pen, root, scatter(blade) - 2.1, 30.0 + 40.0 * scatter(-blade), "#448f51", breadth: 0.09)
+    leaf(pen, root, scatter(blade) - 2.1, 30.0 + 40.0 * scatter(-blade), grass, breadth: 0.09)
   }
 
   // This fades the greenery, so that the blossoms and the route stand out.

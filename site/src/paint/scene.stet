@@ -34,13 +34,13 @@ fn in_garden(pen: Pen, camera: Camera, paint_part: fn()) {
 }
 
 fn paint_stalks(pen: Pen, day: Day, clock: F64) {
-  home.paint_sapling(pen, clock)
+  home.paint_sapling(pen, day.world.year, clock)
   for bud in garden.in_bud_on(day.number, day.world.year) {
-    stalk.paint(pen, bud, clock)
+    stalk.paint(pen, bud, day.world.year, clock)
     blossom.paint_bud(pen, bud)
   }
 
-  for flower in day.world.flowers { stalk.paint(pen, flower, clock) }
+  for flower in day.world.flowers { stalk.paint(pen, flower, day.world.year, clock) }
 }
 
 fn paint_actors(pen: Pen, day: Day, camera: Camera, clock: F64) {

@@ -3,11 +3,12 @@ import browser
 import ../rules/flower { Flower }
 import ../rules/garden
 import ../rules/plane { Point, direction, distance, point }
+import ../rules/year { Year }
 import ./blossom { livery }
 import ./brush { Pen, curve, hex, leaf, line, scatter }
 
 const leaf_spacing = 17.0
-const greens: List<Text> = ["#2f7f4f", "#448f51", "#5a9e53", "#6fae55"]
+const greens = [0x2f7f4f, 0x448f51, 0x5a9e53, 0x6fae55]
 
 // Points from the blossom to the root.
 pub fn course(flower: Flower) -> List<Point> {
@@ -24,9 +25,9 @@ pub fn course(flower: Flower) -> List<Point> {
   curve(neck, lead, shoulder, root, pieces: (span / leaf_spacing).to_int_clamped(12, 40))
 }
 
-pub fn paint(pen: Pen, flower: Flower, clock: F64) {
+pub fn paint(pen: Pen, flower: Flower, year: Year, clock: F64) {
   points = course(flower)
-  line(pen, points, 4.5, "#2f7a48")
+  line(pen, points, 4.5, hex(0x2f7a48).parched(year).css())
   seed = flower.home.x.to_int_clamped()
   for i in 3..points.size by 2 {
     upward = points[i - 1] - points[i]
@@ -37,7 +38,7 @@ pub fn paint(pen: Pen, flower: Flower, clock: F64) {
     if i < 7 {
       paint_sprig(pen, points[i], angle, hex(livery(flower.species).wall).css())
     } else {
-      paint_leaf(pen, points[i], angle, 40.0 + 32.0 * scatter(seed - i))
+      paint_leaf(pen, points[i], angle, 40.0 + 32.0 * scatter(seed - i), year)
     }
   }
 }
@@ -47,7 +48,8 @@ fn paint_sprig(pen: Pen, at: Point, angle: F64, color: Str) {
   leaf(pen, at, angle, 15.0, "#2f7a48")
 }
 
-pub fn paint_leaf(pen: Pen, at: Point, angle: F64, length: F64) {
-  leaf(pen, at, angle, length, greens[length.to_int_clamped(0) % greens.size])
+pub fn paint_leaf(pen: Pen, at: Point, angle: F64, length: F64, year: Year) {
+  green = hex(greens[length.to_int_clamped(0) % greens.size])
+  leaf(pen, at, angle, length, green.parched(year).css())
   line(pen, [at, at + direction(angle) * (length * 0.8)], 1.0, "#d6efb066")
 }
