@@ -1,5 +1,9 @@
 import test_tabs { css, open_tab, role }
-import ./player { first_flight, hover_over_chicks, open_saved, take_wing, text_of, wait_for_dusk }
+import ./player {
+  first_flight, hover_over_chicks, nectar_shown, open_saved, saved_season, sip_from, take_wing,
+  text_of, wait_for_dusk, year_button,
+}
+import ./rules/pilot { sage_a, sage_b }
 
 with test_tabs
 
@@ -71,4 +75,39 @@ test "when two tabs fly the same day at once, both go on from the first to reach
     take_wing(tab)
     expect text_of(tab, "#chick-pip") == "Pip 1.07 g hunger 31"
   }
+}
+
+test "when two tabs fly day 1 in different years, both go on in the year that reaches dusk first" {
+  set_time_limit(8m)
+  first = open_saved([], year: 2)
+  take_wing(first)
+  for index in [sage_a, sage_b] { sip_from(first, 2, index) }
+  second = open_tab("/")
+  second.click(year_button(1))
+  take_wing(second)
+  second.resize(320, 200)
+  second.set_frame_rate(4)
+  wait_for_dusk(first)
+  second.resize(1280, 800)
+  expect [first, second].map(tab => tab.has_text(css("footer"), "Another tab")) == [false, true]
+  for tab in [second, first] {
+    tab.click("Sleep until dawn")
+    expect text_of(tab, "#year, h1, #yesterday")
+      == "Year 2 | Day 2 of 5 | Yesterday she pollinated 1 flower."
+    take_wing(tab)
+    expect nectar_shown(tab, 2) == "low low low low full low full full"
+    tab.close()
+  }
+}
+
+test "a day doesn't join another year's season, though the days before it were just alike" {
+  set_time_limit(5m)
+  tab = open_saved([(40, 30)], year: 3)
+  take_wing(tab)
+  theirs = saved_season([(40, 30)], year: 2)
+  tab.store(:local, "season", theirs, is_heard: false)
+  wait_for_dusk(tab)
+  expect tab.has_text(role(:alert), "Another tab has saved a day.")
+  tab.reload()
+  expect text_of(tab, "#year, h1") == "Year 2 | Day 2 of 5"
 }

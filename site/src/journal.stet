@@ -3,10 +3,12 @@ import browser
 import icons { Icon }
 import ./accounts { Accounts }
 import ./game
+import ./paint/badges { BadgeIcon }
 import ./paint/map
 import ./rules/brood { Name, grams_after, sips_to_fledge, sips_to_thrive }
 import ./rules/day
 import ./rules/garden
+import ./rules/year { is_dry }
 
 // The route is drawn this many times faster than she flew it.
 const replay_speed = 20.0
@@ -40,6 +42,8 @@ action save_picture() {
 
 pub view Journal() {
   live route = game.today.route
+  live year = game.today.world.year
+  live pollinated = game.today.world.pollinated().size
   live summary = "{@route.dockings().size.with_noun("docking", "dockings")} and {@route.meal_count().with_noun("meal", "meals")}"
 
   <div class="evening">
@@ -50,7 +54,7 @@ pub view Journal() {
           width="1920"
           height="1200"
           role="img"
-          aria-label="Her route, with {@summary}"
+          aria-label="Her route in year {@year}, with {@summary}"
           on.mount={await draw_route(element)}
         ></canvas>
         <figcaption>
@@ -58,7 +62,16 @@ pub view Journal() {
         </figcaption>
       </figure>
       <div class="notes">
-        <hgroup><h1>"Dusk, day {game.today.number}"</h1><p id="summary">{@summary}</p></hgroup>
+        <hgroup>
+          <h1>"Dusk, day {game.today.number}"</h1>
+          <p id="summary">{@summary}</p>
+          if is_dry(@year) {
+            <p id="pollinated">
+              <BadgeIcon badge={:pollinated}/>
+              "{@pollinated.with_noun("flower", "flowers")} pollinated"
+            </p>
+          }
+        </hgroup>
         <Accounts ledger={game.today.ledger} opening="At dawn"/>
         <Weights/>
         <footer>

@@ -1,5 +1,9 @@
 import test_tabs { BrowserTab, css, wait }
-import ./player { drain_trumpet, first_flight, point_for, take_wing, text_of, wait_for_dusk }
+import ./player {
+  drain_trumpet, first_flight, nectar_shown, open_saved, point_for, sip_from, take_wing, text_of,
+  wait_for_dusk,
+}
+import ./rules/pilot { sage_a, sage_b, sage_c, trumpet }
 
 with test_tabs
 
@@ -23,7 +27,7 @@ test "a day of one docking and one meal is drawn and added up" {
   wait(1s)
 
   // The meal ends after 12 seconds. That would burn ten sips, but darting down saves her one.
-  expect text_of(tab, "#summary") == "1 docking and 1 meal"
+  expect text_of(tab, "#summary") == "1 docking and 1 meal" and text_of(tab, "#pollinated") == ""
   expect text_of(tab, "#sips-in") == "At dawn 15 Sipped 17 In all 32"
   expect text_of(tab, "#sips-out") == "Fed 23 Burned 9 Carried 0 In all 32"
   expect text_of(tab, ".weight") == "Pip ate 0 sips 1.00 g | Fig ate 23 sips 1.23 g"
@@ -52,11 +56,58 @@ test "a day of one docking and one meal is drawn and added up" {
 test "dusk opens with its heading and its button in view on the smallest screens" {
   set_time_limit(5m)
   (width, height) = each((568, 300), (300, 568))
-  tab = first_flight()
+  tab = open_saved([], year: each(1, 4))
+  take_wing(tab)
   tab.resize(width, height)
   tab.set_frame_rate(4)
   wait(80s)
   for box in [tab.bounding_box(css("h1")), tab.bounding_box("Sleep until dawn")] {
     expect 0.0 <= box.y <= F64(height) - box.height
   }
+}
+
+test "dusk marks and counts what she pollinated, and just those flowers are full at dawn" {
+  set_time_limit(8m)
+  tab = open_saved([], year: 2)
+  take_wing(tab)
+  for index in [sage_a, sage_b, sage_c, trumpet, sage_a] { sip_from(tab, 2, index) }
+  wait_for_dusk(tab)
+  expect text_of(tab, "#pollinated") == "2 flowers pollinated"
+
+  // These are just under sages A, B and C, and the trumpet.
+  spots = [(640.0, 794.0), (350.0, 884.0), (740.0, 1014.0), (1260.0, 804.0)]
+  expect spots.map(((x, y)) => map_color(tab, x, y) == (0x14, 0x6b, 0x46))
+    == [false, true, true, false]
+
+  tab.click("Sleep until dawn")
+  for _ in 0..2 {
+    expect text_of(tab, "#year, h1, #yesterday")
+      == "Year 2 | Day 2 of 5 | Yesterday she pollinated 2 flowers."
+    take_wing(tab)
+    expect text_of(tab, "#pollen") == "Pollen none"
+    expect nectar_shown(tab, 2) == "low low low low full full full full"
+    tab.reload()
+  }
+}
+
+test "the map's title is clear of a route along the very top and bottom of the garden" {
+  set_time_limit(5m)
+  tab = first_flight()
+  for (x, y) in [(500.0, 60.0), (780.0, 60.0), (680.0, 799.0), (500.0, 799.0)] {
+    point_for(tab, x, y, 3s)
+  }
+
+  wait_for_dusk(tab)
+
+  // The title's letters are the only black ink in the middle of the page, and the route is gold.
+  var lettered = List<Int>(), flown = List<Int>()
+  for y in 40..1200 by 5 {
+    if 130 < y < 1060 { continue }
+    colors = List.filled_by(20, i => map_color(tab, 900.0 + 3.0 * F64(i), F64(y)))
+    if colors.has((0x2b, 0x3a, 0x30)) { lettered.push(y) }
+    if colors.all(((red, _, blue)) => red > 100 and blue < 60) { flown.push(y) }
+  }
+
+  expect flown == [90, 1080]
+  expect lettered.size >= 3 and lettered.all(y => y > 1130)
 }

@@ -2,6 +2,7 @@
 import test_tabs { BrowserTab, css, open_blank_tab, open_tab, wait }
 import ./rules/plane { point }
 import ./rules/season { Season }
+import ./rules/world { World }
 
 pub fn garden() -> Text { css("#garden") }
 
@@ -55,6 +56,17 @@ pub fn sip_from(tab: BrowserTab, year: Int, index: Int) {
 
   expect tally(tab, "sipped") > sipped
   point_for(tab, 640.0, 40.0, 5s)
+}
+
+// How much gold the wide view shows in each of day 2's flowers. Only a full one has any halfway in.
+pub fn nectar_shown(tab: BrowserTab, year: Int) -> Text {
+  levels = World(2, Season().brood(), year: year).flowers.map(flower => {
+    pixel = flower.tube().point_at(0.6 * flower.species.length) * (2.0 / 3.0)
+    color = tab.color_at(garden(), pixel.x, pixel.y)
+    if (color.r, color.g, color.b) == (0xff, 0xc9, 0x33) { "full" } else { "low" }
+  })
+
+  levels.join(" ")
 }
 
 pub fn hover_over_chicks(tab: BrowserTab) { point_for(tab, 640.0, 350.0, 3s) }

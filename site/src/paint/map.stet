@@ -6,6 +6,7 @@ import ../rules/flower { Flower, Stem }
 import ../rules/garden
 import ../rules/ledger { crop_size }
 import ../rules/plane { mix, point }
+import ./badges
 import ./blossom
 import ./brush { Pen, dot, hex, label, leaf, line, scatter }
 import ./home
@@ -29,7 +30,14 @@ pub fn paint_page(pen: Pen, day: Day) {
   wash(pen, "{paper}9c")
   for flower in flowers { blossom.paint(pen, flower) }
   home.paint(pen, day.world.nest, day.brood, 0.0)
-  label(pen, "Her route on day {day.number}", point(garden.width / 2.0, 90), 50.0, ink)
+  paint_title(pen, "Her route on day {day.number} of year {day.world.year}")
+}
+
+// The title is below the ground, where she can't fly.
+fn paint_title(pen: Pen, title: Str) {
+  pen.fill_style = paper
+  pen.fill_rect(0, garden.ground, garden.width, garden.height - garden.ground)
+  label(pen, title, point(garden.width, garden.ground + garden.height) / 2.0, 54.0, ink)
 }
 
 fn wash(pen: Pen, color: Str) {
@@ -45,6 +53,10 @@ pub fn ink_route(pen: Pen, day: Day, from_ms: Int, to_ms: Int) {
     load = F64(marks[i].carried) / F64(crop_size)
     color = hex(0x56301f).mix(hex(0xf29d12), load.sqrt())
     line(pen, [marks[i - 1].at, marks[i].at], mix(3.5, 11.0, load), color.css())
+  }
+
+  for index in day.world.pollinated() {
+    badges.paint_under(pen, :pollinated, day.world.flowers[index].home, 28.0)
   }
 
   number_dockings(pen, day, to_ms)
