@@ -10,7 +10,13 @@ import ./sound
 import ./stage { Stage }
 
 // Only these write to the browser's storage, so no other code can lose a saved day or a record.
-claim never uses Storage.set except [game.save_days, game.save_records, game.save_year, game.start_over, sound.toggle]
+claim never uses Storage.set except [
+  game.save_days,
+  game.save_records,
+  game.save_year,
+  game.start_over,
+  sound.toggle,
+]
 
 view Page() {
   <main

@@ -18,10 +18,24 @@
 @keyframes appear { from { opacity: 0 } }
 
 figure, p { margin: 0 }
-canvas { display: block; width: 100%; border-radius: 8px; outline: 1px solid #dccda4 }
-figcaption { margin-top: 10px; color: var(--faint-ink); font-size: 13px; text-align: center }
+#route { display: block; width: 100%; border-radius: 8px; outline: 1px solid #dccda4 }
 h1 { font-size: 32px }
 small { color: var(--faint-ink) }
+
+figcaption {
+  display: flex;
+  flex-wrap: wrap;
+  gap: 6px 14px;
+  justify-content: center;
+  align-items: center;
+  margin-top: 10px;
+  color: var(--faint-ink);
+  font-size: 13px;
+  text-align: center;
+}
+
+.large-map { width: 100%; max-width: none; height: 100%; max-height: none; margin: 0; padding: 0; border: 0; border-radius: 0 }
+.close { position: absolute; top: 8px; right: 8px }
 
 .notes { display: grid; gap: 24px }
 footer, .weights { display: grid; gap: 6px }
@@ -48,7 +62,7 @@ footer { position: sticky; bottom: -2vmin; background: var(--paper) }
 }
 
 @media (max-height: 360px) {
-  .journal { padding-block: 8px }
+  .journal { align-items: start; padding-block: 8px }
   .notes { gap: 5px }
   .weights { gap: 2px }
 }

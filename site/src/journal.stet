@@ -1,6 +1,8 @@
 // The page that ends each day, with her route and the day's accounts.
 import browser
 import icons { Icon }
+import extra/zoomable { Zoom, Zoomable }
+import widgets/dialog
 import ./accounts { Accounts }
 import ./game
 import ./paint/badges { BadgeIcon }
@@ -12,6 +14,9 @@ import ./rules/year { is_dry }
 
 // The route is drawn this many times faster than she flew it.
 const replay_speed = 20.0
+
+// The enlarged map opens at least this many pixels wide, which makes its numbers 14 high.
+const readable_width = 960.0
 
 fn draw_route(canvas: HTMLCanvasElement) {
   pen = canvas.get_context("2d") else return
@@ -25,6 +30,12 @@ fn draw_route(canvas: HTMLCanvasElement) {
   }
 }
 
+fn draw_whole_route(canvas: HTMLCanvasElement) {
+  pen = canvas.get_context("2d") else return
+  map.paint_page(pen, game.today)
+  map.ink_route(pen, game.today, 0, day.length_ms)
+}
+
 // This paints a copy of its own, since the one on the screen may be half drawn.
 action save_picture() {
   skip if running
@@ -32,15 +43,14 @@ action save_picture() {
   canvas = document.create_element("canvas")
   canvas.width = garden.width
   canvas.height = garden.height
-  pen = canvas.get_context("2d") else return
-  map.paint_page(pen, game.today)
-  map.ink_route(pen, game.today, 0, day.length_ms)
+  draw_whole_route(canvas)
   name = "route-day-{game.today.number}.png"
   picture = (await canvas.blob("image/png")) else return
   Files.download(File([picture], name))
 }
 
 pub view Journal() {
+  var is_enlarged = false
   live route = game.today.route
   live year = game.today.world.year
   live pollinated = game.today.world.pollinated().size
@@ -58,7 +68,10 @@ pub view Journal() {
           on.mount={await draw_route(element)}
         ></canvas>
         <figcaption>
-          "Dockings are numbered in order. The line swells to gold as her crop fills."
+          <span>"Dockings are numbered in order. The line swells to gold as her crop fills."</span>
+          <button on.click={@is_enlarged = true}>
+            <Icon name={icons.zoom_in}/>"Enlarge the map"
+          </button>
         </figcaption>
       </figure>
       <div class="notes">
@@ -86,6 +99,31 @@ pub view Journal() {
       </div>
     </article>
   </div>
+  if @is_enlarged { <LargeMap on.close={@is_enlarged = false}/> }
+}
+
+fn readable_zoom() -> Zoom {
+  (width, height) = Window.size()
+  whole = min(F64(width), F64(height) * garden.width / garden.height)
+  Zoom(scale: max(1.0, readable_width / whole))
+}
+
+view LargeMap(on.close) {
+  var zoom = readable_zoom()
+
+  <dialog.Dialog class="large-map" aria-label="The enlarged map" on.close={on.close()}>
+    <Zoomable label="Her route" zoom={edit @zoom} fills={true} wheel_zooms={true}>
+      <canvas
+        id="large-route"
+        width="1920"
+        height="1200"
+        on.mount={draw_whole_route(element)}
+      ></canvas>
+    </Zoomable>
+    <button class="icon close" aria-label="Close the map" on.click={on.close()}>
+      <Icon name={icons.x}/>
+    </button>
+  </dialog.Dialog>
 }
 
 view Weights() {

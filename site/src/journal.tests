@@ -61,7 +61,9 @@ test "dusk opens with its heading and its button in view on the smallest screens
   tab.resize(width, height)
   tab.set_frame_rate(4)
   wait(80s)
-  for box in [tab.bounding_box(css("h1")), tab.bounding_box("Sleep until dawn")] {
+  for box in [css("h1"), "Sleep until dawn", "Enlarge the map"].map(
+    target => tab.bounding_box(target)
+  ) {
     expect 0.0 <= box.y <= F64(height) - box.height
   }
 }
@@ -110,4 +112,29 @@ test "the map's title is clear of a route along the very top and bottom of the g
 
   expect flown == [90, 1080]
   expect lettered.size >= 3 and lettered.all(y => y > 1130)
+}
+
+test "on a phone, the map can be enlarged until its numbers are 14 pixels high, and moved about" {
+  set_time_limit(5m)
+  tab = first_flight()
+  drain_trumpet(tab)
+  tab.press("up")
+  wait_for_dusk(tab)
+  large = css("#large-route")
+  for (width, height) in [(320, 568), (568, 300)] {
+    tab.resize(width, height)
+    tab.click("Enlarge the map")
+    wait(1s)
+
+    // At half of its full size, a number that's written 28 high is 14.
+    box = tab.bounding_box(large)
+    disc = tab.color_at(large, 1305.0 / 2.0, 610.0 / 2.0)
+    expect box.width.is_near(960.0, 1.0) and (disc.r, disc.g, disc.b) == (0x2b, 0x3a, 0x30)
+    tab.press("right")
+    wait(1s)
+    expect tab.bounding_box(large).x < box.x
+
+    if width < height { tab.click("Close the map") } else { tab.press("escape") }
+    expect tab.count(large) == 0 and tab.is_enabled("Sleep until dawn")
+  }
 }

@@ -96,7 +96,9 @@ pub fn wait_for_dusk(tab: BrowserTab) {
 }
 
 // Opens a saved season, given what Pip and Fig ate on each day. Each day burned 50 sips.
-pub fn open_saved(meals: [(Int, Int)], year: Int = 1) -> BrowserTab { open_season(saved_season(meals, year: year)) }
+pub fn open_saved(meals: [(Int, Int)], year: Int = 1) -> BrowserTab {
+  open_season(saved_season(meals, year: year))
+}
 
 pub fn saved_season(meals: [(Int, Int)], year: Int = 1) -> Text {
   season_of(meals.map(((pip, fig)) => entry(pip + fig + 50, pip, fig, 15)), year)

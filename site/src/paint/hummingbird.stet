@@ -90,7 +90,11 @@ fn paint_head(pen: Pen, clock: F64) {
 // A cap of yellow dust, flecked with the color of the flower that it came from.
 fn paint_pollen(pen: Pen, kind: Species) {
   (dust, fleck) = (hex(0xfff04d), hex(livery(kind).wall))
-  shape(pen, "M24 -1 C15 -8 12 -19 -3 -19 C-10 -19 -14 -16 -16 -11 C-4 -10 8 -11 13 -3 Z", dust.css())
+  shape(
+    pen,
+    "M24 -1 C15 -8 12 -19 -3 -19 C-10 -19 -14 -16 -16 -11 C-4 -10 8 -11 13 -3 Z",
+    dust.css(),
+  )
   for grain in 0..12 {
     at = direction(F64(grain) * 0.19 - 2.4) * (14.0 + 8.0 * scatter(grain + 1))
     dot(pen, at, 1.6, (if grain % 3 == 1 { fleck } else { dust }).css())
