@@ -26,9 +26,7 @@ pub fn paint(pen: Pen, badge: Badge, at: Point, radius: F64) {
 }
 
 // A mark hangs close under the petals, so that it isn't taken for the next flower's.
-pub fn paint_under(pen: Pen, badge: Badge, mouth: Point, radius: F64) {
-  paint(pen, badge, mouth + point(0, 62), radius)
-}
+pub fn spot_under(mouth: Point) -> Point { mouth + point(0, 62) }
 
 pub view BadgeIcon(badge: Badge) {
   <svg class="badge-icon" viewBox="-10 -10 20 20" aria-hidden="true">

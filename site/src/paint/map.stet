@@ -5,7 +5,8 @@ import ../rules/day { Day }
 import ../rules/flower { Flower, Stem }
 import ../rules/garden
 import ../rules/ledger { crop_size }
-import ../rules/plane { mix, point }
+import ../rules/plane { Point, distance, mix, point }
+import ../rules/route { Stop }
 import ./badges
 import ./blossom
 import ./brush { Pen, dot, hex, label, leaf, line, scatter }
@@ -14,6 +15,7 @@ import ./stalk
 
 const paper = "#f6ecd2"
 const ink = "#2b3a30"
+const number_spacing = 52.0
 
 pub fn paint_page(pen: Pen, day: Day) {
   flowers = day.world.flowers.map(flower => Flower { ..flower, stem: Stem {} })
@@ -56,21 +58,52 @@ pub fn ink_route(pen: Pen, day: Day, from_ms: Int, to_ms: Int) {
   }
 
   for index in day.world.pollinated() {
-    badges.paint_under(pen, :pollinated, day.world.flowers[index].home, 28.0)
+    badges.paint(pen, :pollinated, badges.spot_under(day.world.flowers[index].home), 28.0)
   }
 
   number_dockings(pen, day, to_ms)
 }
 
 fn number_dockings(pen: Pen, day: Day, until_ms: Int) {
-  dockings = day.route.dockings()
-  for i, stop in dockings {
-    if stop.began_ms > until_ms { return }
-    :flower(index) = stop.site else continue
-    flower = day.world.flowers[index]
-    earlier = dockings[..i].count(other => other.site == stop.site)
-    at = flower.home + point(flower.entry.sign * F64(earlier % 3), -1.6 - F64(earlier / 3)) * 50.0
+  dockings = day.route.dockings().filter(stop => stop.began_ms <= until_ms)
+  for i, at in number_spots(day.world.flowers, dockings) {
     dot(pen, at, 23.0, ink)
     label(pen, "{i + 1}", at + point(0, 2), 28.0, paper)
   }
+}
+
+// Where each docking's number goes, so that it covers no other number, blossom or mark.
+fn number_spots(flowers: [Flower], dockings: [Stop]) -> List<Point> {
+  var taken = List<Point>(), spots = List<Point>()
+  for flower in flowers {
+    tube = Flower { ..flower, stem: Stem {} }.tube()
+    taken.extend([tube.mouth, tube.point_at(tube.length), badges.spot_under(tube.mouth)])
+  }
+
+  for stop in dockings {
+    :flower(index) = stop.site else continue
+    spot = free_spot(flowers[index].home, taken)
+    taken.push(spot)
+    spots.push(spot)
+  }
+
+  spots
+}
+
+// The first number is just over the mouth, and the rest gather round it, within the page and above
+// its title.
+fn free_spot(mouth: Point, taken: [Point]) -> Point {
+  first = mouth - point(0, 80)
+  var best = first, least_gap = F64.infinity()
+  for row in -8..=8 {
+    for column in -8..=8 {
+      at = first + point(F64(column), F64(row)) * number_spacing
+      gap = distance(at, first) + distance(at, mouth)
+      is_on_page = 25.0 <= at.x <= garden.width - 25.0 and 25.0 <= at.y <= garden.ground - 25.0
+      if gap >= least_gap or not is_on_page { continue }
+      if taken.all(other => distance(other, at) >= number_spacing) { (best, least_gap) = (at, gap) }
+    }
+  }
+
+  best
 }
