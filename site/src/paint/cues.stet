@@ -63,7 +63,12 @@ pub fn paint_reach(pen: Pen, day: Day) {
 pub fn paint_badges(pen: Pen, day: Day, camera: Camera) {
   for index, flower in day.world.flowers {
     badge = day.world.badge(index) else continue
-    badges.paint(pen, badge, badges.spot_under(flower.tube().mouth), max(16.0, 7.0 / camera.scale()))
+    badges.paint(
+      pen,
+      badge,
+      badges.spot_under(flower.tube().mouth),
+      max(16.0, 7.0 / camera.scale()),
+    )
   }
 }
 

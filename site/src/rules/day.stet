@@ -160,6 +160,8 @@ fn Day.sip(edit self, step: Step) {
     )
   }
 
+  claim every i in 0..@world.flowers.size { pollen_follows_sip(old @world, @world, i) }
+
   index = @world.docked else return
   bill = @world.bird.bill()
   edit flower = @world.flowers[index]

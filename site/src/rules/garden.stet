@@ -1,7 +1,7 @@
 // Where everything grows. A year's garden is always the same, so a good route can be learned.
 import ./flower { Flower }
 import ./plane { point }
-import ./species { supply_of }
+import ./species { Species, supply_of }
 import ./year { Year, is_dry }
 
 pub const width = 1920.0
@@ -83,15 +83,25 @@ table plan_for(year: Year) -> [Flower; 12] {
 // `pollinated` has the positions of the flowers that were pollinated the day before.
 pub fn open_on(day: Int, year: Year, pollinated: [Int]) -> List<Flower> {
   claim result.sum(flower => flower.given) == 0
+  claim every i, flower in result {
+    not flower.is_pollinated
+      and flower.nectar == nectar_on(day, year, flower.species, pollinated.has(i))
+  }
 
-  var flowers = plan_for(year).filter(flower => supply_of(flower.species).opens_on_day <= day)
-  for index, edit flower in flowers {
-    supply = supply_of(flower.species)
-    is_full = not is_dry(year) or supply.opens_on_day == day or pollinated.has(index)
-    if not is_full { flower.nectar = supply.capacity / 4 }
+  open = plan_for(year).filter(flower => supply_of(flower.species).opens_on_day <= day)
+  var flowers = List<Flower>()
+  for index, flower in open {
+    nectar = nectar_on(day, year, flower.species, pollinated.has(index))
+    flowers.push(Flower { species: flower.species, home: flower.home, entry: flower.entry, nectar })
   }
 
   flowers
+}
+
+fn nectar_on(day: Int, year: Year, species: Species, was_pollinated: Bool) -> Int {
+  supply = supply_of(species)
+  is_full = not is_dry(year) or supply.opens_on_day == day or was_pollinated
+  if is_full { supply.capacity } else { supply.capacity / 4 }
 }
 
 pub fn in_bud_on(day: Int, year: Year) -> List<Flower> {
