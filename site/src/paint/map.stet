@@ -77,12 +77,13 @@ fn number_spots(flowers: [Flower], dockings: [Stop]) -> List<Point> {
   var taken = List<Point>(), spots = List<Point>()
   for flower in flowers {
     tube = Flower { ..flower, stem: Stem {} }.tube()
-    taken.extend([tube.mouth, tube.point_at(tube.length), badges.spot_under(tube.mouth)])
+    for share in [0.0, 0.5, 1.0] { taken.push(tube.point_at(share * tube.length)) }
+    taken.push(badges.spot_under(tube.mouth))
   }
 
   for stop in dockings {
     :flower(index) = stop.site else continue
-    spot = free_spot(flowers[index].home, taken)
+    spot = free_spot(flowers[index].home, flowers, taken)
     taken.push(spot)
     spots.push(spot)
   }
@@ -91,14 +92,15 @@ fn number_spots(flowers: [Flower], dockings: [Stop]) -> List<Point> {
 }
 
 // The first number is just over the mouth, and the rest gather round it, within the page and above
-// its title.
-fn free_spot(mouth: Point, taken: [Point]) -> Point {
+// its title. A spot that's nearer to another flower is a last resort.
+fn free_spot(mouth: Point, flowers: [Flower], taken: [Point]) -> Point {
   first = mouth - point(0, 80)
   var best = first, least_gap = F64.infinity()
   for row in -8..=8 {
     for column in -8..=8 {
       at = first + point(F64(column), F64(row)) * number_spacing
-      gap = distance(at, first) + distance(at, mouth)
+      is_astray = flowers.any(other => distance(at, other.home) < distance(at, mouth))
+      gap = distance(at, first) + distance(at, mouth) + (if is_astray { garden.width } else { 0.0 })
       is_on_page = 25.0 <= at.x <= garden.width - 25.0 and 25.0 <= at.y <= garden.ground - 25.0
       if gap >= least_gap or not is_on_page { continue }
       if taken.all(other => distance(other, at) >= number_spacing) { (best, least_gap) = (at, gap) }

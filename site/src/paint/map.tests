@@ -8,6 +8,7 @@ fn expect_readable(flowers: [Flower], visits: [Int]) {
     expect 23.0 <= at.x <= 1897.0 and 23.0 <= at.y <= 1107.0
     expect spots[..i].all(other => distance(other, at) >= 46.0)
     expect flowers.all(flower => distance(flower.home + point(0, 62), at) >= 51.0)
+    expect flowers.all(flower => distance(flower.tube().point_at(40), at) >= 40.0)
   }
 }
 
