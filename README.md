@@ -58,14 +58,25 @@ clear of any route, and the map can be enlarged to read its numbers.
   pollinated the day before, and otherwise a quarter full, rounded down. It begins unpollinated.
 - **She wakes clean, and only a sip moves pollen.** Each dusts her with that flower's, in place of
   what she had. It pollinates its flower if she was carrying pollen from another of the same kind.
-- Pollen shows on her head, and the gauges name its kind. Flowers that she could pollinate have one
-  mark, and pollinated ones another. Dusk's map marks the pollinated ones, and its page counts them,
-  as does the next dawn's card.
+- Pollen shows on her head, and the gauges name its kind. Flowers that she could pollinate have a
+  diamond, and pollinated ones a check. Dusk's map marks the pollinated ones, and its page counts
+  them, as does the next dawn's card. A dry year's first card explains all this, in place of the
+  controls, which are still in the pause dialog.
+
+These cases were left open, and are settled this way:
+- A diamond goes by her pollen alone, so it shows even if the flower is empty or her crop is full.
+- A best is the most sips fed in one finished season. A year's mark, a star, needs both chicks of the
+  same brood. A season counts once its fifth day is flown, even if another tab saved that day first.
+- Until a day is saved, each tab keeps its own choice of year, and a new tab gets the latest choice.
+
+A simulated player who heads for the most nectar feeds each chick about 455, 408 and 388 sips in years
+2, 3 and 4. Minding the pollen makes that 454, 430 and 410. So year 4's star needs very good flying.
 
 ## The numbers
 
 Lengths are in the garden's units, of which it's 1920 wide, and angles are in radians. The tests
-have their own copy of these numbers, so retuning one means changing it there too.
+have their own copy of these numbers, so retuning one means changing it there too. The refills are
+year 1's.
 
 | Flower       | Length | Radius | Bend      | Most crooked bill | Sips | Refills a sip in |
 |--------------|-------:|-------:|-----------|------------------:|-----:|-----------------:|
@@ -90,7 +101,8 @@ have their own copy of these numbers, so retuning one means changing it there to
 ## The rules that it keeps
 
 A day is played in steps of up to 8 ms. It's proved that advancing a day does nothing but take such
-steps, and that they cover the time, up to dusk, with no gap or overlap.
+steps, and that they cover the time, up to dusk, with no gap or overlap. The proofs cover all four
+years.
 
 **Nectar flows only while all of the bill that's past the mouth is inside the tube, and lined up.**
 - Proved: in any step, a flower loses nectar, and she gains it, only if her bill passes that tube's
@@ -100,7 +112,7 @@ steps, and that they cover the time, up to dusk, with no gap or overlap.
 - Only tested: the geometry of those two tests and of her tongue, for each kind of flower, against a
   slow walk along its curve; docking, so that a bill which comes through the side gets nothing until
   its tip is back within 4 of the mouth; that the advised nudges bring a shaft back in; and that
-  every flower can be drained in the last day's wind, with the pointer or with the keys alone.
+  every flower of every year can be drained in the last day's wind, by the pointer or the keys alone.
 
 **Every sip is carried, burned or fed, and the totals agree exactly.**
 - Proved: what she had at dawn plus what she has sipped equals what's carried, burned and fed. A sip
@@ -121,9 +133,29 @@ steps, and that they cover the time, up to dusk, with no gap or overlap.
   one is in reach, somebody gets the sip. In a step, hunger changes only by eating and digesting.
 - Only tested: the geometry of who is in reach, and that hunger goes back to 30 overnight.
 
-**Saving a day never erases another.**
-- Proved: no method of a season changes or drops a day that it has, and catching up with the same
-  season further on adds the later days. The page writes to storage from just four small functions.
+**In a dry year, a flower is pollinated just when she sips from it with pollen from another of its kind.**
+- Proved: that holds in any step, and the flower then stays pollinated. A dry year's sip leaves her
+  with that flower's pollen. A step with no sip moves no pollen, and nor does any step of year 1.
+- Proved: how often a flower refills depends only on its kind, the year's 1, 3, 4 or 6, and whether
+  it's pollinated, which halves the time. A day is recorded with just the flowers that were
+  pollinated. She wakes clean among unpollinated flowers, each of which is full if it's year 1, or
+  it's new, or it's in yesterday's record, and otherwise a quarter full.
+- Only tested: that a flower keeps its position in the record from day to day; the layouts, and that
+  both chicks can fly strongly in each; which flowers get a mark; and all that the page shows.
+
+**An open year never closes, and no year's best or mark is lost.**
+- Proved: no method of the records closes a year, lowers a best or drops a mark, and merging keeps
+  all that either side had. A season changes only its own year's best and mark, and only once it's
+  finished. It opens the next year just when both chicks then have 200 sips, and earns the mark just
+  when both have 400. Its own year and those before it count as open.
+- Only tested: that the page saves records only by merging, and does so whenever a season is finished
+  or replaced; that old saves are taken in; and that only an open year can be chosen.
+- Not covered: while storage is full, new records are kept only in that tab.
+
+**Saving a day never erases another, or adds it to another year.**
+- Proved: no method of a season changes or drops a day that it has, or changes its year once it has
+  one. It records only its own year's days, and catching up with the same season further on adds the
+  later days. The page writes to storage from just five small functions.
 - Only tested: that dusk's save is such a catching up, and what a tab does when another has saved.
 - Not covered: a browser has no lock on its storage, so two saves within a few milliseconds can
   still collide, and one that's killed can lose its last minute of saves.
@@ -135,14 +167,14 @@ steps, and that they cover the time, up to dusk, with no gap or overlap.
   arrow; that each is painted in its square and points the right way; and that there's room for all
   of them, on screens from 568 by 300 up.
 
-**Where the proofs stop.** The claims take their rates and limits from the code, and share its
+**Where the proofs stop.** The claims take most of their rates and limits from the code, and share its
 reckoning of when something is due and whether she's darting. So those are only tested, against the
 numbers above. A claim says nothing about a call that panics. Other files can change a day only by
 advancing it, and it's proved that none of a day's methods sips or feeds outside a step. A plain
 function that's added to rules/day.stet would be held just to the totals.
 
-Flight, the wind, sway, the nest, the camera, the advice, the controls, the cards and pausing are only
-tested. The tests leave room to tune the feel, such as a stem's stiffness or how fast she turns.
+Flight, the wind, sway, the nest, the camera, the advice, the controls, the cards, the map and pausing are
+only tested. The tests leave room to tune the feel, such as a stem's stiffness or how fast she turns.
 They find the arrows among the canvas's pixels, and read a few more of the garden and of the route.
 The rest of the drawing was judged by eye. The sound runs in the tests, but nobody has listened to
 it. The fledging weights were set by a simulated player.
@@ -152,6 +184,6 @@ it. The fledging weights were set by a simulated player.
 In site/src, rules/ is the game itself, with no vars or views. Start at rules/day.stet. paint/ draws
 on the canvases, game.stet has the state, and the other files are the controls, sound and screens.
 
-Of Stet's own parts it uses the look, icons, dialog, shortcuts and data_table. It leaves toasts,
-since the advice is one line that changes several times a second. The flying keys don't go through
-shortcuts, which reports a press but not how long a key is held.
+Of Stet's own parts it uses the look, icons, dialog, shortcuts, data_table and zoomable. It leaves
+toasts, since the advice is one line that changes several times a second. The flying keys don't go
+through shortcuts, which reports a press but not how long a key is held.
