@@ -43,6 +43,25 @@ heading and their button wholly in view. What's between may scroll down, but nev
 page opens with those two in view as well. The cards and the map name the year. The map's title is
 clear of any route, and the map can be enlarged to read its numbers.
 
+## Flying a day again
+
+- **Dusk's page has "Fly this day again",** on every day of every year, as often as you like. It asks
+  first, and declining changes nothing. "Sleep until dawn" is still the main button, with the focus.
+- **Accepting goes back to that day's dawn card,** in the same year, and the day begins exactly as it
+  did the first time. The season is saved as it stood then, so a reload opens there too.
+- **The flight that's given up no longer counts.** The new one is saved at its dusk, better or worse.
+  Going back neither gains nor loses a sip, and the season's account counts each day once.
+
+Two older rules outrank that, where they clash with it:
+- **No record is lost.** A season counts once its fifth day is flown, so a best, a star or an open
+  year that it earned stands even if that flight is then given up. Day 5's question says so.
+- **No other tab's day is erased.** Once another tab has saved a day that this one doesn't have, the
+  button is disabled, and the page says why.
+
+Other tabs go back too. One that's waiting at the next dawn does so at once. One that's already
+flying the next day can't keep it, and says so at dusk. One that's flying the same day can still be
+the first to save it.
+
 ## The four years
 
 - **Finishing a year with both chicks fledged opens the next,** up to year 4. An open year never
