@@ -35,8 +35,9 @@ pub type Season { pub readonly entries: List<Entry>, pub readonly year: Year = 1
   claim first_breakfast + @entries.sum(gain) == left_over(@entries)
   // They agree for each day too. A saved season that breaks any of these isn't loaded.
   claim every i, entry in @entries { left_over(@entries[..i]) + gain(entry) == entry.carried }
-  // A day that has been recorded is never changed, lost or moved to another year.
-  claim every method { keeps_days(old self, self) }
+  // A day that has been recorded is never changed or moved to another year, and is lost only by
+  // being given up.
+  claim every method except [give_up] { keeps_days(old self, self) }
 
 pub Season is Json
 
@@ -158,6 +159,28 @@ pub fn Season.catch_up(edit self, other: Season) {
   claim @year == if keeps_days(old self, other) { other.year } else { old @year }
 
   if other.goes_on_from(self) { self = other }
+}
+
+// Goes back to the dawn of the last day that `flown` has. That's refused, and the result is false,
+// if this season has a day that `flown` doesn't, since that one isn't the player's to give up.
+pub fn Season.give_up(edit self, flown: Season) -> Bool {
+  claim result == (flown.entries.size > 0 and keeps_days(old self, flown))
+  claim if not result { identical(self, old self) }
+  claim if result {
+    @year == flown.year
+      and flown.entries.last() is some(last)
+      and @entries + [last] == flown.entries
+  }
+
+  // No other day is lost, whichever tab saved it.
+  claim every i, entry in old @entries {
+    (@entries.get(i) == entry and @year == old @year)
+      or (i == flown.entries.size - 1 and entry == flown.entries[i])
+  }
+
+  if flown.entries.is_empty() or not flown.goes_on_from(self) { return false }
+  self = Season { entries: flown.entries[..flown.entries.size - 1], year: flown.year }
+  true
 }
 
 spec fn keeps_days(before: Season, after: Season) -> Bool {

@@ -167,3 +167,59 @@ test "a season with no days gives way to any year's" {
   season.catch_up(other)
   expect season == other
 }
+
+fn flown(season: Season, dither_ms: Int) -> Season {
+  var day = season.next_morning(), later = copy season
+  pilot.play(edit day, dither_ms: dither_ms, pollen_worth: 10)
+  later.record(day)
+  later
+}
+
+test "each day begins again just as it did, and the season is as if that flight had never been" {
+  var retried = Season(year: each(1..=4)), straight = copy retried
+  for _ in 0..day_count {
+    retried = flown(retried, 0)
+    expect retried.give_up(copy retried)
+    expect retried.next_morning() == straight.next_morning()
+    expect retried.ledger() == straight.ledger()
+    (retried, straight) = (flown(retried, 3000), flown(straight, 3000))
+    expect retried == straight
+  }
+
+  expect retried.is_over()
+}
+
+test "going back drops only the day that was flown, and never one that another tab has saved" {
+  (saved_days, flown_days, saved_year) = (each(0..=5), each(0..=5), each(2, 3))
+  var saved = idled(saved_year, saved_days)
+  is_ours = saved_days == 0 or (saved_year == 2 and saved_days <= flown_days)
+  expect saved.give_up(idled(2, flown_days)) == (is_ours and flown_days > 0)
+  expect (saved.year, saved.entries.size)
+    == if is_ours and flown_days > 0 { (2, flown_days - 1) } else { (saved_year, saved_days) }
+}
+
+test "going back doesn't drop another tab's flight of the same day" {
+  theirs = flown(idled(1, 1), 0)
+  var saved = copy theirs
+  expect not saved.give_up(idled(1, 2)) and saved == theirs
+}
+
+test "a flower that was pollinated only on a flight that was given up isn't full at the next dawn" {
+  var season = Season(year: 2)
+  var day = season.next_morning()
+  for index in [pilot.sage_a, pilot.sage_b] { pilot.drain(edit day, index) }
+  season.record(day)
+
+  day = season.next_morning()
+  for index in [pilot.sage_a, pilot.sage_c] { pilot.drain(edit day, index) }
+  season.record(day)
+  expect season.pollinated_yesterday() == [pilot.sage_c]
+  expect season.give_up(copy season)
+
+  day = season.next_morning()
+  expect season.pollinated_yesterday() == [pilot.sage_b]
+  expect nectar_of(day) == [4, 4, 4, 3, 12, 3, 22, 22]
+  expect day.world.pollen is none and day.world.pollinated() == []
+  season.record(day)
+  expect nectar_of(season.next_morning())[3..6] == [3, 3, 3]
+}
