@@ -1,4 +1,5 @@
 // Hovering for Two Chicks: a hummingbird docks in flowers to feed her family.
+import widgets/dialog
 import ./controls
 import ./dawn { DawnCard }
 import ./ending { EndingCard }
@@ -11,12 +12,16 @@ import ./stage { Stage }
 
 // Only these write to the browser's storage, so no other code can lose a saved day or a record.
 claim never uses Storage.set except [
+  game.fly_again,
   game.save_days,
   game.save_records,
   game.save_year,
   game.start_over,
   sound.toggle,
 ]
+
+// A flight is given up only if the player has been asked, and has accepted.
+claim before game.fly_again() { dialog.confirm returned true }
 
 view Page() {
   <main

@@ -114,6 +114,17 @@ task follow_other_tabs {
   wake()
 }
 
+// If another tab has saved a day meanwhile, it stays dusk, and the page says so.
+pub fn fly_again() {
+  (flown, known) = (@so_far, @achieved)
+  if not @saved.change(it => it.give_up(flown)) { return }
+  @so_far = @saved.value
+
+  // If storage was too full for a fifth day's records, dropping that day may have made room.
+  save_records(known)
+  wake()
+}
+
 pub fn start_over(year: Year) {
   @saved.read_again()
   known = @achieved

@@ -49,6 +49,23 @@ action save_picture() {
   Files.download(File([picture], name))
 }
 
+action ask_to_fly_again() {
+  skip if running
+
+  var detail = "This flight will be given up, and she’ll wake just as she did this morning."
+  if game.so_far.is_over() { detail.add(" Any best, star or new year that it earned is kept.") }
+  if await dialog.confirm(
+    "Fly day {game.today.number} again?",
+    detail: detail,
+    accept: "Go back",
+    is_destructive: true,
+  ) {
+    game.fly_again()
+  }
+
+  if game.phase == :dusk { Window.focus("sleep") }
+}
+
 pub view Journal() {
   var is_enlarged = false
   live route = game.today.route
@@ -91,7 +108,10 @@ pub view Journal() {
           if game.is_overtaken {
             <p role="alert">"Another tab has saved a day. The season will go on from that one."</p>
           }
-          <button class="primary" autofocus on.click={game.wake()}>"Sleep until dawn"</button>
+          <button id="sleep" class="primary" autofocus on.click={game.wake()}>"Sleep until dawn"</button>
+          <button class="ghost" disabled={game.is_overtaken} on.click={ask_to_fly_again()}>
+            <Icon name={icons.rotate_ccw}/>"Fly this day again"
+          </button>
           <button class="ghost" on.click={save_picture()}>
             <Icon name={icons.download}/>"Save the picture"
           </button>

@@ -31,7 +31,7 @@ test "a day of one docking and one meal is drawn and added up" {
   expect text_of(tab, "#sips-in") == "At dawn 15 Sipped 17 In all 32"
   expect text_of(tab, "#sips-out") == "Fed 23 Burned 9 Carried 0 In all 32"
   expect text_of(tab, ".weight") == "Pip ate 0 sips 1.00 g | Fig ate 23 sips 1.23 g"
-  expect text_of(tab, "footer") == "Sleep until dawn Save the picture"
+  expect text_of(tab, "footer") == "Sleep until dawn Fly this day again Save the picture"
 
   // She flew from (1006, 390) to (1275, 693), and only that trumpet has a number over it.
   paper = (0xf6, 0xec, 0xd2)

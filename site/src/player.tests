@@ -77,6 +77,10 @@ pub fn start_over(tab: BrowserTab) {
   for button in ["Take wing", "Pause", "Start the season over", "Go back"] { tab.click(button) }
 }
 
+pub fn fly_again(tab: BrowserTab) {
+  for button in ["Fly this day again", "Go back"] { tab.click(button) }
+}
+
 pub fn text_of(tab: BrowserTab, selector: Str) -> Text { tab.texts(css(selector)).join(" | ") }
 
 // The number before a word such as "sipped" in the nectar gauge.
