@@ -1,9 +1,10 @@
 // Flying a day again from dusk.
 import test_tabs { BrowserTab, css, open_blank_tab, role, wait }
 import ./player {
-  drain_trumpet, fly_again, nectar_shown, open_saved, point_for, take_wing, text_of, wait_for_dusk,
-  year_button,
+  drain_trumpet, fly_again, hover_over_chicks, nectar_shown, open_saved, point_for, saved_season,
+  sip_from, take_wing, text_of, wait_for_dusk, year_button,
 }
+import ./rules/pilot { sage_a, sage_c }
 
 with test_tabs
 
@@ -110,4 +111,82 @@ test "declining leaves dusk's page, its focus and the saved day as they were" {
 
   tab.reload()
   expect text_of(tab, "h1") == "Day 3 of 5"
+}
+
+test "going back restores what yesterday pollinated, and forgets what the flight did" {
+  set_time_limit(8m)
+  tab = open_blank_tab()
+  only_sage_b = saved_season([(40, 30)], year: 2).replace(`"fig"`, `"pollinated":[4],"fig"`)
+  tab.store(:local, "season", only_sage_b)
+  tab.visit("/")
+  take_wing(tab)
+  for index in [sage_a, sage_c] { sip_from(tab, 2, index) }
+  wait_for_dusk(tab)
+  expect text_of(tab, "#pollinated") == "1 flower pollinated"
+
+  fly_again(tab)
+  expect text_of(tab, "#year, h1, #yesterday")
+    == "Year 2 | Day 2 of 5 | Yesterday she pollinated 1 flower."
+  take_wing(tab)
+  expect text_of(tab, "#pollen") == "Pollen none"
+  expect nectar_shown(tab, 2) == "low low low low full low full full"
+  wait_for_dusk(tab)
+  expect text_of(tab, "#pollinated") == "0 flowers pollinated"
+
+  tab.click("Sleep until dawn")
+  expect text_of(tab, "#yesterday") == "Yesterday she pollinated 0 flowers."
+  take_wing(tab)
+  expect nectar_shown(tab, 2).starts_with("low low low low low low ")
+}
+
+fn feed_both(tab: BrowserTab) {
+  take_wing(tab)
+  hover_over_chicks(tab)
+  wait_for_dusk(tab)
+}
+
+test "a better flight of day 5 fledges both chicks, and opens the next year" {
+  set_time_limit(8m)
+  tab = open_saved([(50, 50), (50, 50), (50, 50), (50, 45)])
+  hover_all_day(tab)
+  fly_again(tab)
+  expect text_of(tab, "h1") == "Day 5 of 5"
+  feed_both(tab)
+  expect text_of(tab, ".weight") == "Pip ate 6 sips 3.06 g | Fig ate 7 sips 3.02 g"
+  tab.click("Sleep until dawn")
+  expect text_of(tab, "h1, #score") == "An empty nest | She fed them 408 sips. Your best is 408."
+  tab.click("Raise another brood")
+  expect tab.is_checked(year_button(2))
+}
+
+test "giving up day 5 loses no best, star or open year, even with no room to save" {
+  set_time_limit(8m)
+  is_full = each(false, true)
+  tab = open_saved([(100, 100), (100, 100), (100, 100), (99, 99)])
+  tab.set_storage_full(is_full)
+  feed_both(tab)
+  tab.click("Fly this day again")
+  expect tab.has_text(css("dialog"), "Any best, star or new year that it earned is kept.")
+  tab.click("Go back")
+  if not is_full { tab.reload() }
+  expect text_of(tab, "h1") == "Day 5 of 5"
+
+  hover_all_day(tab)
+  tab.click("Sleep until dawn")
+  expect text_of(tab, "#score") == "She fed them 798 sips. Your best is 811."
+  expect tab.has_text(css("#fates"), "Pip, at 4.99 g, wobbles into the air.")
+  tab.click("Raise another brood")
+  expect text_of(tab, "#years label:has(.star)") == "Year 1 Best 811"
+}
+
+test "a year that only a given-up flight opened stays open, but isn't chosen for the next brood" {
+  set_time_limit(8m)
+  tab = open_saved([(50, 50), (50, 50), (50, 50), (50, 45)])
+  feed_both(tab)
+  fly_again(tab)
+  hover_all_day(tab)
+  tab.click("Sleep until dawn")
+  expect text_of(tab, "h1") == "One takes wing"
+  tab.click("Raise another brood")
+  expect tab.is_checked(year_button(1)) and tab.is_enabled(year_button(2))
 }

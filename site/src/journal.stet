@@ -53,7 +53,10 @@ action ask_to_fly_again() {
   skip if running
 
   var detail = "This flight will be given up, and she’ll wake just as she did this morning."
-  if game.so_far.is_over() { detail.add(" Any best, star or new year that it earned is kept.") }
+  if game.so_far.is_over() {
+    detail.add(" Any best, star or new year that it earned is kept.")
+  }
+
   if await dialog.confirm(
     "Fly day {game.today.number} again?",
     detail: detail,
@@ -108,7 +111,9 @@ pub view Journal() {
           if game.is_overtaken {
             <p role="alert">"Another tab has saved a day. The season will go on from that one."</p>
           }
-          <button id="sleep" class="primary" autofocus on.click={game.wake()}>"Sleep until dawn"</button>
+          <button id="sleep" class="primary" autofocus on.click={game.wake()}>
+            "Sleep until dawn"
+          </button>
           <button class="ghost" disabled={game.is_overtaken} on.click={ask_to_fly_again()}>
             <Icon name={icons.rotate_ccw}/>"Fly this day again"
           </button>
