@@ -13,7 +13,8 @@ import ./stage { Stage }
 // Only these write to the browser's storage, so no other code can lose a saved day or a record.
 claim never uses Storage.set except [
   game.fly_again,
-  game.save_days,
+  game.save_choice,
+  game.save_flight,
   game.save_records,
   game.save_year,
   game.start_over,

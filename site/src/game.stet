@@ -3,6 +3,7 @@ import storage
 import ./controls
 import ./rules/advice { Advice, advise }
 import ./rules/camera { Camera, Shot }
+import ./rules/day { Day }
 import ./rules/garden { nest_site }
 import ./rules/plane { Point, mix, point }
 import ./rules/records { Records }
@@ -33,8 +34,9 @@ pub var is_calm = Window.matches_media("(prefers-reduced-motion: reduce)")
 
 pub live is_still = @phase is :paused | :dusk
 
-// Whether another tab has saved a day that this one doesn't have.
+// Whether another tab has saved a day that this one doesn't have, or given up one that it does.
 pub live is_overtaken = not @so_far.goes_on_from(@saved.value)
+pub live has_gone_back = @saved.value.has_gone_back
 
 pub live achieved = {
   var all = Records(old_best: @old_best.value)
@@ -60,9 +62,11 @@ fn save_year() { @own_year.set(@so_far.year) }
 // Unlike starting over, this gives way to a day that another tab has just saved.
 pub fn choose_year(year: Year) {
   @so_far = Season(year: year)
-  save_days(@so_far)
+  save_choice(@so_far)
   wake()
 }
+
+fn save_choice(chosen: Season) { @saved.change(it => it.catch_up(chosen)) }
 
 pub fn take_off() {
   controls.release_all()
@@ -83,14 +87,14 @@ task pause_when_away {
 }
 
 fn end_day() {
+  save_flight(@so_far, @today)
   @so_far.record(@today)
-  save_days(@so_far)
   if @so_far.is_over() { save_records(@achieved) }
   controls.release_all()
   @phase = :dusk
 }
 
-fn save_days(played: Season) { @saved.change(it => it.catch_up(played)) }
+fn save_flight(dawn: Season, day: Day) { @saved.change(it => it.add_flight(dawn, day)) }
 
 fn save_records(known: Records) { @saved_records.change(it => it.merge(known)) }
 
@@ -114,7 +118,7 @@ task follow_other_tabs {
   wake()
 }
 
-// If another tab has saved a day meanwhile, it stays dusk, and the page says so.
+// If another tab has overtaken this one, it stays dusk, and the page says so.
 pub fn fly_again() {
   (flown, known) = (@so_far, @achieved)
   if not @saved.change(it => it.give_up(flown)) { return }

@@ -1,4 +1,4 @@
-import test_tabs { css, open_tab, role }
+import test_tabs { BrowserTab, css, open_tab, role }
 import ./player {
   first_flight, hover_over_chicks, nectar_shown, open_saved, saved_season, sip_from, take_wing,
   text_of, wait_for_dusk, year_button,
@@ -110,4 +110,101 @@ test "a day doesn't join another year's season, though the days before it were j
   expect tab.has_text(role(:alert), "Another tab has saved a day.")
   tab.reload()
   expect text_of(tab, "#year, h1") == "Year 2 | Day 2 of 5"
+}
+
+fn idle_until_dusk(tab: BrowserTab) {
+  tab.click("Take wing")
+  wait_for_dusk(tab)
+}
+
+// Opens another tab, which is small and slow so that it costs little to leave running.
+fn open_another() -> BrowserTab {
+  tab = open_tab("/")
+  tab.resize(320, 200)
+  tab.set_frame_rate(4)
+  tab
+}
+
+test "going back doesn't erase the next day, if another tab has saved it" {
+  set_time_limit(5m)
+  tab = open_saved([(40, 30)])
+  idle_until_dusk(tab)
+  idle = `{"dockings":0,"sipped":0,"burned":?,"pip":0,"fig":0,"carried":0}`
+  theirs =
+    saved_season([(40, 30)]).replace("]}", ",{idle.replace("?", "15")},{idle.replace("?", "0")}]}")
+  tab.click("Fly this day again")
+  tab.store(:local, "season", theirs, is_heard: each(true, false))
+  tab.click("Go back")
+  expect tab.stored(:local, "season") == theirs
+  expect text_of(tab, "h1") == "Dusk, day 2" and tab.is_disabled("Fly this day again")
+  expect tab.has_text(role(:alert), "Another tab has saved a day.")
+  expect tab.is_focused("Sleep until dawn")
+  tab.click("Sleep until dawn")
+  expect text_of(tab, "h1") == "Day 4 of 5"
+}
+
+test "a tab that's waiting at the next dawn, or at the ending, goes back too" {
+  set_time_limit(5m)
+  (days, next, again) =
+    each((0, "Day 2 of 5", "Hovering for Two Chicks"), (4, "Not quite ready", "Day 5 of 5"))
+  tab = open_saved(List.filled(days, (40, 30)), year: 2)
+  other = open_another()
+  idle_until_dusk(tab)
+  expect text_of(other, "h1") == next
+  player.fly_again(tab)
+  expect text_of(other, "#year, h1") == "Year 2 | {again}"
+}
+
+test "a tab that's flying the next day doesn't bring back the flight that was given up" {
+  set_time_limit(8m)
+  (days, heading) = each((0, "Hovering for Two Chicks"), (2, "Day 3 of 5"))
+  tab = open_saved(List.filled(days, (40, 30)), year: 2)
+  idle_until_dusk(tab)
+  other = open_another()
+  other.click("Take wing")
+  player.fly_again(tab)
+  if days == 0 { tab.click(year_button(1)) }
+  tab.resize(320, 200)
+  wait_for_dusk(other)
+  expect text_of(tab, "h1") == heading
+  expect text_of(other, "[role=alert]")
+    == "Another tab has given up a flight. The season will go on from that dawn."
+  other.click("Sleep until dawn")
+  expect text_of(other, "h1") == heading
+  other.reload()
+  expect text_of(other, "h1") == heading
+}
+
+test "a tab that's flying the same day can be the first to save it, once the other has gone back" {
+  set_time_limit(8m)
+  slow = first_flight()
+  hover_over_chicks(slow)
+  slow.click("Pause")
+  tab = open_another()
+  idle_until_dusk(tab)
+  player.fly_again(tab)
+  tab.resize(320, 200)
+  slow.click("Fly on")
+  wait_for_dusk(slow)
+  expect slow.count(role(:alert)) == 0 and slow.is_enabled("Fly this day again")
+  expect text_of(tab, "h1") == "Day 2 of 5"
+  tab.click("Take wing")
+  expect text_of(tab, "#chick-pip") == "Pip 1.07 g hunger 30"
+}
+
+test "if storage fills up after she has gone back, she still plays on, and saves it all later" {
+  set_time_limit(8m)
+  tab = open_saved([(40, 30)])
+  idle_until_dusk(tab)
+  player.fly_again(tab)
+  tab.set_storage_full(true)
+  idle_until_dusk(tab)
+  tab.hide()
+  tab.show()
+  tab.click("Sleep until dawn")
+  expect text_of(tab, "h1") == "Day 3 of 5"
+  tab.set_storage_full(false)
+  idle_until_dusk(tab)
+  tab.reload()
+  expect text_of(tab, "h1") == "Day 4 of 5"
 }

@@ -109,7 +109,13 @@ pub view Journal() {
         <Weights/>
         <footer>
           if game.is_overtaken {
-            <p role="alert">"Another tab has saved a day. The season will go on from that one."</p>
+            <p role="alert">
+              if game.has_gone_back {
+                "Another tab has given up a flight. The season will go on from that dawn."
+              } else {
+                "Another tab has saved a day. The season will go on from that one."
+              }
+            </p>
           }
           <button id="sleep" class="primary" autofocus on.click={game.wake()}>
             "Sleep until dawn"

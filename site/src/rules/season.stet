@@ -28,8 +28,13 @@ Entry is Json
 
 pub fn Entry.fed(self) -> Int { Int(@pip) + @fig }
 
-// A season that was saved before there were years is year 1's.
-pub type Season { pub readonly entries: List<Entry>, pub readonly year: Year = 1 }
+// A season that was saved before there were years is year 1's. It `has_gone_back` from when a
+// flight is given up until the next is recorded, so that another tab's copy can't put it back.
+pub type Season {
+  pub readonly entries: List<Entry>,
+  pub readonly year: Year = 1,
+  pub readonly has_gone_back: Bool = false,
+}
   claim @entries.size <= day_count
   // The totals agree over the whole season, so nothing is lost or gained overnight.
   claim first_breakfast + @entries.sum(gain) == left_over(@entries)
@@ -123,9 +128,11 @@ pub fn Season.record(edit self, day: Day) {
     @entries.last() is some(entry)
       and @entries == old @entries + [entry]
       and is_record_of(entry, day)
+      and not @has_gone_back
   }
 
   if not @is_due(day) { return }
+  @has_gone_back = false
   @entries.push(Entry {
     dockings: u16(day.route.dockings().size),
     sipped: u16(day.ledger.sipped),
@@ -148,26 +155,37 @@ spec fn is_record_of(entry: Entry, day: Day) -> Bool {
     and every i, flower in day.world.flowers { entry.pollinated.has(i) == flower.is_pollinated }
 }
 
-// A season isn't tied to its year until it has a day.
+// A season isn't tied to its year until it has a day. Once it has gone back, a copy with more days
+// is out of date.
 pub fn Season.goes_on_from(self, earlier: Season) -> Bool {
+  if earlier.has_gone_back and @entries.size > earlier.entries.size { return false }
   earlier.entries.is_empty() or (@year == earlier.year and @entries.starts_with(earlier.entries))
 }
 
 // Adds the other's later days, if it's the same season further on.
 pub fn Season.catch_up(edit self, other: Season) {
-  claim @entries == if keeps_days(old self, other) { other.entries } else { old @entries }
-  claim @year == if keeps_days(old self, other) { other.year } else { old @year }
+  claim @entries == if may_become(old self, other) { other.entries } else { old @entries }
+  claim @year == if may_become(old self, other) { other.year } else { old @year }
+  claim @has_gone_back == old @has_gone_back
 
-  if other.goes_on_from(self) { self = other }
+  if other.goes_on_from(self) { self = Season { ..other, has_gone_back: @has_gone_back } }
+}
+
+// Records a day that was flown from `dawn`, unless this season has gone another way since.
+pub fn Season.add_flight(edit self, dawn: Season, day: Day) {
+  if not dawn.goes_on_from(self) { return }
+  @catch_up(dawn)
+  @record(day)
 }
 
 // Goes back to the dawn of the last day that `flown` has. That's refused, and the result is false,
-// if this season has a day that `flown` doesn't, since that one isn't the player's to give up.
+// if this season has a day that `flown` doesn't, or has gone back already.
 pub fn Season.give_up(edit self, flown: Season) -> Bool {
-  claim result == (flown.entries.size > 0 and keeps_days(old self, flown))
+  claim result == (flown.entries.size > 0 and may_become(old self, flown))
   claim if not result { identical(self, old self) }
   claim if result {
-    @year == flown.year
+    @has_gone_back
+      and @year == flown.year
       and flown.entries.last() is some(last)
       and @entries + [last] == flown.entries
   }
@@ -179,8 +197,17 @@ pub fn Season.give_up(edit self, flown: Season) -> Bool {
   }
 
   if flown.entries.is_empty() or not flown.goes_on_from(self) { return false }
-  self = Season { entries: flown.entries[..flown.entries.size - 1], year: flown.year }
+  self = Season {
+    entries: flown.entries[..flown.entries.size - 1],
+    year: flown.year,
+    has_gone_back: true,
+  }
+
   true
+}
+
+spec fn may_become(before: Season, after: Season) -> Bool {
+  keeps_days(before, after) and (not before.has_gone_back or after.entries == before.entries)
 }
 
 spec fn keeps_days(before: Season, after: Season) -> Bool {

@@ -223,3 +223,27 @@ test "a flower that was pollinated only on a flight that was given up isn't full
   season.record(day)
   expect nectar_of(season.next_morning())[3..6] == [3, 3, 3]
 }
+
+test "another tab's copy can't put back a flight that was given up, but a flight just like it counts" {
+  days = each(1..=5)
+  (dawn, stale) = (idled(2, days - 1), idled(2, days))
+  var saved = copy stale
+  expect saved.give_up(stale)
+  saved = json.decode<Season>(json.encode(saved))
+
+  // Choosing a year on day 1's card is a catching up too.
+  saved.catch_up(dawn)
+  saved.catch_up(stale)
+  saved.add_flight(stale, stale.next_morning())
+  expect not saved.give_up(stale) and saved.entries == dawn.entries
+
+  saved.add_flight(dawn, dawn.next_morning())
+  expect saved == stale
+}
+
+test "a flight isn't added to another tab's season, though it follows on by its number and load" {
+  (dawn, theirs) = (flown(idled(1, 1), 80_000), flown(flown(Season(), 80_000), 80_000))
+  var saved = copy theirs
+  saved.add_flight(dawn, dawn.next_morning())
+  expect dawn.ledger() == theirs.ledger() and saved == theirs
+}
