@@ -38,7 +38,12 @@ figcaption {
 .close { position: absolute; top: 8px; right: 8px }
 
 .notes { display: grid; gap: 24px }
-footer, .weights { display: grid; gap: 6px }
+.weights { display: grid; gap: 6px }
+
+/* The lesser buttons share a row if they can, so that the footer covers less of the page. */
+footer { display: flex; flex-wrap: wrap; gap: 6px 0 }
+footer > * { width: 100% }
+footer .ghost { flex: auto; width: auto }
 footer .primary { min-height: 44px; font-size: 16px }
 
 /* The buttons stay in view, or focusing one would scroll the heading away. */
@@ -59,6 +64,7 @@ footer { position: sticky; bottom: -2vmin; background: var(--paper) }
   .journal { gap: 12px; width: 100%; padding: 14px; font-size: 13px }
   .notes { gap: 10px }
   h1 { font-size: 24px }
+  footer .ghost { gap: 4px; padding-inline: 2px }
 }
 
 @media (max-height: 360px) {
