@@ -173,6 +173,15 @@ pub fn Season.catch_up(edit self, other: Season) {
 
 // Records a day that was flown from `dawn`, unless this season has gone another way since.
 pub fn Season.add_flight(edit self, dawn: Season, day: Day) {
+  claim if not may_become(old self, dawn) { identical(self, old self) }
+  claim if may_become(old self, dawn) and dawn.is_due(day) {
+    @year == dawn.year
+      and not @has_gone_back
+      and @entries.last() is some(entry)
+      and @entries == dawn.entries + [entry]
+      and is_record_of(entry, day)
+  }
+
   if not dawn.goes_on_from(self) { return }
   @catch_up(dawn)
   @record(day)
@@ -204,6 +213,22 @@ pub fn Season.give_up(edit self, flown: Season) -> Bool {
   }
 
   true
+}
+
+// Whatever the flight was, giving it up leaves the same morning and the same account as before it.
+pub proof fn going_back_undoes_a_flight(dawn: Season, day: Day) {
+  claim if dawn.is_due(day) and after_going_back(dawn, day) returns again {
+    again.entries == dawn.entries
+      and identical(again.next_morning(), dawn.next_morning())
+      and again.ledger() == dawn.ledger()
+  }
+}
+
+// A claim can't call a method that edits.
+fn after_going_back(take season: Season, day: Day) -> Season {
+  season.record(day)
+  _ = season.give_up(copy season)
+  season
 }
 
 spec fn may_become(before: Season, after: Season) -> Bool {
