@@ -2,7 +2,7 @@
 import test_tabs { BrowserTab, css, open_blank_tab, role, wait }
 import ./player {
   drain_trumpet, fly_again, hover_over_chicks, nectar_shown, open_saved, point_for, saved_season,
-  sip_from, take_wing, text_of, wait_for_dusk, year_button,
+  sip_from, start_over, take_wing, text_of, wait_for_dusk, year_button,
 }
 import ./rules/pilot { sage_a, sage_c }
 
@@ -243,4 +243,17 @@ test "dusk's buttons leave its heading in view on larger screens too" {
       expect_dusk_to_fit(tab, width, height)
     }
   }
+}
+
+test "records that there was no room for at dusk are saved on going back, if there's room by then" {
+  set_time_limit(5m)
+  tab = open_saved(List.filled(4, (50, 50)))
+  tab.set_storage_full(true)
+  hover_all_day(tab)
+  tab.set_storage_full(false)
+  fly_again(tab)
+  tab.reload()
+  expect text_of(tab, "h1") == "Day 5 of 5"
+  start_over(tab)
+  expect text_of(tab, "#years label").starts_with("Year 1 Best 400 | Year 2 Best 0 |")
 }
