@@ -40,13 +40,15 @@ gets one, however empty, with its mark and how full it is.
 
 On any screen from 568 by 300 up, held either way, each dawn card and the ending open with their
 heading and their button wholly in view. What's between may scroll down, but never sideways. Dusk's
-page opens with those two in view as well. The cards and the map name the year. The map's title is
-clear of any route, and the map can be enlarged to read its numbers.
+page opens with those two in view as well, and scrolls to the chicks' weights. The cards and the map
+name the year. The map's title is clear of any route, and the map can be enlarged to read its
+numbers.
 
 ## Flying a day again
 
 - **Dusk's page has "Fly this day again",** on every day of every year, as often as you like. It asks
-  first, and declining changes nothing. "Sleep until dawn" is still the main button, with the focus.
+  first, and declining changes nothing. "Sleep until dawn" is the main button, and has the focus when
+  the page opens and after declining.
 - **Accepting goes back to that day's dawn card,** in the same year, and the day begins exactly as it
   did the first time. The season is saved as it stood then, so a reload opens there too.
 - **The flight that's given up no longer counts.** The new one is saved at its dusk, better or worse.
@@ -55,8 +57,8 @@ clear of any route, and the map can be enlarged to read its numbers.
 Two older rules outrank that, where they clash with it:
 - **No record is lost.** A season counts once its fifth day is flown, so a best, a star or an open
   year that it earned stands even if that flight is then given up. Day 5's question says so.
-- **No other tab's day is erased.** Once another tab has saved a day that this one doesn't have, the
-  button is disabled, and the page says why.
+- **No other tab's day is erased.** Once another tab has saved a day that this one doesn't have, or
+  has gone back itself, the button is disabled, and the page says why.
 
 Other tabs go back too. One that's waiting at the next dawn does so at once. One that's already
 flying the next day can't keep it, and says so at dusk. One that's flying the same day can still be
@@ -172,12 +174,24 @@ years.
 - Not covered: while storage is full, new records are kept only in that tab.
 
 **Saving a day never erases another, or adds it to another year.**
-- Proved: no method of a season changes or drops a day that it has, or changes its year once it has
-  one. It records only its own year's days, and catching up with the same season further on adds the
-  later days. The page writes to storage from just five small functions.
-- Only tested: that dusk's save is such a catching up, and what a tab does when another has saved.
+- Proved: apart from going back, no method of a season changes or drops a day that it has, or changes
+  its year once it has one. It records only its own year's days. A flight is added, with the days
+  that led to it, only if the saved season has no other day. The page writes to storage from just
+  seven small functions.
+- Only tested: that dusk's save is such an adding, and what a tab does when another has saved.
 - Not covered: a browser has no lock on its storage, so two saves within a few milliseconds can
   still collide, and one that's killed can lose its last minute of saves.
+
+**A day that's flown again begins exactly as it did, and going back neither gains nor loses a sip.**
+- Proved: recording any flight and then giving it up leaves the same days and the same account as
+  before. The next morning is the same in every part, from her crop to each flower's nectar.
+- Proved: going back drops that flight and no other day, and is refused if the saved season has a day
+  that this tab doesn't. Until a new flight is recorded, catching up with another tab's copy adds no
+  day, and nor does a flight from a later dawn. The page goes back only once a question is accepted.
+- Only tested: that the button gives up the day on the page and opens its dawn; that records outlast
+  it; what other tabs then do; and that the button and the weights can be reached on a small screen.
+- Not covered: starting over has never stopped another tab from saving the season that it's playing.
+  If that tab is still flying on from a flight that was given up, it saves that flight too.
 
 **No arrow is hidden.**
 - Proved: each arrow's square is wholly on the screen, apart from the others, and clear of all the
