@@ -140,12 +140,13 @@ years.
   adds to her crop just what it takes from the flowers. "Sipped" is what the flowers gave, and "fed"
   is what the two chicks got. A step burns a sip just when one is due and she has one left.
 - Proved over a season: the totals agree, for each day and in all, counting the 15 sips that she
-  starts with. The day that comes next is recorded with its exact totals and dockings, and any other
-  is ignored. She wakes with all that's unspent, and each chick keeps its own meals.
+  starts with. The day that comes next is recorded with its exact totals, and any other is ignored.
+  She wakes with all that's unspent, and each chick keeps its own meals.
 - Proved: the season's account, which the ending shows, sets those 15 and all that she sipped against
   all that was fed, burned and is still carried, and its two sides are equal.
 - Checked at run time: a saved season is refused as it's loaded if any day's totals don't agree.
 - Only tested: that the page shows these totals, and records and saves each day at dusk.
+- Not proved: the count of dockings, which can be too high in a dry year (REVIEWS.md).
 
 **When both chicks are within reach, the hungrier one is fed.**
 - Proved: in any step, if the hungrier chick is in reach, the other gets nothing. If a sip is due
@@ -157,41 +158,42 @@ years.
 **In a dry year, a flower is pollinated just when she sips from it with pollen from another of its kind.**
 - Proved: that holds in any step, and the flower then stays pollinated. A dry year's sip leaves her
   with that flower's pollen. A step with no sip moves no pollen, and nor does any step of year 1.
-- Proved: how often a flower refills depends only on its kind, the year's 1, 3, 4 or 6, and whether
-  it's pollinated, which halves the time. A day is recorded with just the flowers that were
-  pollinated. She wakes clean among unpollinated flowers, each of which is full if it's year 1, or
-  it's new, or it's in yesterday's record, and otherwise a quarter full.
-- Only tested: that a flower keeps its position in the record from day to day; the layouts, and that
-  both chicks can fly strongly in each; which flowers get a mark; and all that the page shows.
+- Proved: a flower takes 3, 4 or 6 times as long to refill in years 2, 3 and 4, and half of that once
+  it's pollinated.
+- Proved: a day's record lists just the flowers that were pollinated. She wakes clean, and no flower
+  is pollinated. A flower is full at dawn in year 1, on the day that it opens, or if yesterday's
+  record lists it. Otherwise it's a quarter full.
+- Only tested: that the list means the same flowers the next day; the layouts, and that both chicks
+  can fly strongly in each; which flowers get a diamond or a check; and all that the page shows.
 
-**An open year never closes, and no year's best or mark is lost.**
-- Proved: no method of the records closes a year, lowers a best or drops a mark, and merging keeps
-  all that either side had. A season changes only its own year's best and mark, and only once it's
-  finished. It opens the next year just when both chicks then have 200 sips, and earns the mark just
-  when both have 400. Its own year and those before it count as open.
-- Only tested: that the page saves records only by merging, and does so whenever a season is finished
-  or replaced; that old saves are taken in; and that only an open year can be chosen.
-- Not covered: while storage is full, new records are kept only in that tab.
+**An open year never closes, and no year's best or star is lost.**
+- Proved: adding a season to the records, or merging them with the saved ones, never closes a year,
+  lowers a best or drops a star.
+- Proved: a season changes only its own year's best and star, and only once it's finished. It opens
+  the next year just when both chicks then have 200 sips, and earns the star just when both have 400.
+  Its own year and those before it count as open.
+- Only tested: that merging adds nothing that wasn't earned; that the page saves records only by
+  merging, and does so whenever a season is finished or replaced; that old saves are taken in; and
+  that only an open year can be chosen.
 
 **Saving a day never erases another, or adds it to another year.**
-- Proved: apart from going back, no method of a season changes or drops a day that it has, or changes
-  its year once it has one. It records only its own year's days. A flight is added, with the days
-  that led to it, only if the saved season has no other day. The page writes to storage from just
-  seven small functions.
-- Only tested: that dusk's save is such an adding, and what a tab does when another has saved.
-- Not covered: a browser has no lock on its storage, so two saves within a few milliseconds can
-  still collide, and one that's killed can lose its last minute of saves.
+- Proved: adding a flight to a season never changes or drops a day that it has, or moves one to
+  another year. The flight is added, with the days that led to it, only if the season has no other
+  day. The page writes to storage from just seven small functions.
+- Only tested: that dusk saves the day that way, and what a tab does when another has saved.
 
 **A day that's flown again begins exactly as it did, and going back neither gains nor loses a sip.**
 - Proved: recording any flight and then giving it up leaves the same days and the same account as
-  before. The next morning is the same in every part, from her crop to each flower's nectar.
-- Proved: going back drops that flight and no other day, and is refused if the saved season has a day
-  that this tab doesn't. Until a new flight is recorded, catching up with another tab's copy adds no
-  day, and nor does a flight from a later dawn. The page goes back only once a question is accepted.
+  before. That day's dawn is the same in every part, from her crop to each flower's nectar.
+- Proved: going back drops that flight and no other saved day, and is refused if the saved season has
+  a day that this tab doesn't. The season then takes no day but a new flight from that dawn, so
+  another tab can't add the old one back. The page goes back only once a question is accepted.
 - Only tested: that the button gives up the day on the page and opens its dawn; that records outlast
   it; what other tabs then do; and that the button and the weights can be reached on a small screen.
-- Not covered: starting over has never stopped another tab from saving the season that it's playing.
-  If that tab is still flying on from a flight that was given up, it saves that flight too.
+- Not proved: that the button is disabled once another tab has gone back. It isn't, if that tab went
+  back from the day after this one (REVIEWS.md).
+- Not covered: the records. If another tab flies on from a flight that was given up, and finishes day
+  5, that season still earns its best, star and open year.
 
 **No arrow is hidden.**
 - Proved: each arrow's square is wholly on the screen, apart from the others, and clear of all the
@@ -200,11 +202,19 @@ years.
   arrow; that each is painted in its square and points the right way; and that there's room for all
   of them, on screens from 568 by 300 up.
 
-**Where the proofs stop.** The claims take most of their rates and limits from the code, and share its
-reckoning of when something is due and whether she's darting. So those are only tested, against the
-numbers above. A claim says nothing about a call that panics. Other files can change a day only by
-advancing it, and it's proved that none of a day's methods sips or feeds outside a step. A plain
-function that's added to rules/day.stet would be held just to the totals.
+**Where the proofs stop.** These gaps are shared by several of the rules above.
+- Starting over and "Raise another brood" replace the whole saved season, which no proof covers.
+  Until the new season has saved a day, another tab can bring the old one back, by reaching dusk or by
+  going back. That can restore a flight that was given up, and the new season's first day is then lost.
+- The browser can lose a save. Two within a few milliseconds can collide, and a browser that's killed
+  can lose its last minute of them. While storage is full, new days and records last only in that tab,
+  until it's reloaded.
+- The claims take most of their rates and limits from the code, and share its reckoning of when
+  something is due and whether she's darting. So those are only tested, against the numbers above.
+- A claim says nothing about a call that panics.
+- It's proved that none of a day's methods sips or feeds outside a step, and other files can change a
+  day only by advancing it. But a plain function that's added to rules/day.stet would be held just to
+  the totals.
 
 Flight, the wind, sway, the nest, the camera, the advice, the controls, the cards, the map and pausing are
 only tested. The tests leave room to tune the feel, such as a stem's stiffness or how fast she turns.
