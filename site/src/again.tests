@@ -104,6 +104,7 @@ test "declining leaves dusk's page, its focus and the saved day as they were" {
     tab.click("Fly this day again")
     expect text_of(tab, "dialog :is(h2, p)")
       == "Fly day 2 again? | This flight will be given up, and she’ll wake just as she did this morning."
+    expect text_of(tab, "dialog button") == "Cancel | Fly it again"
     if uses_key { tab.press("escape") } else { tab.click("Cancel") }
     expect tab.screen() == page and tab.is_focused("Sleep until dawn")
     expect inked(tab) == (true, true)
@@ -167,7 +168,7 @@ test "giving up day 5 loses no best, star or open year, even with no room to sav
   feed_both(tab)
   tab.click("Fly this day again")
   expect tab.has_text(css("dialog"), "Any best, star or new year that it earned is kept.")
-  tab.click("Go back")
+  tab.click("Fly it again")
   if not is_full { tab.reload() }
   expect text_of(tab, "h1") == "Day 5 of 5"
 
@@ -226,7 +227,7 @@ test "on the smallest phones, dusk fits, and the day can be flown again by touch
     if uses_keys {
       for key in ["tab", "enter", "tab", "enter"] { tab.press(key) }
     } else {
-      for button in ["Fly this day again", "Go back"] { tab.tap(button) }
+      for button in ["Fly this day again", "Fly it again"] { tab.tap(button) }
     }
 
     expect text_of(tab, "h1") == "Day 5 of 5" and tab.is_focused("Take wing")

@@ -83,7 +83,7 @@ test "starting over in another tab doesn't disturb this one's season" {
   other.click("Take wing")
   other.click("Pause")
   other.click("Start the season over")
-  other.click("Go back")
+  other.click("Start over")
   other.close()
   take_wing(tab)
   expect tab.texts(role(:timer)) == ["Day 2 · dusk in 1:18"]

@@ -53,7 +53,7 @@ test "with no room to save, she can still start over and play on" {
   take_wing(tab)
   tab.click("Pause")
   tab.click("Start the season over")
-  tab.click("Go back")
+  tab.click("Start over")
   expect text_of(tab, "h1") == "Hovering for Two Chicks"
   take_wing(tab)
   wait_for_dusk(tab)
@@ -134,7 +134,7 @@ test "going back doesn't erase the next day, if another tab has saved it" {
     saved_season([(40, 30)]).replace("]}", ",{idle.replace("?", "15")},{idle.replace("?", "0")}]}")
   tab.click("Fly this day again")
   tab.store(:local, "season", theirs, is_heard: each(true, false))
-  tab.click("Go back")
+  tab.click("Fly it again")
   expect tab.stored(:local, "season") == theirs
   expect text_of(tab, "h1") == "Dusk, day 2" and tab.is_disabled("Fly this day again")
   expect tab.has_text(role(:alert), "Another tab has saved a day.")

@@ -60,7 +60,7 @@ action ask_to_fly_again() {
   if await dialog.confirm(
     "Fly day {game.today.number} again?",
     detail: detail,
-    accept: "Go back",
+    accept: "Fly it again",
     is_destructive: true,
   ) {
     game.fly_again()

@@ -34,7 +34,7 @@ action ask_to_start_over() {
   if await dialog.confirm(
     "Go back to day 1?",
     detail: detail,
-    accept: "Go back",
+    accept: "Start over",
     is_destructive: true,
   ) {
     game.start_over(game.so_far.year)

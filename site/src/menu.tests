@@ -43,7 +43,7 @@ test "starting over asks first" {
 
   tab.click("Pause")
   tab.click("Start the season over")
-  tab.click("Go back")
+  tab.click("Start over")
   expect text_of(tab, "h1") == "Hovering for Two Chicks"
   tab.reload()
   expect text_of(tab, "h1") == "Hovering for Two Chicks"

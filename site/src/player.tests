@@ -74,11 +74,11 @@ pub fn hover_over_chicks(tab: BrowserTab) { point_for(tab, 640.0, 350.0, 3s) }
 pub fn year_button(year: Int) -> Text { css("#year-{year}") }
 
 pub fn start_over(tab: BrowserTab) {
-  for button in ["Take wing", "Pause", "Start the season over", "Go back"] { tab.click(button) }
+  for button in ["Take wing", "Pause", "Start the season over", "Start over"] { tab.click(button) }
 }
 
 pub fn fly_again(tab: BrowserTab) {
-  for button in ["Fly this day again", "Go back"] { tab.click(button) }
+  for button in ["Fly this day again", "Fly it again"] { tab.click(button) }
 }
 
 pub fn text_of(tab: BrowserTab, selector: Str) -> Text { tab.texts(css(selector)).join(" | ") }
