@@ -1,5 +1,5 @@
-import test_tabs { BrowserTab, becomes_true, css, open_blank_tab, role, wait }
-import ./player { text_of }
+import test_tabs { BoundingBox, BrowserTab, becomes_true, css, open_blank_tab, role, wait }
+import ./player { fly_again, text_of }
 
 with test_tabs
 
@@ -42,5 +42,62 @@ test "a thumb that's nudging her as dusk falls doesn't skip dusk's page, but a l
   wait(max(2200ms - delay - time, 0ms))
   expect text_of(tab, "h1") == "Dusk, day 1"
   tab.tap("Sleep until dawn")
+  expect text_of(tab, "h1") == "Day 2 of 5"
+}
+
+fn touch(tab: BrowserTab, button: BoundingBox, time: Duration) {
+  nudge(tab, button.x + button.width / 2.0, button.y + button.height / 2.0, time)
+}
+
+fn expect_nothing_pressed(tab: BrowserTab) {
+  expect text_of(tab, "h1") == "Dusk, day 1" and tab.is_focused("Sleep until dawn")
+  expect tab.count(css("dialog")) == 0 and tab.downloads().is_empty()
+}
+
+// This finds the buttons on the page, so it covers any that's added.
+test "no touch that begins in flight, or in dusk's first second, presses any of its buttons" {
+  set_time_limit(10m)
+  tab = open_phone()
+  fly_nearly_to_dusk(tab)
+  wait(2s)
+  buttons = tab.bounding_boxes(css("button"))
+  expect buttons.size >= 4
+  for button in buttons {
+    fly_again(tab)
+    fly_nearly_to_dusk(tab)
+
+    // These begin 0.2 seconds before dusk, and 0.1, 0.5 and 0.9 seconds after it.
+    for ms in [300, 400, 400, 400] {
+      touch(tab, button, Duration.from_ms(ms))
+      expect_nothing_pressed(tab)
+    }
+
+    wait(1s)
+    expect_nothing_pressed(tab)
+  }
+
+  tab.tap("Enlarge the map")
+  tab.tap("Close the map")
+  expect tab.count(css("dialog")) == 0
+}
+
+test "a touch that begins on the pause button presses nothing that takes its place" {
+  set_time_limit(5m)
+  tab = open_phone()
+  fly_nearly_to_dusk(tab)
+  tab.finger_down("Pause", 8.0, 8.0)
+  wait(400ms)
+  tab.finger_up()
+  wait(1s)
+  expect_nothing_pressed(tab)
+}
+
+test "the mouse and the keys work as soon as dusk falls, even just after a thumb has lifted" {
+  set_time_limit(5m)
+  tab = open_phone()
+  fly_nearly_to_dusk(tab)
+  nudge(tab, 280.0, 670.0, 300ms)
+  expect_nothing_pressed(tab)
+  if each(false, true) { tab.press("enter") } else { tab.click("Sleep until dawn") }
   expect text_of(tab, "h1") == "Day 2 of 5"
 }
