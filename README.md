@@ -31,6 +31,9 @@ the last dawn, with the same year and the same nectar in each flower. Neither a 
 route is saved. With two tabs, the first to save a day wins, and the other takes up that season and
 its year at dawn. If the device asks for reduced motion, the camera doesn't zoom.
 
+A touch that begins in flight, or in the first second of dusk's page, presses nothing there, however
+long it's held. A pen counts as a touch. The mouse and the keys work at once.
+
 Except in a close-up and at dusk, the nest and each flower that's at least half full get an **arrow**
 if they're off any edge of the screen. That goes by the middle of the nest's rim, and by where a
 flower's mouth is in still air. Each arrow points to what it stands for, from the nearest spot that's
@@ -194,6 +197,9 @@ years.
   back from the day after this one (REVIEWS.md).
 - Not covered: the records. If another tab flies on from a flight that was given up, and finishes day
   5, that season still earns its best, star and open year.
+
+**Steering never presses a button on dusk's page.**
+- Only tested: each of its buttons, with emulated touches from just before dusk to 0.9 seconds after.
 
 **No arrow is hidden.**
 - Proved: each arrow's square is wholly on the screen, apart from the others, and clear of all the

@@ -9,6 +9,7 @@ import ./journal { Journal }
 import ./menu { Menu }
 import ./sound
 import ./stage { Stage }
+import ./touches
 
 // Only these write to the browser's storage, so no other code can lose a saved day or a record.
 claim never uses Storage.set except [
@@ -32,6 +33,9 @@ view Page() {
       if game.phase == :flying { controls.press_key(event) }
     }
     on.keyup={controls.release_key(event)}
+    on.pointerdown={touches.press(event)}
+    on.pointerup={touches.lift(event)}
+    on.pointercancel={touches.cancel(event)}
   >
     <Stage/>
     match game.phase {

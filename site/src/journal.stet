@@ -11,6 +11,7 @@ import ./rules/brood { Name, grams_after, sips_to_fledge, sips_to_thrive }
 import ./rules/day
 import ./rules/garden
 import ./rules/year { is_dry }
+import ./touches
 
 // The route is drawn this many times faster than she flew it.
 const replay_speed = 20.0
@@ -76,7 +77,7 @@ pub view Journal() {
   live pollinated = game.today.world.pollinated().size
   live summary = "{@route.dockings().size.with_noun("docking", "dockings")} and {@route.meal_count().with_noun("meal", "meals")}"
 
-  <div class="evening">
+  <div class="evening" on.mount={touches.ignore_early_ones()}>
     <article class="journal">
       <figure>
         <canvas
