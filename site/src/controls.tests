@@ -1,5 +1,8 @@
 import test_tabs { becomes_true, css, wait }
-import ./player { first_flight, garden, hold_key, tally }
+import ./player {
+  first_flight, garden, hold_key, hover_over_chicks, open_saved, point_for, take_wing, tally,
+  text_of,
+}
 
 with test_tabs
 
@@ -52,4 +55,16 @@ test "each key nudges her its own way" {
     head = tab.color_at(garden(), square[i % 4].0, square[i % 4].1)
     expect (head.r, head.g, head.b) == (0x11, 0x90, 0x6a)
   }
+}
+
+test "in year 4, pointing at a side of the screen takes her from the nest to that side of the garden" {
+  set_time_limit(5m)
+  (x, head_x) = each((2.0, 105.0), (1277.0, 1175.0))
+  tab = open_saved(List.filled(3, (40, 30)), year: 4)
+  take_wing(tab)
+  hover_over_chicks(tab)
+  expect text_of(tab, "#carried") == "Carrying 0 of 60"
+  point_for(tab, x, 460.0, 10s)
+  head = tab.color_at(garden(), head_x, 457.0)
+  expect (head.r, head.g, head.b) == (0x11, 0x90, 0x6a)
 }
