@@ -2,12 +2,12 @@
 import storage
 import ./controls
 import ./rules/advice { Advice, advise }
-import ./rules/camera { Camera, Shot }
+import ./rules/camera { Camera }
 import ./rules/day { Day }
-import ./rules/garden { nest_site }
-import ./rules/plane { Point, mix, point }
+import ./rules/plane { Point, point }
 import ./rules/records { Records }
 import ./rules/season { Season }
+import ./rules/shots { action_shot, portrait }
 import ./rules/year { Year }
 
 // The hint changes no more often than this, so that it can be read.
@@ -144,7 +144,7 @@ pub fn run_frame(ms: Int, screen: Point) {
   @lens.size = screen
   if @phase == :flying { fly(ms) }
 
-  shot = if @phase == :dawn { portrait(screen) } else { action_shot() }
+  shot = if @phase == :dawn { portrait(screen) } else { action_shot(@today, @lens, controls.pointer) }
   @lens.follow(shot, if @is_still { 0.0 } else { F64(ms) / 1000.0 }, is_calm: @is_calm)
 }
 
@@ -153,29 +153,4 @@ fn fly(ms: Int) {
   @today.advance(ms, controls.steering(@lens))
   if @today.elapsed_ms / hint_ms > began_ms / hint_ms { @hint = advise(@today) }
   if @today.is_over() { end_day() }
-}
-
-// The family, with room for a card beside it, or below it on a tall screen.
-fn portrait(screen: Point) -> Shot {
-  offset = if screen.x > screen.y { point(-120, -72) } else { point(-30, 45) }
-  Shot { subject: nest_site + offset, pointer: none, is_close: true }
-}
-
-fn action_shot() -> Shot {
-  // A close-up lasts further out than it begins, so that the view doesn't dither at the edge.
-  range = mix(85.0, 125.0, @lens.closeness)
-  bird = @today.world.bird
-  is_near = @today.world.focus(@today.brood) is some(focus) and focus.gap < range
-  Shot {
-    subject: bird.tip,
-    pointer: controls.pointer,
-    is_close: is_near and not bird.is_darting(),
-    landmark: end_of_tube(),
-  }
-}
-
-fn end_of_tube() -> Point? {
-  some(:flower(index)) = @today.world.nearby(@today.brood) else return none
-  tube = @today.world.flowers[index].tube()
-  tube.point_at(tube.length)
 }

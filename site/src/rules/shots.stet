@@ -1,0 +1,30 @@
+// What the camera is asked to show.
+import ./camera { Camera, Shot }
+import ./day { Day }
+import ./garden { nest_site }
+import ./plane { Point, mix, point }
+
+// The family, with room for a card beside it, or below it on a tall screen.
+pub fn portrait(screen: Point) -> Shot {
+  offset = if screen.x > screen.y { point(-120, -72) } else { point(-30, 45) }
+  Shot { subject: nest_site + offset, pointer: none, is_close: true }
+}
+
+pub fn action_shot(day: Day, lens: Camera, pointer: Point?) -> Shot {
+  // A close-up lasts further out than it begins, so that the view doesn't dither at the edge.
+  range = mix(85.0, 125.0, lens.closeness)
+  bird = day.world.bird
+  is_near = day.world.focus(day.brood) is some(focus) and focus.gap < range
+  Shot {
+    subject: bird.tip,
+    pointer,
+    is_close: is_near and not bird.is_darting(),
+    landmark: end_of_tube(day),
+  }
+}
+
+fn end_of_tube(day: Day) -> Point? {
+  some(:flower(index)) = day.world.nearby(day.brood) else return none
+  tube = day.world.flowers[index].tube()
+  tube.point_at(tube.length)
+}
