@@ -1,0 +1,109 @@
+import ./brood { Brood, Chick }
+import ./pilot
+import ./year { Year }
+
+type Edge = left | right | top | bottom
+type DayNumber = Int where 1 <= it <= 5
+type Pixels = Int where 200 <= it <= 3840
+type Inset = Int where 0 <= it <= 10
+
+// A day that's flown by the mouse, a frame at a time, as the page does it.
+data Flight { day: Day, lens: Camera, is_calm: Bool }
+
+fn Flight.point_for(edit self, pixel: Point, ms: Int) {
+  for _ in 0..ms by 20 {
+    @day.advance(20, :toward(@lens.to_garden(pixel)))
+    @lens.follow(action_shot(@day, @lens, pixel), 0.02, is_calm: @is_calm)
+  }
+}
+
+// She has flown here, and hovered for long enough for the view to settle.
+fn hovering(day: Day, at: Point, size: Point, is_calm: Bool = false) -> Flight {
+  var flight = Flight { day, lens: Camera { size }, is_calm }
+  flight.day.advance(4000, :toward(at))
+  for _ in 0..30 {
+    flight.lens.follow(action_shot(flight.day, flight.lens, none), 0.1, is_calm: is_calm)
+  }
+
+  flight
+}
+
+fn morning(year: Year, number: Int, is_tired: Bool) -> Day {
+  Day(number, if is_tired { 0 } else { 60 }, Brood { pip: Chick {}, fig: Chick {} }, year: year)
+}
+
+// `share` says how far along that edge it is.
+fn pixel_by(edge: Edge, size: Point, share: F64, inset: F64) -> Point {
+  match edge {
+    :left => point(inset, share * size.y)
+    :right => point(size.x - inset, share * size.y)
+    :top => point(share * size.x, inset)
+    :bottom => point(share * size.x, size.y - inset)
+  }
+}
+
+fn is_against(edge: Edge, tip: Point) -> Bool {
+  match edge {
+    :left => tip.x == 50.0
+    :right => tip.x == 1870.0
+    :top => tip.y == 50.0
+    :bottom => tip.y == 1080.0
+  }
+}
+
+fn gets_there(take flight: Flight, edge: Edge, share: F64, inset: F64, seconds: Int) -> Bool {
+  for _ in 0..seconds {
+    flight.point_for(pixel_by(edge, flight.lens.size, share, inset), 1000)
+    if is_against(edge, flight.day.world.bird.tip) { return true }
+  }
+
+  flight.day.world.docked is not none
+}
+
+test "from the nest, the mouse anywhere along an edge has her docked or at that edge in ten seconds" {
+  (year, edge) = (each(1..=4), each(Edge.left, Edge.right, Edge.top, Edge.bottom))
+  day = morning(year, 4, true)
+  flight = hovering(day, day.world.nest.feeding_spot(day.brood), point(1280, 800))
+  for along in 0..=40 { expect gets_there(flight, edge, F64(along) / 40.0, 2.0, 10) }
+}
+
+test "nothing but a docking stops her on the way to an edge, from any close-up on any screen" (
+  year: Year,
+  number: DayNumber,
+  screen: (Pixels, Pixels),
+  is_calm: Bool,
+  is_tired: Bool,
+  edge: Edge,
+  along: u8,
+  inset: Inset,
+  offset: (i8, i8),
+) {
+  day = morning(year, number, is_tired)
+  size = point(F64(screen.0), F64(screen.1))
+  for spot in day.world.flowers.map(flower => flower.home) + [nest_site] {
+    at = spot + point(F64(offset.0), F64(offset.1)) * 0.8
+    flight = hovering(day, at, size, is_calm: is_calm)
+    expect gets_there(flight, edge, F64(along) / 255.0, F64(inset), 60)
+  }
+}
+
+test "a close-up holds still for a mouse that's any further from the edge" {
+  edge = each(Edge.left, Edge.right, Edge.top, Edge.bottom)
+  day = morning(1, 1, true)
+  spot = day.world.nest.feeding_spot(day.brood)
+  var flight = hovering(day, spot, point(1280, 800))
+  pixel = pixel_by(edge, flight.lens.size, 0.5, 11.0)
+  flight.lens.center += spot - flight.lens.to_garden(pixel)
+  flight.point_for(pixel, 5000)
+  expect flight.lens.closeness > 0.99 and (flight.day.world.bird.tip - spot).length() < 0.01
+}
+
+test "once she has docked, she keeps her close-up, though the mouse is at the edge" {
+  var day = morning(1, 1, true)
+  pilot.drain(edit day, pilot.trumpet)
+  var flight = hovering(day, day.world.bird.tip, point(1280, 800))
+  pixel = point(1275, 400)
+  flight.lens.center += day.world.bird.tip - flight.lens.to_garden(pixel)
+  flight.point_for(pixel, 5000)
+  expect flight.day.world.docked == pilot.trumpet and flight.lens.closeness > 0.99
+}
