@@ -17,6 +17,8 @@ It's written in Stet, whose pages are experimental. It has only been tried in Ch
 
 - **Steer the tip of her bill.** Point with the mouse. Or use the arrow keys or WASD, where a tap
   nudges and a hold darts. Or slide a thumb anywhere, as a joystick. P or Escape pauses, and M mutes.
+- **Point within 10 pixels of any edge of the screen,** and she flies on that way, with no close-up,
+  until she docks or reaches the garden's edge.
 - **Go in by a flower's mouth,** slowly, and follow the dots as the nectar sinks. She turns her own
   head, but a tip that strays toward a wall levers her bill out of line. A truer line drinks faster.
 - **Hover by an open beak** to feed it. The nest widens, sags, tilts and bobs as the chicks grow.

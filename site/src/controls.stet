@@ -22,7 +22,7 @@ table push_of(code: Str) -> Point? {
 }
 
 pub fn steering(camera: Camera) -> Steering {
-  if @pointer is some(pixel) { return :toward(camera.to_garden(pixel)) }
+  if @pointer is some(pixel) { return :toward(camera.goal_for(pixel)) }
 
   var push = @thumb?.push else origin
   for code in @held_keys { push += push_of(code) else origin }

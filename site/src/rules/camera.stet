@@ -1,11 +1,14 @@
 // What part of the garden is on the screen. The view leans in whenever she has fine work to do.
 import ./garden
-import ./plane { Point, catch_up, mix, point }
+import ./plane { Point, catch_up, mix, origin, point }
 
 const closest_zoom = 2.9
 
 // Even a narrow screen has to fit the bird and a flower side by side.
 const narrowest_view = 330.0
+
+// A pointer that's within this many pixels of an edge of the screen sends her on that way.
+const edge_width = 10.0
 
 // `size` is the screen's, in pixels. `closeness` goes from 0 for the wide view to 1 for a close-up.
 pub data Camera { size: Point, center: Point = garden.nest_site, closeness: F64 = 0.0 }
@@ -28,6 +31,22 @@ pub fn Camera.to_screen(self, at: Point) -> Point { (at - @center) * @scale() + 
 pub fn Camera.shows(self, at: Point) -> Bool {
   pixel = @to_screen(at)
   0.0 <= pixel.x <= @size.x and 0.0 <= pixel.y <= @size.y
+}
+
+pub fn Camera.is_at_edge(self, pixel: Point) -> Bool {
+  min(min(pixel.x, @size.x - pixel.x), min(pixel.y, @size.y - pixel.y)) <= edge_width
+}
+
+// Where a pointer sends her. From the edge, that's the very edge, as ten pixels are a long way on a
+// small screen. It's kept in the garden, or on a wide screen she'd only creep along its side.
+pub fn Camera.goal_for(self, pixel: Point) -> Point {
+  if not @is_at_edge(pixel) { return @to_garden(pixel) }
+  goal = @to_garden(point(snapped(pixel.x, @size.x), snapped(pixel.y, @size.y)))
+  goal.max(origin).min(point(garden.width, garden.height))
+}
+
+fn snapped(at: F64, length: F64) -> F64 {
+  if at <= edge_width { 0.0 } else if length - at <= edge_width { length } else { at }
 }
 
 // A camera that `is_calm` stays at one middling distance, for people whom zooming makes ill.

@@ -15,10 +15,13 @@ pub fn action_shot(day: Day, lens: Camera, pointer: Point?) -> Shot {
   range = mix(85.0, 125.0, lens.closeness)
   bird = day.world.bird
   is_near = day.world.focus(day.brood) is some(focus) and focus.gap < range
+
+  // A close-up doesn't pan, so it would hold her at the edge of the screen for good.
+  is_passing = pointer is some(pixel) and lens.is_at_edge(pixel) and day.world.docked is none
   Shot {
     subject: bird.tip,
     pointer,
-    is_close: is_near and not bird.is_darting(),
+    is_close: is_near and not bird.is_darting() and not is_passing,
     landmark: end_of_tube(day),
   }
 }

@@ -12,7 +12,7 @@ data Flight { day: Day, lens: Camera, is_calm: Bool }
 
 fn Flight.point_for(edit self, pixel: Point, ms: Int) {
   for _ in 0..ms by 20 {
-    @day.advance(20, :toward(@lens.to_garden(pixel)))
+    @day.advance(20, :toward(@lens.goal_for(pixel)))
     @lens.follow(action_shot(@day, @lens, pixel), 0.02, is_calm: @is_calm)
   }
 }
@@ -85,6 +85,13 @@ test "nothing but a docking stops her on the way to an edge, from any close-up o
     flight = hovering(day, at, size, is_calm: is_calm)
     expect gets_there(flight, edge, F64(along) / 255.0, F64(inset), 60)
   }
+}
+
+test "she gets right to the edge on a tiny screen, and doesn't creep there on a very wide one" {
+  (size, share, inset) = each((point(320, 200), 0.5, 10.0), (point(2791, 200), 0.0, 0.0))
+  edge = each(Edge.left, Edge.right, Edge.top, Edge.bottom)
+  flight = hovering(morning(1, 1, false), point(1290, 400), size)
+  expect gets_there(flight, edge, share, inset, 10)
 }
 
 test "a close-up holds still for a mouse that's any further from the edge" {
