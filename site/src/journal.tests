@@ -1,6 +1,6 @@
 import test_tabs { BrowserTab, css, wait }
 import ./player {
-  drain_trumpet, first_flight, nectar_shown, open_saved, point_for, sip_from, take_wing, text_of,
+  approach, point_into, tally, drain_trumpet, first_flight, nectar_shown, open_saved, point_for, sip_from, take_wing, text_of,
   wait_for_dusk,
 }
 import ./rules/pilot { sage_a, sage_b, sage_c, trumpet }
@@ -137,4 +137,63 @@ test "on a phone, the map can be enlarged until its numbers are 14 pixels high, 
     if width < height { tab.click("Close the map") } else { tab.press("escape") }
     expect tab.count(large) == 0 and tab.is_enabled("Sleep until dawn")
   }
+}
+
+// How many numbers the map has round a flower, where they stand on a grid that's 52 apart.
+fn numbers_round(tab: BrowserTab, x: F64, y: F64) -> Int {
+  var found = 0
+  for row in -3..=1 {
+    for column in -2..=2 {
+      color = map_color(tab, x + 52.0 * F64(column) + 15.0, y - 80.0 + 52.0 * F64(row))
+      if color == (0x2b, 0x3a, 0x30) { found += 1 }
+    }
+  }
+
+  found
+}
+
+test "a whole day in one trumpet is one docking, at dusk, on the map and in the ending's table" {
+  set_time_limit(8m)
+  tab = open_saved([], year: 2)
+  take_wing(tab)
+  approach(tab, 2, trumpet)
+  for depth in 0..=64 by 8 { point_into(tab, 2, trumpet, depth, 400ms) }
+  wait(1s)
+  expect text_of(tab, "#advice") == "This one’s drained. Move on, and let it refill."
+
+  // A key takes over from the mouse, which would drag her out as the window changes size.
+  tab.press("up")
+  wait_for_dusk(tab)
+  wait(1s)
+  expect text_of(tab, "#summary") == "1 docking and 0 meals"
+  expect numbers_round(tab, 1260.0, 760.0) == 1
+
+  tab.resize(320, 200)
+  for _ in 2..=5 {
+    for button in ["Sleep until dawn", "Take wing"] { tab.click(button) }
+    wait(81s)
+  }
+
+  tab.click("Sleep until dawn")
+  expect tab.texts(css("tbody tr"))[0].starts_with("1 1 28 ")
+}
+
+test "three quick drinks from one trumpet are three dockings, and a dry dip is none" {
+  set_time_limit(5m)
+  tab = first_flight()
+  approach(tab, 1, trumpet)
+  for depth in [24, 36, 48, 3] {
+    sipped = tally(tab, "sipped")
+    point_into(tab, 1, trumpet, depth, 1s)
+    expect text_of(tab, "#advice") != "Follow the dots in through the mouth, slowly."
+    point_into(tab, 1, trumpet, -30, 1s)
+    expect text_of(tab, "#advice") == "Follow the dots in through the mouth, slowly."
+    expect (tally(tab, "sipped") > sipped) == (depth > 3)
+  }
+
+  tab.press("up")
+  wait_for_dusk(tab)
+  wait(1s)
+  expect text_of(tab, "#summary") == "3 dockings and 0 meals"
+  expect numbers_round(tab, 1290.0, 690.0) == 3
 }

@@ -40,18 +40,28 @@ pub fn drain_trumpet(tab: BrowserTab) {
   wait(600ms)
 }
 
+// On day 1, points this deep in a flower. The view has to have closed in from the wide one, with the
+// pointer 15 in front of its mouth.
+pub fn point_into(tab: BrowserTab, year: Int, index: Int, depth: Int, time: Duration) {
+  tube = Season(year: year).next_morning().world.flowers[index].tube()
+  start = tube.point_at(-15)
+  pixel = start * (2.0 / 3.0) + (tube.point_at(F64(depth)) - start + point(0, 8)) * 1.93
+  point_for(tab, pixel.x, pixel.y, time)
+}
+
+pub fn approach(tab: BrowserTab, year: Int, index: Int) {
+  pixel = Season(year: year).next_morning().world.flowers[index].tube().point_at(-15) * (2.0 / 3.0)
+  point_for(tab, pixel.x, pixel.y, 5s)
+}
+
 // From the wide view on day 1, eases her into a flower until she sips, and then goes back up into
 // the open, to (960, 60).
 pub fn sip_from(tab: BrowserTab, year: Int, index: Int) {
-  tube = Season(year: year).next_morning().world.flowers[index].tube()
-  start = tube.point_at(-15)
-  pixel = start * (2.0 / 3.0)
-  point_for(tab, pixel.x, pixel.y, 5s)
+  approach(tab, year, index)
   sipped = tally(tab, "sipped")
   for depth in 0..70 by 8 {
     if tally(tab, "sipped") > sipped { break }
-    closer = pixel + (tube.point_at(F64(depth)) - start + point(0, 8)) * 1.93
-    point_for(tab, closer.x, closer.y, 400ms)
+    point_into(tab, year, index, depth, 400ms)
   }
 
   expect tally(tab, "sipped") > sipped

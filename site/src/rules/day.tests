@@ -258,6 +258,17 @@ test "the route accounts for every sip, however she flies" (moves: List<Move>) {
   expect day.world.flowers.all(flower => flower.stem.shift.length() < 120.0)
 }
 
+test "staying in a drained trumpet until dusk is one docking, in any year" {
+  var day = Day(1, 15, hatchlings, year: each(1..=4))
+  pilot.drain(edit day, trumpet)
+  while not day.is_over() {
+    day.advance(100, pilot.into_flower(day, trumpet))
+    expect day.world.docked == trumpet
+  }
+
+  expect day.ledger.sipped > 20 and day.route.dockings().size == 1
+}
+
 test "pointing from a flower's mouth to its base eases her in, and doesn't dart her through" {
   var day = Day(1, 15, hatchlings)
   day.advance(3000, :toward(day.world.flowers[0].tube().point_at(-15)))
