@@ -5,6 +5,7 @@ import ./docking
 import ./flower { Stem }
 import ./pilot { sage_a, sage_b, sage_c, trumpet }
 import ./plane { direction, origin, point }
+import ./route { Site }
 
 const hatchlings = Brood { pip: Chick {}, fig: Chick {} }
 
@@ -256,6 +257,40 @@ test "the route accounts for every sip, however she flies" (moves: List<Move>) {
   expect day.route.stops.sum(stop => stop.sips) == day.ledger.sipped + day.ledger.fed
   expect day.route.marks.size == day.elapsed_ms / 60
   expect day.world.flowers.all(flower => flower.stem.shift.length() < 120.0)
+}
+
+type Errand = dip(u8) | dip_again | back_out | wait | jiggle(i8) | feed
+
+fn steering_for(errand: Errand, day: Day, index: Int) -> Steering {
+  match errand {
+    :dip(_) | :dip_again => pilot.into_flower(day, index)
+    :back_out => :toward(day.world.flowers[index].tube().point_at(-30))
+    :wait => :hover
+    :jiggle(push) => :along(point(0.0, F64(push) / 64.0))
+    :feed => :toward(day.world.nest.feeding_spot(day.brood))
+  }
+}
+
+// This watches her step by step, and keeps its own list of each stay's flower and sips.
+test "the dockings are the stays in which she drank, however she flies" (
+  year: Year,
+  errands: [(Errand, u8); 24],
+) {
+  var day = Day(5, 15, hatchlings, year: year), index = trumpet
+  var stays = List<(Int, Int)>()
+  for (errand, time) in errands {
+    if errand is :dip(other) { index = other % 12 }
+    for _ in 0..40 + 3 * Int(time) {
+      (was_docked, sipped) = (day.world.docked, day.ledger.sipped)
+      day.advance(8, steering_for(errand, day, index))
+      docked = day.world.docked else continue
+      if was_docked != docked { stays.push((docked, 0)) }
+      stays[stays.size - 1].1 += day.ledger.sipped - sipped
+    }
+  }
+
+  expect day.route.dockings().map(stop => (stop.site, stop.sips))
+    == stays.filter(((_, sips)) => sips > 0).map(((at, sips)) => (Site.flower(at), sips))
 }
 
 test "staying in a drained trumpet until dusk is one docking, in any year" {
