@@ -119,6 +119,9 @@ year 1's.
 - A bill is **lined up** when it points, within the flower's limit, along the line from the mouth to
   the middle of the tube at that depth. Her tongue reaches 14 further.
 - She drinks a sip every 110 ms, or every 65 ms within half of that limit.
+- A **docking** is one stay in a flower, from going in by the mouth until she comes out, in which she
+  takes at least one sip. Neither a wait nor a shaft that's out ends it. A **meal** ends when she
+  sips, or feeds nothing for more than 4 seconds. Counts that were saved by an older rule stand.
 - A chick is **within reach** when her tip is up to 42 from its gape and she isn't darting. She feeds
   a sip every 70 ms, and each chick digests one every 1.2 seconds.
 - She's darting above 260 a second. Her top speed is 640, or 250 with an empty crop.
@@ -151,7 +154,13 @@ years.
   all that was fed, burned and is still carried, and its two sides are equal.
 - Checked at run time: a saved season is refused as it's loaded if any day's totals don't agree.
 - Only tested: that the page shows these totals, and records and saves each day at dusk.
-- Not proved: the count of dockings, which can be too high in a dry year (REVIEWS.md).
+
+**A day's count of dockings is the number of times that she went into a flower and drank.**
+- Proved: the count starts at 0. In any step, it rises by one if she takes the first sip of a stay,
+  and otherwise doesn't change. A stay ends just when she's no longer docked, and she can't go from
+  one flower to another without ending it. The day is recorded with that count.
+- Only tested: the geometry of going in and coming out; that each docking has its own flower and
+  sips; meals; and that dusk, the map and the ending show the count.
 
 **When both chicks are within reach, the hungrier one is fed.**
 - Proved: in any step, if the hungrier chick is in reach, the other gets nothing. If a sip is due

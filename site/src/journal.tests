@@ -1,7 +1,7 @@
 import test_tabs { BrowserTab, css, wait }
 import ./player {
-  approach, point_into, tally, drain_trumpet, first_flight, nectar_shown, open_saved, point_for, sip_from, take_wing, text_of,
-  wait_for_dusk,
+  approach, point_into, tally, drain_trumpet, first_flight, nectar_shown, open_saved, point_for,
+  sip_from, take_wing, text_of, wait_for_dusk,
 }
 import ./rules/pilot { sage_a, sage_b, sage_c, trumpet }
 

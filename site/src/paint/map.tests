@@ -28,3 +28,9 @@ test "after five rounds of the garden, each number is still nearest to its own f
     expect flowers.all(other => distance(other.home, at) >= distance(flowers[visits[i]].home, at))
   }
 }
+
+// A sage gives the most, with its 12 sips and one more each second.
+test "no number is hidden, even if she takes each of a flower's sips in a docking of its own" {
+  flowers = garden.open_on(5, each(1..=4), [])
+  expect_readable(flowers, List.filled(92, each(0..12)))
+}

@@ -42,6 +42,8 @@ pub type Day {
       and @ledger.carried <= old @ledger.carried
       and loses_no_nectar(old @world.flowers, @world.flowers)
       and moves_no_pollen(old @world, @world)
+      and dockings_in(@route) == dockings_in(old @route)
+      and @route.open_docking == old @route.open_docking
   }
   claim every method except [advance, take_step, feed] {
     eaten(old @brood.pip, @brood.pip) == 0 and eaten(old @brood.fig, @brood.fig) == 0
@@ -56,6 +58,7 @@ pub fn Day.new(
   pollinated_yesterday: [Int] = [],
 ) -> Day {
   require brood.pip.fed_today == 0 and brood.fig.fed_today == 0
+  claim dockings_in(result.route) == 0 and result.route.open_docking is none
 
   world = World(number, brood, year: year, pollinated_yesterday: pollinated_yesterday)
   Day { number, world, ledger: Ledger(carried), brood }
@@ -111,8 +114,11 @@ fn Day.take_step(edit self, step: Step, steering: Steering) {
     moves_no_pollen(old @world, @world)
   }
 
+  claim counts_dockings(old self, self)
+
   @elapsed_ms = step.end_ms
   @world.move(steering, @ledger.is_empty(), @brood, step)
+  if @world.docked is none { @route.note_undocked() }
   @refill(step)
   @sip(step)
   @feed(step)
@@ -161,6 +167,7 @@ fn Day.sip(edit self, step: Step) {
   }
 
   claim every i in 0..@world.flowers.size { pollen_follows_sip(old @world, @world, i) }
+  claim @world.docked is none or counts_dockings(old self, self)
 
   index = @world.docked else return
   bill = @world.bird.bill()
@@ -175,7 +182,7 @@ fn Day.sip(edit self, step: Step) {
   flower.given += 1
   @ledger.sip()
   @world.trade_pollen(index)
-  @route.note_sip(:flower(index), step.end_ms)
+  @route.note_sip(index, step.end_ms)
 }
 
 fn Day.feed(edit self, step: Step) {
@@ -193,7 +200,7 @@ fn Day.feed(edit self, step: Step) {
   @ledger.feed()
   @brood.feed(name)
   @world.nest.jolt(@brood)
-  @route.note_sip(:nest, step.end_ms)
+  @route.note_mouthful(step.end_ms)
   @mouthfuls.push(Mouthful { chick: name, time_ms: step.end_ms })
 }
 
@@ -281,6 +288,19 @@ spec fn moves_no_pollen(before: World, after: World) -> Bool {
   after.pollen == before.pollen and every i, flower in before.flowers {
     after.flowers.get(i)?.is_pollinated == flower.is_pollinated
   }
+}
+
+spec fn dockings_in(route: Route) -> Int { route.stops.count(stop => stop.site is :flower(_)) }
+
+// The first sip of a stay adds a docking, and nothing else does. A stay lasts just as long as she's
+// docked, and she can't get from one flower to another without ending it.
+spec fn counts_dockings(before: Day, after: Day) -> Bool {
+  sips = after.ledger.sipped > before.ledger.sipped
+  had_drunk = before.route.open_docking is not none
+  is_docked = after.world.docked is not none
+  dockings_in(after.route) == dockings_in(before.route) + one_if(sips and not had_drunk)
+    and (after.route.open_docking is not none) == (is_docked and (had_drunk or sips))
+    and (before.world.docked is none or not is_docked or after.world.docked == before.world.docked)
 }
 
 // She burns a sip on the beat that her speed sets, if she has one left after sipping and feeding.

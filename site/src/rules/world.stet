@@ -105,6 +105,9 @@ pub fn World.move(edit self, steering: Steering, is_tired: Bool, brood: Brood, s
     identical(@flowers[i], Flower { ..flower, stem: @flowers[i].stem })
   }
 
+  // She has to come out of one flower before she's in another.
+  claim old @docked is none or @docked is none or @docked == old @docked
+
   @bird.fly(steering, @focus(brood), is_tired, step.seconds())
   @nest.bob(brood, step)
   for edit flower in @flowers {
