@@ -68,3 +68,13 @@ test "in year 4, pointing at a side of the screen takes her from the nest to tha
   head = tab.color_at(garden(), head_x, 457.0)
   expect (head.r, head.g, head.b) == (0x11, 0x90, 0x6a)
 }
+
+test "held against the top or the bottom of the garden, she burns 10 sips in 12 seconds" {
+  set_time_limit(5m)
+  tab = first_flight()
+  if each(true, false) { tab.key_down("up") } else { tab.point_at(garden(), 640.0, 795.0) }
+  wait(2200ms)
+  burned = tally(tab, "burned")
+  wait(12s)
+  expect tally(tab, "burned") == burned + 10
+}
