@@ -293,6 +293,31 @@ test "the dockings are the stays in which she drank, however she flies" (
     == stays.filter(((_, sips)) => sips > 0).map(((at, sips)) => (Site.flower(at), sips))
 }
 
+// This measures her speed by where she gets to, so it covers whatever may hold her back.
+test "she's darting, and burns half as much, only while she really moves faster than 260" (
+  moves: [(Move, u8); 12],
+) {
+  var day = Day(5, 60, hatchlings)
+  for (move, time) in moves {
+    for _ in 0..100 + 2 * Int(time) {
+      (start, burned) = (day.world.bird.tip, day.ledger.burned)
+      day.advance(8, match move {
+        :drain(index) => pilot.into_flower(day, index % 12)
+        :go_home => :toward(day.world.nest.feeding_spot(day.brood))
+        :push(x, y) => :along(point(F64(x), F64(y)))
+        :point_at(x, y) => :toward(point(F64(x), F64(y)) * 8.0)
+      })
+
+      // A flower's wall can also push her, which isn't darting.
+      speed = (day.world.bird.tip - start).length() / 0.008
+      if speed.is_near(260.0, 1e-6) or (speed > 260.0 and day.world.docked is not none) { continue }
+      expect day.world.bird.is_darting() == (speed > 260.0)
+      is_due = day.elapsed_ms % (if speed > 260.0 { 2400 } else { 1200 }) == 0
+      if not day.ledger.is_empty() { expect (day.ledger.burned > burned) == is_due }
+    }
+  }
+}
+
 test "staying in a drained trumpet until dusk is one docking, in any year" {
   var day = Day(1, 15, hatchlings, year: each(1..=4))
   pilot.drain(edit day, trumpet)
