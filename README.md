@@ -124,7 +124,8 @@ year 1's.
   sips, or feeds nothing for more than 4 seconds. Counts that were saved by an older rule stand.
 - A chick is **within reach** when her tip is up to 42 from its gape and she isn't darting. She feeds
   a sip every 70 ms, and each chick digests one every 1.2 seconds.
-- She's darting above 260 a second. Her top speed is 640, or 250 with an empty crop.
+- She's darting only while she really moves faster than 260 a second, so not while she's held still
+  against the garden's edge. Her top speed is 640, or 250 with an empty crop.
 - The wind's strength on the five days is 0.6, 0.8, 1, 1 and 1.7.
 
 ## The rules that it keeps

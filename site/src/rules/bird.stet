@@ -52,7 +52,12 @@ pub fn Bird.fly(edit self, steering: Steering, focus: Focus?, is_tired: Bool, se
   wanted =
     limited(@wanted_velocity(steering, focus), if is_tired { tired_speed } else { dart_speed })
   @velocity = @velocity.mix(wanted, catch_up(16.0, seconds))
-  @tip = kept_in_garden(@tip + @velocity * seconds)
+
+  // The garden's edge takes away the speed that it stops, so pushing against it isn't darting.
+  unhindered = @tip + @velocity * seconds
+  reached = kept_in_garden(unhindered)
+  if reached != unhindered { @velocity = (reached - @tip) / seconds }
+  @tip = reached
   @face(focus, seconds)
 }
 
