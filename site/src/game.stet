@@ -144,7 +144,12 @@ pub fn run_frame(ms: Int, screen: Point) {
   @lens.size = screen
   if @phase == :flying { fly(ms) }
 
-  shot = if @phase == :dawn { portrait(screen) } else { action_shot(@today, @lens, controls.pointer) }
+  shot = if @phase == :dawn {
+    portrait(screen)
+  } else {
+    action_shot(@today, @lens, controls.pointer)
+  }
+
   @lens.follow(shot, if @is_still { 0.0 } else { F64(ms) / 1000.0 }, is_calm: @is_calm)
 }
 

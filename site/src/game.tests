@@ -1,4 +1,4 @@
-import test_tabs { BrowserTab, css, open_tab, role }
+import test_tabs { BrowserTab, css, open_tab, role, wait }
 import ./player {
   first_flight, hover_over_chicks, nectar_shown, open_saved, saved_season, sip_from, take_wing,
   text_of, wait_for_dusk, year_button,
@@ -207,4 +207,75 @@ test "if storage fills up after she has gone back, she still plays on, and saves
   idle_until_dusk(tab)
   tab.reload()
   expect text_of(tab, "h1") == "Day 4 of 5"
+}
+
+const gone_back = "Another tab has given up a flight. The season will go on from that dawn."
+
+const replaced =
+  "Another tab has started a new season, so this day can’t be kept. She’ll wake in that one."
+
+fn expect_no_way_back(tab: BrowserTab, why: Str) {
+  expect tab.is_disabled("Fly this day again") and text_of(tab, "[role=alert]") == why
+}
+
+fn expect_to_wake(tabs: [BrowserTab], card: Str) {
+  for tab in tabs {
+    tab.click("Sleep until dawn")
+    expect text_of(tab, "#year, h1") == card
+  }
+}
+
+test "a tab at dusk still can't go back once another has flown the next day and given it up" {
+  set_time_limit(8m)
+  stale = open_saved([(40, 30)])
+  idle_until_dusk(stale)
+  other = open_another()
+  idle_until_dusk(other)
+  player.fly_again(other)
+  other.click("Take wing")
+  expect_no_way_back(stale, gone_back)
+
+  wait_for_dusk(other)
+  expect other.count(role(:alert)) == 0
+  expect_no_way_back(stale, "Another tab has saved a day. The season will go on from that one.")
+  expect_to_wake([other, stale], "Year 1 | Day 4 of 5")
+}
+
+test "a tab that's flying when another starts over doesn't bring the old season back" {
+  set_time_limit(8m)
+  tab = open_saved([(40, 30)])
+  idle_until_dusk(tab)
+  tab.resize(320, 200)
+  stale = open_another()
+  stale.click("Take wing")
+  wait(10s)
+  player.fly_again(tab)
+  player.start_over(tab)
+  tab.click("Take wing")
+  wait(72s)
+  expect text_of(stale, "h1") == "Dusk, day 3" and tab.is_visible("Pause")
+  expect_no_way_back(stale, replaced)
+
+  wait(10s)
+  expect tab.count(role(:alert)) == 0
+  expect_no_way_back(stale, replaced)
+  expect_to_wake([stale, tab], "Year 1 | Day 2 of 5")
+  stale.reload()
+  stale.click("Take wing")
+  expect text_of(stale, "#chick-pip") == "Pip 1.00 g hunger 30"
+}
+
+test "a tab at day 5's dusk can't go back once another has raised another brood" {
+  set_time_limit(8m)
+  stale = open_saved(List.filled(4, (50, 50)))
+  idle_until_dusk(stale)
+  other = open_another()
+  for button in ["Raise another brood", "Take wing"] { other.click(button) }
+  expect_no_way_back(stale, replaced)
+
+  wait_for_dusk(other)
+  expect other.count(role(:alert)) == 0
+  expect_to_wake([other, stale], "Year 2 | Day 2 of 5")
+  player.start_over(stale)
+  expect text_of(stale, "#years label").starts_with("Year 1 Best 400 | Year 2 Best 0 |")
 }

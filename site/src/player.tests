@@ -40,8 +40,8 @@ pub fn drain_trumpet(tab: BrowserTab) {
   wait(600ms)
 }
 
-// On day 1, points this deep in a flower. The view has to have closed in from the wide one, with the
-// pointer 15 in front of its mouth.
+// On day 1, points this deep in a flower. The view has to have closed in from the wide one, with
+// the pointer 15 in front of its mouth.
 pub fn point_into(tab: BrowserTab, year: Int, index: Int, depth: Int, time: Duration) {
   tube = Season(year: year).next_morning().world.flowers[index].tube()
   start = tube.point_at(-15)
