@@ -1,0 +1,125 @@
+// Three tabs share a saved season, and use it as game.stet does.
+import ./season { Entry, Season }
+import ./year { Year }
+
+type Phase = dawn | flying | dusk
+type TabNumber = Int where 0 <= it < 3
+
+// With only two kinds of flight, days are often just alike.
+type Deed =
+  | go_on(is_short: Bool)
+  | fly_day(is_short: Bool)
+  | go_back
+  | start_over(Year)
+  | choose(Year)
+
+// The last two fields are the test's own: whether another tab has replaced this one's season, or
+// gone back, since this one last woke or saved.
+data Tab {
+  so_far: Season = Season(),
+  phase: Phase = :dawn,
+  is_replaced: Bool = false,
+  has_missed_going_back: Bool = false,
+}
+
+// `is_waiting` lasts from going back until the next flight is saved.
+data Browser { saved: Season = Season(), tabs: List<Tab>, is_waiting: Bool = false }
+
+fn Browser.is_overtaken(self, at: Int) -> Bool { not @tabs[at].so_far.goes_on_from(@saved) }
+
+fn Browser.has_saved_days(self, at: Int) -> Bool {
+  own = @tabs[at].so_far
+  own.entries == @saved.entries and (own.entries.is_empty() or own.year == @saved.year)
+}
+
+fn Browser.wake(edit self, at: Int) {
+  if @is_overtaken(at) { @tabs[at].so_far = @saved }
+  @tabs[at] = Tab { so_far: @tabs[at].so_far }
+  expect @has_saved_days(at)
+}
+
+fn Browser.end_day(edit self, at: Int, is_short: Bool) {
+  tab = copy @tabs[at]
+  var day = tab.so_far.next_morning(), flown = copy tab.so_far
+  day.advance(if is_short { 0 } else { 1200 }, :hover)
+  flown.record(day)
+
+  // If the day that was given up has been flown again, it was one of this tab's.
+  is_orphan = tab.has_missed_going_back and not @is_waiting
+  is_first = @has_saved_days(at) and not tab.is_replaced and not is_orphan
+  expected = if is_first { copy flown } else { copy @saved }
+  @saved.add_flight(tab.so_far, day)
+  @tabs[at].so_far = flown
+  expect (@saved.year, @saved.entries) == (expected.year, expected.entries)
+
+  @tabs[at].phase = :dusk
+  if is_first {
+    (@is_waiting, @tabs[at].has_missed_going_back) = (false, false)
+  }
+}
+
+fn Browser.may_go_back(self, at: Int) -> Bool {
+  @has_saved_days(at) and not @tabs[at].is_replaced and not @tabs[at].has_missed_going_back
+}
+
+fn Browser.go_back(edit self, at: Int) {
+  (before, is_allowed) = (copy @saved, @may_go_back(at))
+  expect @saved.give_up(@tabs[at].so_far) == is_allowed
+  expect @saved.entries == before.entries[..before.entries.size - (if is_allowed { 1 } else { 0 })]
+  if not is_allowed { return }
+  @is_waiting = true
+  for edit tab in @tabs { tab.has_missed_going_back = true }
+  @tabs[at].so_far = @saved
+  @wake(at)
+}
+
+fn Browser.start_over(edit self, at: Int, year: Year) {
+  @saved = Season(year: year)
+  expect @saved.entries.is_empty() and @saved.year == year
+  for edit tab in @tabs { tab.is_replaced = true }
+  @tabs[at].so_far = @saved
+  @wake(at)
+}
+
+fn Browser.choose(edit self, at: Int, year: Year) {
+  @tabs[at].so_far = Season(year: year)
+  @saved.catch_up(@tabs[at].so_far)
+  @wake(at)
+  expect @saved.year == @tabs[at].so_far.year == year
+}
+
+fn Browser.go_on(edit self, at: Int, is_short: Bool) {
+  own = copy @tabs[at].so_far
+  match @tabs[at].phase {
+    :dawn if own.is_over() => @start_over(at, own.next_year())
+    :dawn => @tabs[at].phase = :flying
+    :flying => @end_day(at, is_short)
+    :dusk => @wake(at)
+  }
+}
+
+fn Browser.act(edit self, at: Int, deed: Deed) {
+  tab = copy @tabs[at]
+  match deed {
+    :go_on(is_short) => @go_on(at, is_short)
+    :fly_day(is_short) => {
+      @go_on(at, is_short)
+      while @tabs[at].phase != :dusk { @go_on(at, is_short) }
+    }
+    :go_back => if tab.phase == :dusk { @go_back(at) }
+    :start_over(year) => if tab.phase == :flying { @start_over(at, year) }
+    :choose(year) => if tab.phase == :dawn and tab.so_far.entries.is_empty() { @choose(at, year) }
+  }
+
+  for other in 0..3 {
+    if @tabs[other].phase == :dawn { @wake(other) }
+    if @tabs[other].phase == :dusk { expect @is_overtaken(other) == not @may_go_back(other) }
+  }
+}
+
+test "no tab brings back what was given up or replaced, and none that's up to date is refused" (
+  deeds: [(TabNumber, Deed); 60],
+) {
+  var browser = Browser { tabs: List.filled(3, Tab {}) }
+  for (at, deed) in deeds { browser.act(at, deed) }
+}
