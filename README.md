@@ -63,11 +63,17 @@ Two older rules outrank that, where they clash with it:
 - **No record is lost.** A season counts once its fifth day is flown, so a best, a star or an open
   year that it earned stands even if that flight is then given up. Day 5's question says so.
 - **No other tab's day is erased.** Once another tab has saved a day that this one doesn't have, or
-  has gone back itself, the button is disabled, and the page says why.
+  has gone back itself, or has started a new season, the button is disabled, and the page says why.
+  It stays disabled, even if that tab then flies a day that's just like this one.
 
 Other tabs go back too. One that's waiting at the next dawn does so at once. One that's already
 flying the next day can't keep it, and says so at dusk. One that's flying the same day can still be
 the first to save it.
+
+**Starting over and "Raise another brood" replace the season in every tab.** One that's waiting at a
+dawn or at the ending takes up the new season at once. One that's flying or at dusk says there that
+its day can't be kept, can't go back, and wakes in the new season. That goes for day 1 too, since a
+new season's dawn isn't the old one's. A fifth day still earns its records.
 
 ## The four years
 
@@ -94,6 +100,7 @@ These cases were left open, and are settled this way:
 - A best is the most sips fed in one finished season. A year's mark, a star, needs both chicks of the
   same brood. A season counts once its fifth day is flown, even if another tab saved that day first.
 - Until a day is saved, each tab keeps its own choice of year, and a new tab gets the latest choice.
+  A tab that's on day 1's card, or is reloaded, keeps its year even if another starts a new season.
 
 A simulated player who heads for the most nectar feeds each chick about 455, 408 and 388 sips in years
 2, 3 and 4. Minding the pollen makes that 454, 430 and 410. So year 4's star needs very good flying.
@@ -205,10 +212,17 @@ years.
   another tab can't add the old one back. The page goes back only once a question is accepted.
 - Only tested: that the button gives up the day on the page and opens its dawn; that records outlast
   it; what other tabs then do; and that the button and the weights can be reached on a small screen.
-- Not proved: that the button is disabled once another tab has gone back. It isn't, if that tab went
-  back from the day after this one (REVIEWS.md).
-- Not covered: the records. If another tab flies on from a flight that was given up, and finishes day
-  5, that season still earns its best, star and open year.
+
+**No tab brings back a flight that was given up, or a season that was replaced.**
+- Proved: a new season is counted as later than both the tab's and the saved one. Going back is
+  counted too, and adding a flight, catching up or going back never forgets either.
+- Proved: a tab's copy of a replaced season can't add a flight, go back or be caught up with. Nor can
+  a copy that has missed going back, except to add a flight from the very dawn that the season has
+  gone back to and is still waiting at. A copy that has missed nothing is never refused its flight.
+- Only tested: that the page keeps its copy, starts over, disables the button and wakes by those
+  rules. That's done in two real tabs, and by a model of three that act in any order.
+- Not covered: the records. If another tab flies on from a flight that was given up, or in a season
+  that was replaced, and finishes day 5, that season still earns its best, star and open year.
 
 **Steering never presses a button on dusk's page.**
 - Only tested: each of its buttons, with emulated touches from just before dusk to 0.9 seconds after.
@@ -221,9 +235,8 @@ years.
   of them, on screens from 568 by 300 up.
 
 **Where the proofs stop.** These gaps are shared by several of the rules above.
-- Starting over and "Raise another brood" replace the whole saved season, which no proof covers.
-  Until the new season has saved a day, another tab can bring the old one back, by reaching dusk or by
-  going back. That can restore a flight that was given up, and the new season's first day is then lost.
+- Starting over and "Raise another brood" drop every saved day, and no proof says when the page may.
+- A tab that's still running an older version of the game keeps that version's rules.
 - The browser can lose a save. Two within a few milliseconds can collide, and a browser that's killed
   can lose its last minute of them. While storage is full, new days and records last only in that tab,
   until it's reloaded.

@@ -76,7 +76,7 @@ test "random clicks and keys don't break it" {
   tab.run_random_steps(30)
 }
 
-test "starting over in another tab doesn't disturb this one's season" {
+test "a tab that's waiting at dawn takes up the new season when another starts over" {
   set_time_limit(3m)
   tab = open_saved([(40, 30)])
   other = open_tab("/")
@@ -86,6 +86,6 @@ test "starting over in another tab doesn't disturb this one's season" {
   other.click("Start over")
   other.close()
   take_wing(tab)
-  expect tab.texts(role(:timer)) == ["Day 2 · dusk in 1:18"]
-  expect text_of(tab, "#chick-pip") == "Pip 1.40 g hunger 31"
+  expect tab.texts(role(:timer)) == ["Day 1 · dusk in 1:18"]
+  expect text_of(tab, "#chick-pip") == "Pip 1.00 g hunger 31"
 }

@@ -34,8 +34,10 @@ pub var is_calm = Window.matches_media("(prefers-reduced-motion: reduce)")
 
 pub live is_still = @phase is :paused | :dusk
 
-// Whether another tab has saved a day that this one doesn't have, or given up one that it does.
+// Whether another tab has saved a day that this one doesn't have, gone back, or started a new
+// season.
 pub live is_overtaken = not @so_far.goes_on_from(@saved.value)
+pub live is_replaced = @so_far.is_replaced_by(@saved.value)
 pub live has_gone_back = @saved.value.has_gone_back
 
 pub live achieved = {
@@ -47,8 +49,7 @@ pub live achieved = {
 }
 
 fn last_dawn() -> Season {
-  if @saved.value.entries.is_empty() and @own_year.found is some(year) { return Season(year: year) }
-  @saved.value
+  @saved.value.preferring(@own_year.found else @saved.value.year)
 }
 
 task remember_year {
@@ -61,7 +62,7 @@ fn save_year() { @own_year.set(@so_far.year) }
 
 // Unlike starting over, this gives way to a day that another tab has just saved.
 pub fn choose_year(year: Year) {
-  @so_far = Season(year: year)
+  @so_far = @so_far.preferring(year)
   save_choice(@so_far)
   wake()
 }
@@ -87,14 +88,13 @@ task pause_when_away {
 }
 
 fn end_day() {
-  save_flight(@so_far, @today)
-  @so_far.record(@today)
+  if save_flight(@so_far, @today) { @so_far = @saved.value } else { @so_far.record(@today) }
   if @so_far.is_over() { save_records(@achieved) }
   controls.release_all()
   @phase = :dusk
 }
 
-fn save_flight(dawn: Season, day: Day) { @saved.change(it => it.add_flight(dawn, day)) }
+fn save_flight(dawn: Season, day: Day) -> Bool { @saved.change(it => it.add_flight(dawn, day)) }
 
 fn save_records(known: Records) { @saved_records.change(it => it.merge(known)) }
 
@@ -106,7 +106,7 @@ task record_old_saves {
 }
 
 pub fn wake() {
-  if @is_overtaken { @so_far = @saved.value }
+  if @is_overtaken { @so_far = @so_far.giving_way_to(@saved.value) }
   @today = @so_far.next_morning()
   @phase = :dawn
 }
@@ -132,7 +132,7 @@ pub fn fly_again() {
 pub fn start_over(year: Year) {
   @saved.read_again()
   known = @achieved
-  @so_far = Season(year: year)
+  @so_far = @so_far.replacement(@saved.value, year)
   @saved.set(@so_far)
 
   // If storage was too full for the last season's records, dropping its days has made room.

@@ -279,3 +279,15 @@ test "a tab at day 5's dusk can't go back once another has raised another brood"
   player.start_over(stale)
   expect text_of(stale, "#years label").starts_with("Year 1 Best 400 | Year 2 Best 0 |")
 }
+
+test "day 1 of a season that was replaced isn't kept, even in a tab that never heard of that" {
+  set_time_limit(5m)
+  tab = open_saved([], year: 2)
+  take_wing(tab)
+  theirs = `{"entries":[],"year":3,"has_gone_back":false,"restarts":1,"times_gone_back":0}`
+  tab.store(:local, "season", theirs, is_heard: false)
+  wait_for_dusk(tab)
+  expect tab.stored(:local, "season") == theirs
+  expect_no_way_back(tab, replaced)
+  expect_to_wake([tab], "Year 3 | Hovering for Two Chicks")
+}

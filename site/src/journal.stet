@@ -111,7 +111,9 @@ pub view Journal() {
         <footer>
           if game.is_overtaken {
             <p role="alert">
-              if game.has_gone_back {
+              if game.is_replaced {
+                "Another tab has started a new season, so this day can’t be kept. She’ll wake in that one."
+              } else if game.has_gone_back {
                 "Another tab has given up a flight. The season will go on from that dawn."
               } else {
                 "Another tab has saved a day. The season will go on from that one."

@@ -118,3 +118,15 @@ test "choosing a year doesn't erase a day that another tab has just saved" {
   tab.reload()
   expect text_of(tab, "#year, h1") == "Year 2 | Day 2 of 5"
 }
+
+test "a tab on day 1's card keeps its choice when another starts over, and its day is saved" {
+  set_time_limit(5m)
+  (tab, other) = (open_saved([], year: 4), open_tab("/"))
+  tab.click(year_button(2))
+  start_over(other)
+  other.close()
+  expect chosen(tab) == "Year 2"
+  take_wing(tab)
+  wait_for_dusk(tab)
+  expect text_of(open_tab("/"), "#year, h1") == "Year 2 | Day 2 of 5"
+}

@@ -34,6 +34,10 @@ pub type Season {
   pub readonly entries: List<Entry>,
   pub readonly year: Year = 1,
   pub readonly has_gone_back: Bool = false,
+  // How many seasons were replaced before this one, and how often it has gone back. Its days can't
+  // show that a tab's copy is out of date, since there may be none, or they may be just alike.
+  pub readonly restarts: Int = 0,
+  pub readonly times_gone_back: Int = 0,
 }
   claim @entries.size <= day_count
   // The totals agree over the whole season, so nothing is lost or gained overnight.
@@ -43,6 +47,8 @@ pub type Season {
   // A day that has been recorded is never changed or moved to another year, and is lost only by
   // being given up.
   claim every method except [give_up] { keeps_days(old self, self) }
+  // It never forgets starting over or going back, so a copy that has missed either stays behind.
+  claim every method { is_as_recent(self, old self) }
 
 pub Season is Json
 
@@ -51,6 +57,27 @@ fn gain(entry: Entry) -> Int { Int(entry.sipped) - entry.burned - entry.pip - en
 fn left_over(entries: [Entry]) -> Load { entries.last()?.carried else first_breakfast }
 
 pub fn Season.new(year: Year = 1) -> Season { Season { entries: [], year } }
+
+// The season that takes the place of both this one and the one that's saved.
+pub fn Season.replacement(self, saved: Season, year: Year) -> Season {
+  claim result.entries.is_empty() and result.year == year and not result.has_gone_back
+  claim result.restarts > @restarts and result.restarts > saved.restarts
+
+  Season { entries: [], year, restarts: max(@restarts, saved.restarts) + 1, times_gone_back: 0 }
+}
+
+pub fn Season.is_replaced_by(self, other: Season) -> Bool { @restarts < other.restarts }
+
+// A season isn't tied to its year until it has a day.
+pub fn Season.preferring(self, year: Year) -> Season {
+  if @entries.is_empty() { Season { ..self, year } } else { self }
+}
+
+// What a tab wakes in once it has been overtaken. One that's still on day 1's card keeps its
+// choice.
+pub fn Season.giving_way_to(self, saved: Season) -> Season {
+  if @entries.is_empty() { saved.preferring(@year) } else { saved }
+}
 
 pub fn Season.is_over(self) -> Bool { @entries.size == day_count }
 
@@ -155,9 +182,12 @@ spec fn is_record_of(entry: Entry, day: Day) -> Bool {
     and every i, flower in day.world.flowers { entry.pollinated.has(i) == flower.is_pollinated }
 }
 
-// A season isn't tied to its year until it has a day. Once it has gone back, a copy with more days
-// is out of date.
+// A copy is out of date if it has missed starting over or going back, or has more days than a
+// season that has just gone back.
 pub fn Season.goes_on_from(self, earlier: Season) -> Bool {
+  claim result == may_become(earlier, self)
+
+  if (@restarts, @times_gone_back) < (earlier.restarts, earlier.times_gone_back) { return false }
   if earlier.has_gone_back and @entries.size > earlier.entries.size { return false }
   earlier.entries.is_empty() or (@year == earlier.year and @entries.starts_with(earlier.entries))
 }
@@ -171,10 +201,12 @@ pub fn Season.catch_up(edit self, other: Season) {
   if other.goes_on_from(self) { self = Season { ..other, has_gone_back: @has_gone_back } }
 }
 
-// Records a day that was flown from `dawn`, unless this season has gone another way since.
-pub fn Season.add_flight(edit self, dawn: Season, day: Day) {
-  claim if not may_become(old self, dawn) { identical(self, old self) }
-  claim if may_become(old self, dawn) and dawn.is_due(day) {
+// Records a day that was flown from `dawn`. That's refused, and the result is false, if this season
+// has gone another way since.
+pub fn Season.add_flight(edit self, dawn: Season, day: Day) -> Bool {
+  claim result == (may_become(old self, dawn) or has_gone_back_to(old self, dawn))
+  claim if not result { identical(self, old self) }
+  claim if result and dawn.is_due(day) {
     @year == dawn.year
       and not @has_gone_back
       and @entries.last() is some(entry)
@@ -182,13 +214,19 @@ pub fn Season.add_flight(edit self, dawn: Season, day: Day) {
       and is_record_of(entry, day)
   }
 
-  if not dawn.goes_on_from(self) { return }
-  @catch_up(dawn)
+  // No day of a season that was replaced comes back.
+  claim if dawn.restarts < old @restarts { identical(self, old self) }
+
+  // A tab that was already flying from the dawn that this has gone back to is still in the race.
+  start = if @has_gone_back { Season { ..dawn, times_gone_back: @times_gone_back } } else { dawn }
+  if not start.goes_on_from(self) { return false }
+  @catch_up(start)
   @record(day)
+  true
 }
 
 // Goes back to the dawn of the last day that `flown` has. That's refused, and the result is false,
-// if this season has a day that `flown` doesn't, or has gone back already.
+// if this season has a day that `flown` doesn't, or has gone back or replaced it since.
 pub fn Season.give_up(edit self, flown: Season) -> Bool {
   claim result == (flown.entries.size > 0 and may_become(old self, flown))
   claim if not result { identical(self, old self) }
@@ -205,11 +243,18 @@ pub fn Season.give_up(edit self, flown: Season) -> Bool {
       or (i == flown.entries.size - 1 and entry == flown.entries[i])
   }
 
+  // No season that was replaced comes back, and going back leaves every other tab's copy behind.
+  claim if flown.restarts < old @restarts { identical(self, old self) }
+  claim if result {
+    not is_as_recent(flown, self) and not is_as_recent(old self, self)
+  }
+
   if flown.entries.is_empty() or not flown.goes_on_from(self) { return false }
   self = Season {
+    ..flown,
     entries: flown.entries[..flown.entries.size - 1],
-    year: flown.year,
     has_gone_back: true,
+    times_gone_back: flown.times_gone_back + 1,
   }
 
   true
@@ -232,7 +277,21 @@ fn after_going_back(take season: Season, day: Day) -> Season {
 }
 
 spec fn may_become(before: Season, after: Season) -> Bool {
-  keeps_days(before, after) and (not before.has_gone_back or after.entries == before.entries)
+  keeps_days(before, after)
+    and is_as_recent(after, before)
+    and (not before.has_gone_back or after.entries == before.entries)
+}
+
+spec fn has_gone_back_to(season: Season, dawn: Season) -> Bool {
+  season.has_gone_back
+    and season.restarts == dawn.restarts
+    and season.entries == dawn.entries
+    and keeps_days(season, dawn)
+}
+
+spec fn is_as_recent(one: Season, other: Season) -> Bool {
+  one.restarts > other.restarts
+    or (one.restarts == other.restarts and one.times_gone_back >= other.times_gone_back)
 }
 
 spec fn keeps_days(before: Season, after: Season) -> Bool {

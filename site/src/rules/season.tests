@@ -183,7 +183,7 @@ test "each day begins again just as it did, and the season is as if that flight 
     expect retried.next_morning() == straight.next_morning()
     expect retried.ledger() == straight.ledger()
     (retried, straight) = (flown(retried, 3000), flown(straight, 3000))
-    expect retried == straight
+    expect retried == Season { ..straight, times_gone_back: straight.entries.size }
   }
 
   expect retried.is_over()
@@ -234,16 +234,27 @@ test "another tab's copy can't put back a flight that was given up, but a flight
   // Choosing a year on day 1's card is a catching up too.
   saved.catch_up(dawn)
   saved.catch_up(stale)
-  saved.add_flight(stale, stale.next_morning())
+  expect not saved.add_flight(stale, stale.next_morning())
   expect not saved.give_up(stale) and saved.entries == dawn.entries
 
-  saved.add_flight(dawn, dawn.next_morning())
-  expect saved == stale
+  expect saved.add_flight(dawn, dawn.next_morning())
+  expect saved == Season { ..stale, times_gone_back: 1 }
+
+  // That's not the flight that the other tab has, so it still can't fly on from it or give it up.
+  expect not saved.add_flight(stale, stale.next_morning()) and not saved.give_up(stale)
 }
 
 test "a flight isn't added to another tab's season, though it follows on by its number and load" {
   (dawn, theirs) = (flown(idled(1, 1), 80_000), flown(flown(Season(), 80_000), 80_000))
   var saved = copy theirs
-  saved.add_flight(dawn, dawn.next_morning())
+  expect not saved.add_flight(dawn, dawn.next_morning())
   expect dawn.ledger() == theirs.ledger() and saved == theirs
+}
+
+test "a season that went back before that was counted still opens, and takes that day's flight" {
+  entry = `{"dockings":13,"sipped":20,"burned":9,"pip":8,"fig":7,"carried":11,"pollinated":[]}`
+  var saved = json.decode<Season>("\{\"entries\":[{entry}],\"year\":2,\"has_gone_back\":true}")
+  dawn = copy saved
+  expect saved.add_flight(dawn, dawn.next_morning())
+  expect saved.entries.map(day => day.dockings) == [13, 0]
 }

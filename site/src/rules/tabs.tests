@@ -1,5 +1,5 @@
 // Three tabs share a saved season, and use it as game.stet does.
-import ./season { Entry, Season }
+import ./season { Season }
 import ./year { Year }
 
 type Phase = dawn | flying | dusk
@@ -33,7 +33,7 @@ fn Browser.has_saved_days(self, at: Int) -> Bool {
 }
 
 fn Browser.wake(edit self, at: Int) {
-  if @is_overtaken(at) { @tabs[at].so_far = @saved }
+  if @is_overtaken(at) { @tabs[at].so_far = @tabs[at].so_far.giving_way_to(@saved) }
   @tabs[at] = Tab { so_far: @tabs[at].so_far }
   expect @has_saved_days(at)
 }
@@ -48,8 +48,8 @@ fn Browser.end_day(edit self, at: Int, is_short: Bool) {
   is_orphan = tab.has_missed_going_back and not @is_waiting
   is_first = @has_saved_days(at) and not tab.is_replaced and not is_orphan
   expected = if is_first { copy flown } else { copy @saved }
-  @saved.add_flight(tab.so_far, day)
-  @tabs[at].so_far = flown
+  expect @saved.add_flight(tab.so_far, day) == is_first
+  @tabs[at].so_far = if is_first { @saved } else { flown }
   expect (@saved.year, @saved.entries) == (expected.year, expected.entries)
 
   @tabs[at].phase = :dusk
@@ -74,7 +74,7 @@ fn Browser.go_back(edit self, at: Int) {
 }
 
 fn Browser.start_over(edit self, at: Int, year: Year) {
-  @saved = Season(year: year)
+  @saved = @tabs[at].so_far.replacement(@saved, year)
   expect @saved.entries.is_empty() and @saved.year == year
   for edit tab in @tabs { tab.is_replaced = true }
   @tabs[at].so_far = @saved
@@ -82,7 +82,7 @@ fn Browser.start_over(edit self, at: Int, year: Year) {
 }
 
 fn Browser.choose(edit self, at: Int, year: Year) {
-  @tabs[at].so_far = Season(year: year)
+  @tabs[at].so_far = @tabs[at].so_far.preferring(year)
   @saved.catch_up(@tabs[at].so_far)
   @wake(at)
   expect @saved.year == @tabs[at].so_far.year == year
