@@ -78,3 +78,21 @@ test "held against the top or the bottom of the garden, she burns 10 sips in 12 
   wait(12s)
   expect tally(tab, "burned") == burned + 10
 }
+
+test "a key with Ctrl doesn't fly her, and nor does a mouse that moved while keys were held" {
+  set_time_limit(3m)
+  tab = first_flight()
+  tab.key_down("ctrl")
+  hold_key(tab, "down", 2s)
+  tab.key_up("ctrl")
+
+  for key in ["up", "down"] { tab.key_down(key) }
+  wait(2s)
+  point_for(tab, 640.0, 350.0, 2s)
+  for key in ["up", "down"] { tab.key_up(key) }
+  wait(1s)
+  expect tally(tab, "fed") == 0
+
+  point_for(tab, 641.0, 350.0, 3s)
+  expect tally(tab, "fed") > 0
+}

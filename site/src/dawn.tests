@@ -23,3 +23,14 @@ test "only a dry year's later dawns count what she pollinated" {
   expect text_of(tab, "#year, h1") == "Year {year} | Day 2 of 5"
     and text_of(tab, "#yesterday") == words
 }
+
+test "each later card of year 1 begins with that day's news" {
+  set_time_limit(3m)
+  (days, opening) = each(
+    (1, "The fuchsias have opened overhead."),
+    (2, "Columbines are out."),
+    (3, "A heliconia has opened at each end of the garden."),
+    (4, "It’s the last day, and the wind is up."),
+  )
+  expect text_of(open_saved(List.filled(days, (40, 30))), ".story-text").starts_with(opening)
+}

@@ -1,5 +1,5 @@
-import test_tabs { BoundingBox, css }
-import ./player { first_flight, open_saved, take_wing }
+import test_tabs { BoundingBox, css, wait }
+import ./player { first_flight, open_saved, take_wing, text_of }
 import ./rules/camera { Camera, Shot }
 import ./rules/plane { Point, point }
 import ./rules/season { Season }
@@ -40,4 +40,16 @@ test "on any screen, the wide view shows her, the nest and each flower clear of 
       }
     }
   }
+}
+
+test "the timer turns red for the last ten seconds" {
+  set_time_limit(5m)
+  tab = open_saved([(40, 30), (50, 45)])
+  take_wing(tab)
+  tab.resize(320, 200)
+  tab.set_frame_rate(4)
+  wait(67500ms)
+  expect text_of(tab, "[role=timer]:not(.late)") == "Day 3 · dusk in 0:11"
+  wait(1s)
+  expect text_of(tab, "[role=timer].late") == "Day 3 · dusk in 0:10"
 }

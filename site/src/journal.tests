@@ -197,3 +197,17 @@ test "three quick drinks from one trumpet are three dockings, and a dry dip is n
   expect text_of(tab, "#summary") == "3 dockings and 0 meals"
   expect numbers_round(tab, 1290.0, 690.0) == 3
 }
+
+test "the picture is named for its day, and is full size even in a tiny window" {
+  set_time_limit(5m)
+  tab = open_saved([(40, 30), (50, 45)])
+  take_wing(tab)
+  wait_for_dusk(tab)
+  tab.resize(320, 200)
+  tab.click("Save the picture")
+  wait(1s)
+
+  // A PNG's header has its width at byte 16, and its height at byte 20.
+  expect tab.downloads().map(file => (file.name, file.body.be32(16), file.body.be32(20)))
+    == [("route-day-3.png", 1920, 1200)]
+}
