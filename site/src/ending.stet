@@ -5,7 +5,7 @@ import ./accounts { Accounts }
 import ./card { Card }
 import ./game
 import ./rules/brood { Name }
-import ./rules/season { fate_of }
+import ./rules/fate { fate_of, year_after }
 
 data DayRow { day: Int, dockings: Int, sipped: Int, burned: Int, fed: Int }
 DayRow is fields.Fields
@@ -36,7 +36,7 @@ pub view EndingCard() {
       "She fed them {game.so_far.fed().with_noun("sip", "sips")}. Your best is {@best}."
     </p>
     view footer() {
-      <button class="primary" on.click={game.start_over(game.so_far.next_year())}>
+      <button class="primary" on.click={game.start_over(year_after(game.so_far))}>
         "Raise another brood"
       </button>
     }

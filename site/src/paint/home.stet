@@ -3,10 +3,10 @@ import browser
 import math { pi }
 import ../rules/bird { Bird }
 import ../rules/brood { Brood, Name }
+import ../rules/fate { Fate, fate_of }
 import ../rules/garden { nest_site }
 import ../rules/nest { Nest, half_width, side_of, slope, stretch }
 import ../rules/plane { Point, direction, mix, origin, point }
-import ../rules/season { Fate, fate_of }
 import ../rules/year { Year }
 import ./brush { Pen, curve, dot, line, oval, placed, polygon, scatter }
 import ./chick

@@ -1,6 +1,7 @@
 // What outlasts a season: which years are open, and how well each has gone.
 import json { Json }
-import ./season { Season, has_fed_both }
+import ./fate { has_fed_both, outcome_of, year_after }
+import ./season { Season }
 import ./year { Year, last_year }
 
 // `best` is the most sips fed in one season. A year `has_mark` once both chicks of one brood have
@@ -42,9 +43,9 @@ pub fn Records.note(edit self, season: Season) {
       and @standing(year).has_mark == (was.has_mark or (counts and has_fed_both(season, 400)))
   }
 
-  @last_open = max(@last_open, season.next_year())
+  @last_open = max(@last_open, year_after(season))
   if not season.is_over() { return }
-  earned = Standing { best: season.fed(), has_mark: season.outcome() == :thrives }
+  earned = Standing { best: season.fed(), has_mark: outcome_of(season) == :thrives }
   @standings[season.year - 1].raise_to(earned)
 }
 

@@ -25,9 +25,9 @@ test "a year opens once both have fledged, and each keeps its own best and mark"
 }
 
 test "the next brood is offered the next year only if both fledged, and there is one" {
-  expect [1, 2, 3, 4].map(year => Int(season_of(year, 200, 200).next_year())) == [2, 3, 4, 4]
-  expect season_of(2, 199, 480).next_year() == season_of(2, 480, 199).next_year() == 2
-  expect season_of(2, 400, 400, days: 4).next_year() == 2
+  expect [1, 2, 3, 4].map(year => Int(year_after(season_of(year, 200, 200)))) == [2, 3, 4, 4]
+  expect year_after(season_of(2, 199, 480)) == year_after(season_of(2, 480, 199)) == 2
+  expect year_after(season_of(2, 400, 400, days: 4)) == 2
 }
 
 data Played { year: Year, pip: u8, fig: u8, is_finished: Bool, is_in_other_tab: Bool }

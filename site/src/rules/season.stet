@@ -1,11 +1,11 @@
 // The five days from hatching to fledging.
 import json { Json }
-import ./brood { Brood, Chick, sips_to_fledge, sips_to_thrive }
+import ./brood { Brood, Chick }
 import ./day { Day }
 import ./flower { Flower }
 import ./ledger { Ledger, Load }
 import ./species { supply_of }
-import ./year { Year, last_year }
+import ./year { Year }
 
 pub const day_count = 5
 
@@ -296,35 +296,4 @@ spec fn is_as_recent(one: Season, other: Season) -> Bool {
 
 spec fn keeps_days(before: Season, after: Season) -> Bool {
   every i, entry in before.entries { after.entries.get(i) == entry and after.year == before.year }
-}
-
-pub table Fate | words: Str {
-  stays        | "needs a few more days in the nest"
-  fledges      | "wobbles into the air"
-  thrives      | "is off like an arrow"
-}
-
-pub fn fate_of(chick: Chick) -> Fate {
-  fed = chick.fed_in_all()
-  if fed >= sips_to_thrive { :thrives } else if fed >= sips_to_fledge { :fledges } else { :stays }
-}
-
-// How the lighter chick fares, so both do at least this well. Neither flies before the end.
-pub fn Season.outcome(self) -> Fate {
-  Brood { pip, fig } = @brood()
-  if not @is_over() { return :stays }
-  fate_of(if pip.fed_in_all() < fig.fed_in_all() { pip } else { fig })
-}
-
-// The year that's offered for the next brood.
-pub fn Season.next_year(self) -> Year {
-  claim result == if has_fed_both(self, 200) and @year < 4 { @year + 1 } else { @year }
-
-  if @outcome() != :stays and @year < last_year { @year + 1 } else { @year }
-}
-
-pub spec fn has_fed_both(season: Season, sips: Int) -> Bool {
-  season.entries.size == 5
-    and season.entries.sum(entry => Int(entry.pip)) >= sips
-    and season.entries.sum(entry => Int(entry.fig)) >= sips
 }

@@ -1,4 +1,5 @@
 import json
+import ./fate { Fate, fate_of }
 import ./pilot
 import ./plane { point }
 
@@ -30,9 +31,6 @@ test "in the last year, flying just as well isn't enough if she ignores the poll
   brood = played(0, year: 4).brood()
   expect fate_of(brood.pip) == :fledges and fate_of(brood.fig) == :fledges
 }
-
-expect [199, 200, 399, 400].map(fed => fate_of(Chick { fed_before: fed }))
-  == [:stays, :fledges, :fledges, :thrives]
 
 test "her load and the chicks' weight last the night, and a day counts once" {
   var season = Season()

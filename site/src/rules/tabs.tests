@@ -1,4 +1,5 @@
 // Three tabs share a saved season, and use it as game.stet does.
+import ./fate { year_after }
 import ./season { Season }
 import ./year { Year }
 
@@ -91,7 +92,7 @@ fn Browser.choose(edit self, at: Int, year: Year) {
 fn Browser.go_on(edit self, at: Int, is_short: Bool) {
   own = copy @tabs[at].so_far
   match @tabs[at].phase {
-    :dawn if own.is_over() => @start_over(at, own.next_year())
+    :dawn if own.is_over() => @start_over(at, year_after(own))
     :dawn => @tabs[at].phase = :flying
     :flying => @end_day(at, is_short)
     :dusk => @wake(at)
