@@ -3,10 +3,10 @@ import storage
 import ./controls
 import ./rules/advice { Advice, advise }
 import ./rules/camera { Camera }
+import ./rules/copies { SeasonCopy }
 import ./rules/day { Day }
 import ./rules/plane { Point, point }
 import ./rules/records { Records }
-import ./rules/season { Season }
 import ./rules/shots { action_shot, portrait }
 import ./rules/year { Year }
 
@@ -15,7 +15,7 @@ const hint_ms = 200
 
 pub type Phase = dawn | flying | paused | dusk
 
-live saved = storage.slot("season", Season())
+live saved = storage.slot("season", SeasonCopy())
 live saved_records = storage.slot("records", Records())
 
 // This was the only score before there were years. Nothing writes it now.
@@ -25,7 +25,8 @@ live old_best = storage.slot("best", 0)
 live own_year = storage.slot<Year>("year", 1, area: :tab, shows_notice: false)
 
 // A tab plays its own copy of the season, so another tab can't change it in the middle of a day.
-pub var so_far = last_dawn()
+var own = last_dawn()
+pub live so_far = @own.season()
 pub var phase = Phase.dawn
 pub var today = @so_far.next_morning()
 pub var hint = Advice.forage
@@ -34,22 +35,19 @@ pub var is_calm = Window.matches_media("(prefers-reduced-motion: reduce)")
 
 pub live is_still = @phase is :paused | :dusk
 
-// Whether another tab has saved a day that this one doesn't have, gone back, or started a new
-// season.
-pub live is_overtaken = not @so_far.goes_on_from(@saved.value)
-pub live is_replaced = @so_far.is_replaced_by(@saved.value)
-pub live has_gone_back = @saved.value.has_gone_back
+// What another tab has done that leaves this one behind.
+pub live missed = @own.missed(@saved.value)
 
 pub live achieved = {
   var all = Records(old_best: @old_best.value)
   all.merge(@saved_records.value)
-  all.note(@saved.value)
+  all.note(@saved.value.season())
   all.note(@so_far)
   all
 }
 
-fn last_dawn() -> Season {
-  @saved.value.preferring(@own_year.found else @saved.value.year)
+fn last_dawn() -> SeasonCopy {
+  @saved.value.preferring(@own_year.found else @saved.value.season().year)
 }
 
 task remember_year {
@@ -62,12 +60,12 @@ fn save_year() { @own_year.set(@so_far.year) }
 
 // Unlike starting over, this gives way to a day that another tab has just saved.
 pub fn choose_year(year: Year) {
-  @so_far = @so_far.preferring(year)
-  save_choice(@so_far)
+  @own = @own.preferring(year)
+  save_choice(@own)
   wake()
 }
 
-fn save_choice(chosen: Season) { @saved.change(it => it.catch_up(chosen)) }
+fn save_choice(chosen: SeasonCopy) { @saved.change(it => it.adopt(chosen)) }
 
 pub fn take_off() {
   controls.release_all()
@@ -88,13 +86,13 @@ task pause_when_away {
 }
 
 fn end_day() {
-  if save_flight(@so_far, @today) { @so_far = @saved.value } else { @so_far.record(@today) }
+  if save_flight(@own, @today) { @own = @saved.value } else { @own.record(@today) }
   if @so_far.is_over() { save_records(@achieved) }
   controls.release_all()
   @phase = :dusk
 }
 
-fn save_flight(dawn: Season, day: Day) -> Bool { @saved.change(it => it.add_flight(dawn, day)) }
+fn save_flight(dawn: SeasonCopy, day: Day) -> Bool { @saved.change(it => it.add_flight(dawn, day)) }
 
 fn save_records(known: Records) { @saved_records.change(it => it.merge(known)) }
 
@@ -106,23 +104,23 @@ task record_old_saves {
 }
 
 pub fn wake() {
-  if @is_overtaken { @so_far = @so_far.giving_way_to(@saved.value) }
+  @own = @own.on_waking(@saved.value)
   @today = @so_far.next_morning()
   @phase = :dawn
 }
 
 // This spares the player a day that couldn't be kept.
 task follow_other_tabs {
-  run while @phase == :dawn and @is_overtaken
+  run while @phase == :dawn and @missed is not none
 
   wake()
 }
 
 // If another tab has overtaken this one, it stays dusk, and the page says so.
 pub fn fly_again() {
-  (flown, known) = (@so_far, @achieved)
-  if not @saved.change(it => it.give_up(flown)) { return }
-  @so_far = @saved.value
+  (flown, known) = (@own, @achieved)
+  if not @saved.change(it => it.fly_again(flown)) { return }
+  @own = @saved.value
 
   // If storage was too full for a fifth day's records, dropping that day may have made room.
   save_records(known)
@@ -132,8 +130,8 @@ pub fn fly_again() {
 pub fn start_over(year: Year) {
   @saved.read_again()
   known = @achieved
-  @so_far = @so_far.replacement(@saved.value, year)
-  @saved.set(@so_far)
+  @own = @own.started_over(@saved.value, year)
+  @saved.set(@own)
 
   // If storage was too full for the last season's records, dropping its days has made room.
   save_records(known)

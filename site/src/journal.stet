@@ -8,6 +8,7 @@ import ./game
 import ./paint/badges { BadgeIcon }
 import ./paint/map
 import ./rules/brood { Name, grams_after, sips_to_fledge, sips_to_thrive }
+import ./rules/copies { Missed }
 import ./rules/day
 import ./rules/garden
 import ./rules/year { is_dry }
@@ -18,6 +19,12 @@ const replay_speed = 20.0
 
 // The enlarged map opens at least this many pixels wide, which makes its numbers 14 high.
 const readable_width = 960.0
+
+table notice_of(missed: Missed) -> Str {
+  :starting_over => "Another tab has started a new season, so this day can’t be kept. She’ll wake in that one."
+  :flying_again  => "Another tab has given up a flight. The season will go on from that dawn."
+  :saved_day     => "Another tab has saved a day. The season will go on from that one."
+}
 
 fn draw_route(canvas: HTMLCanvasElement) {
   pen = canvas.get_context("2d") else return
@@ -109,21 +116,11 @@ pub view Journal() {
         <Accounts ledger={game.today.ledger} opening="At dawn"/>
         <Weights/>
         <footer>
-          if game.is_overtaken {
-            <p role="alert">
-              if game.is_replaced {
-                "Another tab has started a new season, so this day can’t be kept. She’ll wake in that one."
-              } else if game.has_gone_back {
-                "Another tab has given up a flight. The season will go on from that dawn."
-              } else {
-                "Another tab has saved a day. The season will go on from that one."
-              }
-            </p>
-          }
+          if game.missed is some(missed) { <p role="alert">{notice_of(missed)}</p> }
           <button id="sleep" class="primary" autofocus on.click={game.wake()}>
             "Sleep until dawn"
           </button>
-          <button class="ghost" disabled={game.is_overtaken} on.click={ask_to_fly_again()}>
+          <button class="ghost" disabled={game.missed is not none} on.click={ask_to_fly_again()}>
             <Icon name={icons.rotate_ccw}/>"Fly this day again"
           </button>
           <button class="ghost" on.click={save_picture()}>

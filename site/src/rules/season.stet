@@ -1,4 +1,4 @@
-// The five days from hatching to fledging.
+// The five days from hatching to fledging, and the account of each.
 import json { Json }
 import ./brood { Brood, Chick }
 import ./day { Day }
@@ -28,27 +28,15 @@ Entry is Json
 
 pub fn Entry.fed(self) -> Int { Int(@pip) + @fig }
 
-// A season that was saved before there were years is year 1's. It `has_gone_back` from when a
-// flight is given up until the next is recorded, so that another tab's copy can't put it back.
-pub type Season {
-  pub readonly entries: List<Entry>,
-  pub readonly year: Year = 1,
-  pub readonly has_gone_back: Bool = false,
-  // How many seasons were replaced before this one, and how often it has gone back. Its days can't
-  // show that a tab's copy is out of date, since there may be none, or they may be just alike.
-  pub readonly restarts: Int = 0,
-  pub readonly times_gone_back: Int = 0,
-}
+// A season that was saved before there were years is year 1's.
+pub type Season { pub readonly entries: List<Entry>, pub readonly year: Year = 1 }
   claim @entries.size <= day_count
   // The totals agree over the whole season, so nothing is lost or gained overnight.
   claim first_breakfast + @entries.sum(gain) == left_over(@entries)
   // They agree for each day too. A saved season that breaks any of these isn't loaded.
   claim every i, entry in @entries { left_over(@entries[..i]) + gain(entry) == entry.carried }
-  // A day that has been recorded is never changed or moved to another year, and is lost only by
-  // being given up.
-  claim every method except [give_up] { keeps_days(old self, self) }
-  // It never forgets starting over or going back, so a copy that has missed either stays behind.
-  claim every method { is_as_recent(self, old self) }
+  // A day that has been recorded is never changed or moved to another year.
+  claim every method { keeps_days(old self, self) }
 
 pub Season is Json
 
@@ -57,27 +45,6 @@ fn gain(entry: Entry) -> Int { Int(entry.sipped) - entry.burned - entry.pip - en
 fn left_over(entries: [Entry]) -> Load { entries.last()?.carried else first_breakfast }
 
 pub fn Season.new(year: Year = 1) -> Season { Season { entries: [], year } }
-
-// The season that takes the place of both this one and the one that's saved.
-pub fn Season.replacement(self, saved: Season, year: Year) -> Season {
-  claim result.entries.is_empty() and result.year == year and not result.has_gone_back
-  claim result.restarts > @restarts and result.restarts > saved.restarts
-
-  Season { entries: [], year, restarts: max(@restarts, saved.restarts) + 1, times_gone_back: 0 }
-}
-
-pub fn Season.is_replaced_by(self, other: Season) -> Bool { @restarts < other.restarts }
-
-// A season isn't tied to its year until it has a day.
-pub fn Season.preferring(self, year: Year) -> Season {
-  if @entries.is_empty() { Season { ..self, year } } else { self }
-}
-
-// What a tab wakes in once it has been overtaken. One that's still on day 1's card keeps its
-// choice.
-pub fn Season.giving_way_to(self, saved: Season) -> Season {
-  if @entries.is_empty() { saved.preferring(@year) } else { saved }
-}
 
 pub fn Season.is_over(self) -> Bool { @entries.size == day_count }
 
@@ -125,14 +92,7 @@ pub fn Season.next_morning(self) -> Day {
   )
 }
 
-spec fn nectar_at_dawn(season: Season, index: Int, flower: Flower) -> Int {
-  supply = supply_of(flower.species)
-  if season.year == 1 or supply.opens_on_day == season.entries.size + 1 { return supply.capacity }
-  was_pollinated = season.entries.last() is some(yesterday) and yesterday.pollinated.has(index)
-  if was_pollinated { supply.capacity } else { supply.capacity / 4 }
-}
-
-fn Season.is_due(self, day: Day) -> Bool {
+pub fn Season.is_due(self, day: Day) -> Bool {
   not @is_over()
     and day.world.year == @year
     and day.number == @entries.size + 1
@@ -149,17 +109,10 @@ pub fn Season.record(edit self, day: Day) {
     and day.number <= day_count
     and day.world.year == old @year
     and day.ledger.at_dawn == first_breakfast + old @entries.sum(gain)
-  claim @year == old @year
   claim if not follows_on { identical(self, old self) }
-  claim if follows_on {
-    @entries.last() is some(entry)
-      and @entries == old @entries + [entry]
-      and is_record_of(entry, day)
-      and not @has_gone_back
-  }
+  claim if follows_on { adds_day(old self, self, day) }
 
   if not @is_due(day) { return }
-  @has_gone_back = false
   @entries.push(Entry {
     dockings: u16(day.route.dockings().size),
     sipped: u16(day.ledger.sipped),
@@ -169,6 +122,38 @@ pub fn Season.record(edit self, day: Day) {
     carried: day.ledger.carried,
     pollinated: day.world.pollinated(),
   })
+}
+
+pub fn Season.without_last_day(self) -> Season {
+  require not @entries.is_empty()
+
+  Season { ..self, entries: @entries[..@entries.size - 1] }
+}
+
+// Whether this has all of the other's days, in the same year. With no days, any year will do.
+pub fn Season.goes_on_from(self, earlier: Season) -> Bool {
+  earlier.entries.is_empty() or (@year == earlier.year and @entries.starts_with(earlier.entries))
+}
+
+pub fn Season.has_same_days_as(self, other: Season) -> Bool {
+  @entries.size == other.entries.size and @goes_on_from(other)
+}
+
+// The rest of this file is for the claims.
+
+spec fn nectar_at_dawn(season: Season, index: Int, flower: Flower) -> Int {
+  supply = supply_of(flower.species)
+  if season.year == 1 or supply.opens_on_day == season.entries.size + 1 { return supply.capacity }
+  was_pollinated = season.entries.last() is some(yesterday) and yesterday.pollinated.has(index)
+  if was_pollinated { supply.capacity } else { supply.capacity / 4 }
+}
+
+// The later season is the earlier one with just this day added.
+pub spec fn adds_day(before: Season, after: Season, day: Day) -> Bool {
+  after.year == before.year
+    and after.entries.last() is some(entry)
+    and after.entries == before.entries + [entry]
+    and is_record_of(entry, day)
 }
 
 spec fn is_record_of(entry: Entry, day: Day) -> Bool {
@@ -182,118 +167,6 @@ spec fn is_record_of(entry: Entry, day: Day) -> Bool {
     and every i, flower in day.world.flowers { entry.pollinated.has(i) == flower.is_pollinated }
 }
 
-// A copy is out of date if it has missed starting over or going back, or has more days than a
-// season that has just gone back.
-pub fn Season.goes_on_from(self, earlier: Season) -> Bool {
-  claim result == may_become(earlier, self)
-
-  if (@restarts, @times_gone_back) < (earlier.restarts, earlier.times_gone_back) { return false }
-  if earlier.has_gone_back and @entries.size > earlier.entries.size { return false }
-  earlier.entries.is_empty() or (@year == earlier.year and @entries.starts_with(earlier.entries))
-}
-
-// Adds the other's later days, if it's the same season further on.
-pub fn Season.catch_up(edit self, other: Season) {
-  claim @entries == if may_become(old self, other) { other.entries } else { old @entries }
-  claim @year == if may_become(old self, other) { other.year } else { old @year }
-  claim @has_gone_back == old @has_gone_back
-
-  if other.goes_on_from(self) { self = Season { ..other, has_gone_back: @has_gone_back } }
-}
-
-// Records a day that was flown from `dawn`. That's refused, and the result is false, if this season
-// has gone another way since.
-pub fn Season.add_flight(edit self, dawn: Season, day: Day) -> Bool {
-  claim result == (may_become(old self, dawn) or has_gone_back_to(old self, dawn))
-  claim if not result { identical(self, old self) }
-  claim if result and dawn.is_due(day) {
-    @year == dawn.year
-      and not @has_gone_back
-      and @entries.last() is some(entry)
-      and @entries == dawn.entries + [entry]
-      and is_record_of(entry, day)
-  }
-
-  // No day of a season that was replaced comes back.
-  claim if dawn.restarts < old @restarts { identical(self, old self) }
-
-  // A tab that was already flying from the dawn that this has gone back to is still in the race.
-  start = if @has_gone_back { Season { ..dawn, times_gone_back: @times_gone_back } } else { dawn }
-  if not start.goes_on_from(self) { return false }
-  @catch_up(start)
-  @record(day)
-  true
-}
-
-// Goes back to the dawn of the last day that `flown` has. That's refused, and the result is false,
-// if this season has a day that `flown` doesn't, or has gone back or replaced it since.
-pub fn Season.give_up(edit self, flown: Season) -> Bool {
-  claim result == (flown.entries.size > 0 and may_become(old self, flown))
-  claim if not result { identical(self, old self) }
-  claim if result {
-    @has_gone_back
-      and @year == flown.year
-      and flown.entries.last() is some(last)
-      and @entries + [last] == flown.entries
-  }
-
-  // No other day is lost, whichever tab saved it.
-  claim every i, entry in old @entries {
-    (@entries.get(i) == entry and @year == old @year)
-      or (i == flown.entries.size - 1 and entry == flown.entries[i])
-  }
-
-  // No season that was replaced comes back, and going back leaves every other tab's copy behind.
-  claim if flown.restarts < old @restarts { identical(self, old self) }
-  claim if result {
-    not is_as_recent(flown, self) and not is_as_recent(old self, self)
-  }
-
-  if flown.entries.is_empty() or not flown.goes_on_from(self) { return false }
-  self = Season {
-    ..flown,
-    entries: flown.entries[..flown.entries.size - 1],
-    has_gone_back: true,
-    times_gone_back: flown.times_gone_back + 1,
-  }
-
-  true
-}
-
-// Whatever the flight was, giving it up leaves the same morning and the same account as before it.
-pub proof fn going_back_undoes_a_flight(dawn: Season, day: Day) {
-  claim if dawn.is_due(day) and after_going_back(dawn, day) returns again {
-    again.entries == dawn.entries
-      and identical(again.next_morning(), dawn.next_morning())
-      and again.ledger() == dawn.ledger()
-  }
-}
-
-// A claim can't call a method that edits.
-fn after_going_back(take season: Season, day: Day) -> Season {
-  season.record(day)
-  _ = season.give_up(copy season)
-  season
-}
-
-spec fn may_become(before: Season, after: Season) -> Bool {
-  keeps_days(before, after)
-    and is_as_recent(after, before)
-    and (not before.has_gone_back or after.entries == before.entries)
-}
-
-spec fn has_gone_back_to(season: Season, dawn: Season) -> Bool {
-  season.has_gone_back
-    and season.restarts == dawn.restarts
-    and season.entries == dawn.entries
-    and keeps_days(season, dawn)
-}
-
-spec fn is_as_recent(one: Season, other: Season) -> Bool {
-  one.restarts > other.restarts
-    or (one.restarts == other.restarts and one.times_gone_back >= other.times_gone_back)
-}
-
-spec fn keeps_days(before: Season, after: Season) -> Bool {
+pub spec fn keeps_days(before: Season, after: Season) -> Bool {
   every i, entry in before.entries { after.entries.get(i) == entry and after.year == before.year }
 }

@@ -1,4 +1,5 @@
 import json
+import ./copies { SeasonCopy }
 import ./fate { Fate, fate_of }
 import ./pilot
 import ./plane { point }
@@ -14,12 +15,17 @@ fn played(dither_ms: Int, year: Year = 1, pollen_worth: Int = 0) -> Season {
   season
 }
 
+// The season that the page would open, unless it refuses this save.
+fn loaded(saved: Str) -> Season? { json.try_decode<SeasonCopy>(saved)?.season() }
+
+fn reloaded(season: Season) -> Season? { loaded(json.encode(SeasonCopy(season: season))) }
+
 test "how the chicks fare depends on how well she flies" {
   (dither_ms, fate) = each((1000, Fate.thrives), (6000, Fate.fledges), (20_000, Fate.stays))
   season = played(dither_ms)
   expect season.is_over()
   expect fate_of(season.brood().pip) == fate and fate_of(season.brood().fig) == fate
-  expect json.try_decode<Season>(json.encode(season)) == season
+  expect reloaded(season) == season
 }
 
 test "in each dry year, a player who minds the pollen gets both chicks flying strongly" {
@@ -73,18 +79,18 @@ test "a sixth day isn't recorded" {
 
 test "a saved season whose totals don't agree is refused" {
   saved = `{"entries":[{"dockings":1,"sipped":20,"burned":9,"pip":8,"fig":7,"carried":11}]}`
-  expect json.try_decode<Season>(saved) is not none
-  expect json.try_decode<Season>(saved.replace("11", "12")) is none
+  expect loaded(saved) is not none
+  expect loaded(saved.replace("11", "12")) is none
 }
 
 test "a saved season is refused if one day feeds sips that only a later day gathers" {
   first = `{"dockings":0,"sipped":0,"burned":0,"pip":400,"fig":0,"carried":15}`
   second = `{"dockings":9,"sipped":400,"burned":0,"pip":0,"fig":0,"carried":15}`
-  expect json.try_decode<Season>("\{\"entries\":[{first},{second}]}") is none
+  expect loaded("\{\"entries\":[{first},{second}]}") is none
 }
 
 fn is_loadable(entries: List<Entry>) -> Bool {
-  json.try_decode<Season>("\{\"entries\":{json.encode(entries)}}") is not none
+  loaded("\{\"entries\":{json.encode(entries)}}") is not none
 }
 
 test "a saved season loads just when each of its days adds up" (loads: [Load; 5], moved: u8) {
@@ -110,7 +116,7 @@ test "a saved season loads just when each of its days adds up" (loads: [Load; 5]
   }
 }
 
-fn nectar_of(day: Day) -> List<Int> { day.world.flowers.map(flower => Int(flower.nectar)) }
+pub fn nectar_of(day: Day) -> List<Int> { day.world.flowers.map(flower => Int(flower.nectar)) }
 
 test "in a dry year, only the new flowers and yesterday's pollinated ones are full at dawn" {
   var season = Season(year: each(2..=4))
@@ -121,7 +127,7 @@ test "in a dry year, only the new flowers and yesterday's pollinated ones are fu
 
   day = season.next_morning()
   expect nectar_of(day) == [4, 4, 4, 3, 12, 12, 22, 22]
-  expect json.decode<Season>(json.encode(season)).next_morning() == day
+  expect reloaded(season)?.next_morning() == day
   pilot.go_home(edit day)
   pilot.drain(edit day, pilot.sage_b)
   expect day.ledger.sipped >= 12 and day.world.pollinated() == []
@@ -136,123 +142,11 @@ test "in a dry year, only the new flowers and yesterday's pollinated ones are fu
 
 test "an old save is year 1's, where every flower is full at dawn" {
   saved = `{"entries":[{"dockings":1,"sipped":20,"burned":9,"pip":8,"fig":7,"carried":11}]}`
-  season = json.decode<Season>(saved)
+  season = loaded(saved) else panic("an old save opens")
   expect season.year == 1 and nectar_of(season.next_morning()) == [16, 16, 16, 12, 12, 12, 22, 22]
 }
 
 test "a saved season is refused if there's no such year" {
   number = each(0..=5)
-  expect json.try_decode<Season>("\{\"entries\":[],\"year\":{number}}")?.year == Year.of(number)
-}
-
-fn idled(year: Year, days: Int) -> Season {
-  var season = Season(year: year)
-  for _ in 0..days { season.record(season.next_morning()) }
-  season
-}
-
-test "a day joins only its own year's season, even if the days before it were just alike" {
-  (ours, theirs) = (each(1..=4), each(1..=4))
-  var recorded = idled(ours, 1), caught_up = idled(ours, 1)
-  recorded.record(idled(theirs, 1).next_morning())
-  caught_up.catch_up(idled(theirs, 2))
-  expect recorded == caught_up == idled(ours, if ours == theirs { 2 } else { 1 })
-}
-
-test "a season with no days gives way to any year's" {
-  var season = Season(year: each(1..=4))
-  other = idled(each(1..=4), each(0, 1))
-  season.catch_up(other)
-  expect season == other
-}
-
-fn flown(season: Season, dither_ms: Int) -> Season {
-  var day = season.next_morning(), later = copy season
-  pilot.play(edit day, dither_ms: dither_ms, pollen_worth: 10)
-  later.record(day)
-  later
-}
-
-test "each day begins again just as it did, and the season is as if that flight had never been" {
-  var retried = Season(year: each(1..=4)), straight = copy retried
-  for _ in 0..day_count {
-    retried = flown(retried, 0)
-    expect retried.give_up(copy retried)
-    expect retried.next_morning() == straight.next_morning()
-    expect retried.ledger() == straight.ledger()
-    (retried, straight) = (flown(retried, 3000), flown(straight, 3000))
-    expect retried == Season { ..straight, times_gone_back: straight.entries.size }
-  }
-
-  expect retried.is_over()
-}
-
-test "going back drops only the day that was flown, and never one that another tab has saved" {
-  (saved_days, flown_days, saved_year) = (each(0..=5), each(0..=5), each(2, 3))
-  var saved = idled(saved_year, saved_days)
-  is_ours = saved_days == 0 or (saved_year == 2 and saved_days <= flown_days)
-  expect saved.give_up(idled(2, flown_days)) == (is_ours and flown_days > 0)
-  expect (saved.year, saved.entries.size)
-    == if is_ours and flown_days > 0 { (2, flown_days - 1) } else { (saved_year, saved_days) }
-}
-
-test "going back doesn't drop another tab's flight of the same day" {
-  theirs = flown(idled(1, 1), 0)
-  var saved = copy theirs
-  expect not saved.give_up(idled(1, 2)) and saved == theirs
-}
-
-test "a flower that was pollinated only on a flight that was given up isn't full at the next dawn" {
-  var season = Season(year: 2)
-  var day = season.next_morning()
-  for index in [pilot.sage_a, pilot.sage_b] { pilot.drain(edit day, index) }
-  season.record(day)
-
-  day = season.next_morning()
-  for index in [pilot.sage_a, pilot.sage_c] { pilot.drain(edit day, index) }
-  season.record(day)
-  expect season.pollinated_yesterday() == [pilot.sage_c]
-  expect season.give_up(copy season)
-
-  day = season.next_morning()
-  expect season.pollinated_yesterday() == [pilot.sage_b]
-  expect nectar_of(day) == [4, 4, 4, 3, 12, 3, 22, 22]
-  expect day.world.pollen is none and day.world.pollinated() == []
-  season.record(day)
-  expect nectar_of(season.next_morning())[3..6] == [3, 3, 3]
-}
-
-test "another tab's copy can't put back a flight that was given up, but a flight just like it counts" {
-  days = each(1..=5)
-  (dawn, stale) = (idled(2, days - 1), idled(2, days))
-  var saved = copy stale
-  expect saved.give_up(stale)
-  saved = json.decode<Season>(json.encode(saved))
-
-  // Choosing a year on day 1's card is a catching up too.
-  saved.catch_up(dawn)
-  saved.catch_up(stale)
-  expect not saved.add_flight(stale, stale.next_morning())
-  expect not saved.give_up(stale) and saved.entries == dawn.entries
-
-  expect saved.add_flight(dawn, dawn.next_morning())
-  expect saved == Season { ..stale, times_gone_back: 1 }
-
-  // That's not the flight that the other tab has, so it still can't fly on from it or give it up.
-  expect not saved.add_flight(stale, stale.next_morning()) and not saved.give_up(stale)
-}
-
-test "a flight isn't added to another tab's season, though it follows on by its number and load" {
-  (dawn, theirs) = (flown(idled(1, 1), 80_000), flown(flown(Season(), 80_000), 80_000))
-  var saved = copy theirs
-  expect not saved.add_flight(dawn, dawn.next_morning())
-  expect dawn.ledger() == theirs.ledger() and saved == theirs
-}
-
-test "a season that went back before that was counted still opens, and takes that day's flight" {
-  entry = `{"dockings":13,"sipped":20,"burned":9,"pip":8,"fig":7,"carried":11,"pollinated":[]}`
-  var saved = json.decode<Season>("\{\"entries\":[{entry}],\"year\":2,\"has_gone_back\":true}")
-  dawn = copy saved
-  expect saved.add_flight(dawn, dawn.next_morning())
-  expect saved.entries.map(day => day.dockings) == [13, 0]
+  expect loaded("\{\"entries\":[],\"year\":{number}}")?.year == Year.of(number)
 }

@@ -1,6 +1,6 @@
 // Three tabs share a saved season, and use it as game.stet does.
+import ./copies { SeasonCopy }
 import ./fate { year_after }
-import ./season { Season }
 import ./year { Year }
 
 type Phase = dawn | flying | dusk
@@ -17,31 +17,30 @@ type Deed =
 // The last two fields are the test's own: whether another tab has replaced this one's season, or
 // gone back, since this one last woke or saved.
 data Tab {
-  so_far: Season = Season(),
+  so_far: SeasonCopy = SeasonCopy(),
   phase: Phase = :dawn,
   is_replaced: Bool = false,
   has_missed_going_back: Bool = false,
 }
 
 // `is_waiting` lasts from going back until the next flight is saved.
-data Browser { saved: Season = Season(), tabs: List<Tab>, is_waiting: Bool = false }
+data Browser { saved: SeasonCopy = SeasonCopy(), tabs: List<Tab>, is_waiting: Bool = false }
 
-fn Browser.is_overtaken(self, at: Int) -> Bool { not @tabs[at].so_far.goes_on_from(@saved) }
+fn Browser.is_overtaken(self, at: Int) -> Bool { @tabs[at].so_far.missed(@saved) is not none }
 
 fn Browser.has_saved_days(self, at: Int) -> Bool {
-  own = @tabs[at].so_far
-  own.entries == @saved.entries and (own.entries.is_empty() or own.year == @saved.year)
+  (own, saved) = (@tabs[at].so_far.season(), @saved.season())
+  own.entries == saved.entries and (own.entries.is_empty() or own.year == saved.year)
 }
 
 fn Browser.wake(edit self, at: Int) {
-  if @is_overtaken(at) { @tabs[at].so_far = @tabs[at].so_far.giving_way_to(@saved) }
-  @tabs[at] = Tab { so_far: @tabs[at].so_far }
+  @tabs[at] = Tab { so_far: @tabs[at].so_far.on_waking(@saved) }
   expect @has_saved_days(at)
 }
 
 fn Browser.end_day(edit self, at: Int, is_short: Bool) {
   tab = copy @tabs[at]
-  var day = tab.so_far.next_morning(), flown = copy tab.so_far
+  var day = tab.so_far.season().next_morning(), flown = copy tab.so_far
   day.advance(if is_short { 0 } else { 1200 }, :hover)
   flown.record(day)
 
@@ -51,7 +50,7 @@ fn Browser.end_day(edit self, at: Int, is_short: Bool) {
   expected = if is_first { copy flown } else { copy @saved }
   expect @saved.add_flight(tab.so_far, day) == is_first
   @tabs[at].so_far = if is_first { @saved } else { flown }
-  expect (@saved.year, @saved.entries) == (expected.year, expected.entries)
+  expect @saved.season() == expected.season()
 
   @tabs[at].phase = :dusk
   if is_first {
@@ -64,9 +63,10 @@ fn Browser.may_go_back(self, at: Int) -> Bool {
 }
 
 fn Browser.go_back(edit self, at: Int) {
-  (before, is_allowed) = (copy @saved, @may_go_back(at))
-  expect @saved.give_up(@tabs[at].so_far) == is_allowed
-  expect @saved.entries == before.entries[..before.entries.size - (if is_allowed { 1 } else { 0 })]
+  (before, is_allowed) = (copy @saved.season(), @may_go_back(at))
+  expect @saved.fly_again(@tabs[at].so_far) == is_allowed
+  expect @saved.season().entries
+    == before.entries[..before.entries.size - (if is_allowed { 1 } else { 0 })]
   if not is_allowed { return }
   @is_waiting = true
   for edit tab in @tabs { tab.has_missed_going_back = true }
@@ -75,8 +75,8 @@ fn Browser.go_back(edit self, at: Int) {
 }
 
 fn Browser.start_over(edit self, at: Int, year: Year) {
-  @saved = @tabs[at].so_far.replacement(@saved, year)
-  expect @saved.entries.is_empty() and @saved.year == year
+  @saved = @tabs[at].so_far.started_over(@saved, year)
+  expect @saved.season().entries.is_empty() and @saved.season().year == year
   for edit tab in @tabs { tab.is_replaced = true }
   @tabs[at].so_far = @saved
   @wake(at)
@@ -84,13 +84,13 @@ fn Browser.start_over(edit self, at: Int, year: Year) {
 
 fn Browser.choose(edit self, at: Int, year: Year) {
   @tabs[at].so_far = @tabs[at].so_far.preferring(year)
-  @saved.catch_up(@tabs[at].so_far)
+  @saved.adopt(@tabs[at].so_far)
   @wake(at)
-  expect @saved.year == @tabs[at].so_far.year == year
+  expect @saved.season().year == @tabs[at].so_far.season().year == year
 }
 
 fn Browser.go_on(edit self, at: Int, is_short: Bool) {
-  own = copy @tabs[at].so_far
+  own = copy @tabs[at].so_far.season()
   match @tabs[at].phase {
     :dawn if own.is_over() => @start_over(at, year_after(own))
     :dawn => @tabs[at].phase = :flying
@@ -109,7 +109,9 @@ fn Browser.act(edit self, at: Int, deed: Deed) {
     }
     :go_back => if tab.phase == :dusk { @go_back(at) }
     :start_over(year) => if tab.phase == :flying { @start_over(at, year) }
-    :choose(year) => if tab.phase == :dawn and tab.so_far.entries.is_empty() { @choose(at, year) }
+    :choose(year) => if tab.phase == :dawn and tab.so_far.season().entries.is_empty() {
+      @choose(at, year)
+    }
   }
 
   for other in 0..3 {
