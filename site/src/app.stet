@@ -7,23 +7,25 @@ import ./game
 import ./gauges { Gauges }
 import ./journal { Journal }
 import ./menu { Menu }
+import ./saves
 import ./sound
 import ./stage { Stage }
+import ./this_tab
 import ./touches
 
 // Only these write to the browser's storage, so no other code can lose a saved day or a record.
 claim never uses Storage.set except [
-  game.fly_again,
-  game.save_choice,
-  game.save_flight,
-  game.save_records,
-  game.save_year,
-  game.start_over,
+  saves.save_choice,
+  saves.save_flight,
+  saves.save_flying_again,
+  saves.save_records,
+  saves.save_starting_over,
+  saves.save_year,
   sound.toggle,
 ]
 
-// A flight is given up only if the player has been asked, and has accepted.
-claim before game.fly_again() { dialog.confirm returned true }
+// A day is flown again only if the player has been asked, and has accepted.
+claim before saves.save_flying_again(_) { dialog.confirm returned true }
 
 view Page() {
   <main
@@ -39,7 +41,7 @@ view Page() {
   >
     <Stage/>
     match game.phase {
-      :dawn if game.so_far.is_over() => <EndingCard/>
+      :dawn if this_tab.season.is_over() => <EndingCard/>
       :dawn => <DawnCard/>
       :flying | :paused => <Gauges/>
       :dusk => <Journal/>

@@ -1,10 +1,10 @@
 // The frame of the dawn cards and the ending. Only what's between the heading and the button
 // scrolls.
-import ./game
+import ./this_tab
 
 pub view Card(heading: Str, children: view(), footer: view()) {
   <section class="story">
-    <hgroup><p id="year">"Year {game.so_far.year}"</p><h1>{heading}</h1></hgroup>
+    <hgroup><p id="year">"Year {this_tab.season.year}"</p><h1>{heading}</h1></hgroup>
     <div class="story-text">children()</div>
     footer()
   </section>

@@ -4,6 +4,7 @@ import ./game
 import ./paint/badges { BadgeIcon }
 import ./rules/season { day_count }
 import ./rules/year { drought_in, is_dry }
+import ./this_tab
 import ./years { Years }
 
 table news(day: Int) -> Str {
@@ -16,8 +17,8 @@ table news(day: Int) -> Str {
 
 pub view DawnCard() {
   live number = game.today.number
-  live has_pollen = is_dry(game.so_far.year)
-  live pollinated = game.so_far.pollinated_yesterday().size
+  live has_pollen = is_dry(this_tab.season.year)
+  live pollinated = this_tab.season.pollinated_yesterday().size
   live heading = if @number == 1 {
     "Hovering for Two Chicks"
   } else {
@@ -50,7 +51,7 @@ pub view DawnCard() {
 
 view AboutPollen() {
   <p id="drought">
-    "In this drought, flowers take {drought_in(game.so_far.year)} times as long to refill, and are only a quarter full each morning, unless she pollinates them."
+    "In this drought, flowers take {drought_in(this_tab.season.year)} times as long to refill, and are only a quarter full each morning, unless she pollinates them."
   </p>
   <ul class="instructions">
     <li><b>"Each sip dusts her"</b>" with that flower’s pollen, in place of what she had."</li>

@@ -6,6 +6,7 @@ import ./card { Card }
 import ./game
 import ./rules/brood { Name }
 import ./rules/fate { fate_of, year_after }
+import ./this_tab
 
 data DayRow { day: Int, dockings: Int, sipped: Int, burned: Int, fed: Int }
 DayRow is fields.Fields
@@ -17,9 +18,9 @@ table headline(fledglings: Int) -> Str {
 }
 
 pub view EndingCard() {
-  live brood = game.so_far.brood()
+  live brood = this_tab.season.brood()
   live fledglings = Name.all.count(name => fate_of(@brood.chick(name)) != :stays)
-  live best = game.achieved.standing(game.so_far.year).best
+  live best = this_tab.records.standing(this_tab.season.year).best
 
   <Card heading={headline(@fledglings)}>
     <p id="fates">
@@ -31,12 +32,12 @@ pub view EndingCard() {
       }
     </p>
     <Days/>
-    <Accounts ledger={game.so_far.ledger()} opening="Began with"/>
+    <Accounts ledger={this_tab.season.ledger()} opening="Began with"/>
     <p id="score" class="muted">
-      "She fed them {game.so_far.fed().with_noun("sip", "sips")}. Your best is {@best}."
+      "She fed them {this_tab.season.fed().with_noun("sip", "sips")}. Your best is {@best}."
     </p>
     view footer() {
-      <button class="primary" on.click={game.start_over(year_after(game.so_far))}>
+      <button class="primary" on.click={game.start_over(year_after(this_tab.season))}>
         "Raise another brood"
       </button>
     }
@@ -44,7 +45,7 @@ pub view EndingCard() {
 }
 
 fn row_for(index: Int) -> DayRow {
-  entry = game.so_far.entries[index]
+  entry = this_tab.season.entries[index]
   DayRow {
     day: index + 1,
     dockings: entry.dockings,
@@ -62,7 +63,7 @@ view Days() {
     column("burned", "Burned", sortable: false, numeric: true),
     column("fed", "Fed", sortable: false, numeric: true),
   ]
-  live rows = List.filled_by(game.so_far.entries.size, index => row_for(index))
+  live rows = List.filled_by(this_tab.season.entries.size, index => row_for(index))
   live days = data_table.table(@rows, row => "{row.day}", @columns)
 
   <data_table.Table table={@days} label="The season" cards={false}/>

@@ -12,6 +12,7 @@ import ./rules/copies { Missed }
 import ./rules/day
 import ./rules/garden
 import ./rules/year { is_dry }
+import ./this_tab
 import ./touches
 
 // The route is drawn this many times faster than she flew it.
@@ -61,7 +62,7 @@ action ask_to_fly_again() {
   skip if running
 
   var detail = "This flight will be given up, and she’ll wake just as she did this morning."
-  if game.so_far.is_over() {
+  if this_tab.season.is_over() {
     detail.add(" Any best, star or new year that it earned is kept.")
   }
 
@@ -116,11 +117,15 @@ pub view Journal() {
         <Accounts ledger={game.today.ledger} opening="At dawn"/>
         <Weights/>
         <footer>
-          if game.missed is some(missed) { <p role="alert">{notice_of(missed)}</p> }
+          if this_tab.missed is some(missed) { <p role="alert">{notice_of(missed)}</p> }
           <button id="sleep" class="primary" autofocus on.click={game.wake()}>
             "Sleep until dawn"
           </button>
-          <button class="ghost" disabled={game.missed is not none} on.click={ask_to_fly_again()}>
+          <button
+            class="ghost"
+            disabled={this_tab.missed is not none}
+            on.click={ask_to_fly_again()}
+          >
             <Icon name={icons.rotate_ccw}/>"Fly this day again"
           </button>
           <button class="ghost" on.click={save_picture()}>

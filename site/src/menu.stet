@@ -5,6 +5,7 @@ import widgets/shortcuts { Command }
 import ./dawn { Instructions }
 import ./game
 import ./sound
+import ./this_tab
 
 type Shortcut = pause | mute
 
@@ -37,7 +38,7 @@ action ask_to_start_over() {
     accept: "Start over",
     is_destructive: true,
   ) {
-    game.start_over(game.so_far.year)
+    game.start_over(this_tab.season.year)
   }
 }
 

@@ -5,13 +5,18 @@ import ./game
 import ./paint/scene
 import ./paint/scenery
 import ./rules/arrows { Rect, Screen }
+import ./rules/camera { Camera }
 import ./rules/plane { Point, point }
+import ./rules/shots { action_shot, portrait }
 
 // A hidden tab gets no frames, so a longer gap than this isn't played out.
 const longest_frame_ms = 250
 
 // Finer pixels than this would cost more than they'd show.
 const highest_pixel_ratio = 2.0
+
+var lens = Camera { size: point(1280, 800) }
+var is_calm = Window.matches_media("(prefers-reduced-motion: reduce)")
 
 fn animate(canvas: HTMLCanvasElement) {
   pen = canvas.get_context("2d", alpha: false) else return
@@ -21,7 +26,7 @@ fn animate(canvas: HTMLCanvasElement) {
     now = (await Window.next_frame()).round()
     (width, height) = Window.size()
     screen = point(F64(max(width, 1)), F64(max(height, 1)))
-    game.run_frame((now - (last_frame else now)).to_int_clamped(0, longest_frame_ms), screen)
+    run_frame((now - (last_frame else now)).to_int_clamped(0, longest_frame_ms), screen)
     last_frame = now
 
     ratio = min(window.device_pixel_ratio, highest_pixel_ratio)
@@ -34,8 +39,21 @@ fn animate(canvas: HTMLCanvasElement) {
     await next_draw()
     if backdrop.year != game.today.world.year { backdrop = scenery.Scenery(game.today.world.year) }
     pen.set_transform(ratio, 0, 0, ratio, 0, 0)
-    scene.paint(pen, backdrop, game.today, game.lens, measure(canvas), now / 1000.0)
+    scene.paint(pen, backdrop, game.today, @lens, measure(canvas), now / 1000.0)
   }
+}
+
+fn run_frame(ms: Int, screen: Point) {
+  @lens.size = screen
+  if game.phase == :flying { game.fly(ms, controls.steering(@lens)) }
+
+  shot = if game.phase == :dawn {
+    portrait(screen)
+  } else {
+    action_shot(game.today, @lens, controls.pointer)
+  }
+
+  @lens.follow(shot, if game.is_still { 0.0 } else { F64(ms) / 1000.0 }, is_calm: @is_calm)
 }
 
 fn measure(canvas: HTMLCanvasElement) -> Screen {

@@ -2,6 +2,7 @@
 import icons { Icon }
 import ./game
 import ./rules/year { Year, last_year }
+import ./this_tab
 
 pub view Years() {
   <fieldset id="years" aria-label="Choose a year">
@@ -10,15 +11,15 @@ pub view Years() {
 }
 
 view Choice(year: Year) {
-  live standing = game.achieved.standing(year)
-  live is_open = game.achieved.is_open(year)
+  live standing = this_tab.records.standing(year)
+  live is_open = this_tab.records.is_open(year)
 
   <label>
     <input
       type="radio"
       name="year"
       id="year-{year}"
-      checked={game.so_far.year == year}
+      checked={this_tab.season.year == year}
       disabled={not @is_open}
       on.change={game.choose_year(year)}
     />

@@ -1,4 +1,4 @@
-// Three tabs share a saved season, and use it as game.stet does.
+// Three tabs share a saved season, and use it as this_tab.stet does.
 import ./copies { SeasonCopy }
 import ./fate { year_after }
 import ./year { Year }
