@@ -1,10 +1,12 @@
 // Flying a day again from dusk.
 import test_tabs { BrowserTab, css, open_blank_tab, role, wait }
+import ./pixels { blue, map_color, map_ink }
 import ./player {
   drain_trumpet, fly_again, hover_over_chicks, nectar_shown, open_saved, point_for, saved_season,
   sip_from, start_over, take_wing, text_of, wait_for_dusk, year_button,
 }
 import ./rules/pilot { sage_a, sage_c }
+import ./rules/plane { point }
 
 with test_tabs
 
@@ -30,10 +32,7 @@ fn feed_a_trumpet(tab: BrowserTab) {
 // Whether the map has her line to that trumpet, and a number over it.
 fn inked(tab: BrowserTab) -> (Bool, Bool) {
   wait(5s)
-  scale = tab.bounding_box(css("#route")).width / 1920.0
-  line = tab.color_at(css("#route"), 1221.0 * scale, 632.0 * scale)
-  disc = tab.color_at(css("#route"), 1305.0 * scale, 610.0 * scale)
-  (line.b < 40, (disc.r, disc.g, disc.b) == (0x2b, 0x3a, 0x30))
+  (blue(map_color(tab, point(1221, 632))) < 40, map_color(tab, point(1305, 610)) == map_ink)
 }
 
 test "a day that's flown again begins as it did, and only the new flight counts, though it's worse" {

@@ -1,5 +1,6 @@
 import test_tabs { BoundingBox, BrowserTab, css, open_blank_tab, open_tab, wait }
-import ./player { garden, open_ending, open_saved, saved_season, text_of, year_button }
+import ./pixels { garden }
+import ./player { open_ending, open_saved, text_of, year_button }
 
 with test_tabs
 

@@ -1,10 +1,13 @@
 import test_tabs { becomes_true, css, wait }
+import ./pixels { garden, screen_color }
 import ./player {
-  first_flight, garden, hold_key, hover_over_chicks, open_saved, point_for, take_wing, tally,
-  text_of,
+  first_flight, hold_key, hover_over_chicks, open_saved, point_for, take_wing, tally, text_of,
 }
+import ./rules/plane { point }
 
 with test_tabs
+
+const head_green = 0x11906a
 
 // She starts above Fig, so a meal shows that she has flown down.
 test "the keys fly her" {
@@ -48,12 +51,11 @@ test "an interrupted touch lets go" {
 test "each key nudges her its own way" {
   set_time_limit(5m)
   tab = first_flight()
-  square = [(618.0, 257.0), (618.0, 238.0), (599.0, 238.0), (599.0, 257.0)]
+  square = [point(618, 257), point(618, 238), point(599, 238), point(599, 257)]
   for i, key in ["right", "up", "left", "down", "d", "w", "a", "s"] {
     hold_key(tab, key, 300ms)
     wait(600ms)
-    head = tab.color_at(garden(), square[i % 4].0, square[i % 4].1)
-    expect (head.r, head.g, head.b) == (0x11, 0x90, 0x6a)
+    expect screen_color(tab, square[i % 4]) == head_green
   }
 }
 
@@ -65,8 +67,7 @@ test "in year 4, pointing at a side of the screen takes her from the nest to tha
   hover_over_chicks(tab)
   expect text_of(tab, "#carried") == "Carrying 0 of 60"
   point_for(tab, x, 460.0, 10s)
-  head = tab.color_at(garden(), head_x, 457.0)
-  expect (head.r, head.g, head.b) == (0x11, 0x90, 0x6a)
+  expect screen_color(tab, point(head_x, 457.0)) == head_green
 }
 
 test "held against the top or the bottom of the garden, she burns 10 sips in 12 seconds" {

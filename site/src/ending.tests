@@ -1,7 +1,5 @@
 import test_tabs { css, open_blank_tab, open_tab }
-import ./player {
-  open_ending, open_saved, saved_season, start_over, take_wing, text_of, wait_for_dusk,
-}
+import ./player { open_ending, open_saved, start_over, take_wing, text_of, wait_for_dusk }
 
 with test_tabs
 

@@ -1,18 +1,13 @@
 import test_tabs { BrowserTab, css, wait }
+import ./pixels { blue, map_color, map_ink, red }
 import ./player {
-  approach, point_into, tally, drain_trumpet, first_flight, nectar_shown, open_saved, point_for,
-  sip_from, take_wing, text_of, wait_for_dusk,
+  approach, drain_trumpet, first_flight, nectar_shown, open_saved, point_for, point_into, sip_from,
+  take_wing, tally, text_of, wait_for_dusk,
 }
 import ./rules/pilot { sage_a, sage_b, sage_c, trumpet }
+import ./rules/plane { point }
 
 with test_tabs
-
-// The color of the map at a spot in the garden.
-fn map_color(tab: BrowserTab, x: F64, y: F64) -> (Int, Int, Int) {
-  scale = tab.bounding_box(css("#route")).width / 1920.0
-  color = tab.color_at(css("#route"), x * scale, y * scale)
-  (color.r, color.g, color.b)
-}
 
 test "a day of one docking and one meal is drawn and added up" {
   set_time_limit(5m)
@@ -34,10 +29,9 @@ test "a day of one docking and one meal is drawn and added up" {
   expect text_of(tab, "footer") == "Sleep until dawn Fly this day again Save the picture"
 
   // She flew from (1006, 390) to (1275, 693), and only that trumpet has a number over it.
-  paper = (0xf6, 0xec, 0xd2)
-  ink = (0x2b, 0x3a, 0x30)
-  expect map_color(tab, 1221.0, 632.0).2 < 40 and map_color(tab, 1221.0, 600.0) == paper
-  expect map_color(tab, 1305.0, 610.0) == ink and map_color(tab, 345.0, 690.0) == paper
+  paper = 0xf6ecd2
+  expect blue(map_color(tab, point(1221, 632))) < 40 and map_color(tab, point(1221, 600)) == paper
+  expect map_color(tab, point(1305, 610)) == map_ink and map_color(tab, point(345, 690)) == paper
 
   tab.click("Save the picture")
   wait(1s)
@@ -77,9 +71,8 @@ test "dusk marks and counts what she pollinated, and just those flowers are full
   expect text_of(tab, "#pollinated") == "2 flowers pollinated"
 
   // These are just under sages A, B and C, and the trumpet.
-  spots = [(640.0, 794.0), (350.0, 884.0), (740.0, 1014.0), (1260.0, 804.0)]
-  expect spots.map(((x, y)) => map_color(tab, x, y) == (0x14, 0x6b, 0x46))
-    == [false, true, true, false]
+  spots = [point(640, 794), point(350, 884), point(740, 1014), point(1260, 804)]
+  expect spots.map(at => map_color(tab, at) == 0x146b46) == [false, true, true, false]
 
   tab.click("Sleep until dawn")
   for _ in 0..2 {
@@ -105,9 +98,9 @@ test "the map's title is clear of a route along the very top and bottom of the g
   var lettered = List<Int>(), flown = List<Int>()
   for y in 40..1200 by 5 {
     if 130 < y < 1060 { continue }
-    colors = List.filled_by(20, i => map_color(tab, 900.0 + 3.0 * F64(i), F64(y)))
-    if colors.has((0x2b, 0x3a, 0x30)) { lettered.push(y) }
-    if colors.all(((red, _, blue)) => red > 100 and blue < 60) { flown.push(y) }
+    colors = List.filled_by(20, i => map_color(tab, point(900.0 + 3.0 * F64(i), F64(y))))
+    if colors.has(map_ink) { lettered.push(y) }
+    if colors.all(color => red(color) > 100 and blue(color) < 60) { flown.push(y) }
   }
 
   expect flown == [90, 1080]
@@ -128,8 +121,8 @@ test "on a phone, the map can be enlarged until its numbers are 14 pixels high, 
 
     // At half of its full size, a number that's written 28 high is 14.
     box = tab.bounding_box(large)
-    disc = tab.color_at(large, 1305.0 / 2.0, 610.0 / 2.0)
-    expect box.width.is_near(960.0, 1.0) and (disc.r, disc.g, disc.b) == (0x2b, 0x3a, 0x30)
+    expect box.width.is_near(960.0, 1.0)
+    expect map_color(tab, point(1305, 610), map: "#large-route") == map_ink
     tab.press("right")
     wait(1s)
     expect tab.bounding_box(large).x < box.x
@@ -144,8 +137,8 @@ fn numbers_round(tab: BrowserTab, x: F64, y: F64) -> Int {
   var found = 0
   for row in -3..=1 {
     for column in -2..=2 {
-      color = map_color(tab, x + 52.0 * F64(column) + 15.0, y - 80.0 + 52.0 * F64(row))
-      if color == (0x2b, 0x3a, 0x30) { found += 1 }
+      at = point(x + 52.0 * F64(column) + 15.0, y - 80.0 + 52.0 * F64(row))
+      if map_color(tab, at) == map_ink { found += 1 }
     }
   }
 

@@ -1,5 +1,5 @@
 import test_tabs { BrowserTab, css, role, wait }
-import ./player { first_flight, open_saved, tally, take_wing, text_of }
+import ./player { first_flight, open_saved, take_wing, tally, text_of }
 
 with test_tabs
 

@@ -1,12 +1,11 @@
 // Things that a player does and reads, for the page tests.
 import test_tabs { BrowserTab, css, open_blank_tab, open_tab, wait }
+import ./pixels { close_up_scale, garden, wide_scale, wide_view_color }
 import ./rules/plane { point }
 import ./rules/season { Season }
 import ./rules/world { World }
 
-pub fn garden() -> Text { css("#garden") }
-
-// Starts the day, and waits two seconds for the wide view, which is two thirds of life size.
+// Starts the day, and waits two seconds for the wide view.
 pub fn take_wing(tab: BrowserTab) {
   tab.set_frame_rate(10)
   tab.click("Take wing")
@@ -45,12 +44,15 @@ pub fn drain_trumpet(tab: BrowserTab) {
 pub fn point_into(tab: BrowserTab, year: Int, index: Int, depth: Int, time: Duration) {
   tube = Season(year: year).next_morning().world.flowers[index].tube()
   start = tube.point_at(-15)
-  pixel = start * (2.0 / 3.0) + (tube.point_at(F64(depth)) - start + point(0, 8)) * 1.93
+
+  // Her downdraft holds the blossom about this far from where it is in still air.
+  sag = point(0, 8)
+  pixel = start * wide_scale + (tube.point_at(F64(depth)) - start + sag) * close_up_scale
   point_for(tab, pixel.x, pixel.y, time)
 }
 
 pub fn approach(tab: BrowserTab, year: Int, index: Int) {
-  pixel = Season(year: year).next_morning().world.flowers[index].tube().point_at(-15) * (2.0 / 3.0)
+  pixel = Season(year: year).next_morning().world.flowers[index].tube().point_at(-15) * wide_scale
   point_for(tab, pixel.x, pixel.y, 5s)
 }
 
@@ -71,9 +73,8 @@ pub fn sip_from(tab: BrowserTab, year: Int, index: Int) {
 // How much gold the wide view shows in each of day 2's flowers. Only a full one has any halfway in.
 pub fn nectar_shown(tab: BrowserTab, year: Int) -> Text {
   levels = World(2, Season().brood(), year: year).flowers.map(flower => {
-    pixel = flower.tube().point_at(0.6 * flower.species.length) * (2.0 / 3.0)
-    color = tab.color_at(garden(), pixel.x, pixel.y)
-    if (color.r, color.g, color.b) == (0xff, 0xc9, 0x33) { "full" } else { "low" }
+    halfway = flower.tube().point_at(0.6 * flower.species.length)
+    if wide_view_color(tab, halfway) == 0xffc933 { "full" } else { "low" }
   })
 
   levels.join(" ")

@@ -1,14 +1,15 @@
 import test_tabs { wait }
-import ./player { garden, first_flight, open_saved, year_button }
+import ./pixels { blue, green, red, screen_color }
+import ./player { first_flight, open_saved, year_button }
 
 with test_tabs
 
 test "the garden has a blue sky over green ground" {
   set_time_limit(3m)
   tab = first_flight()
-  sky = tab.color_at(garden(), 750.0, 130.0)
-  ground = tab.color_at(garden(), 20.0, 798.0)
-  expect sky.b > sky.r and ground.g > ground.b > ground.r
+  sky = screen_color(tab, point(750, 130))
+  ground = screen_color(tab, point(20, 798))
+  expect blue(sky) > red(sky) and green(ground) > blue(ground) > red(ground)
 }
 
 test "a full flower shows its nectar, and one that's in bud shows none" {
@@ -16,19 +17,19 @@ test "a full flower shows its nectar, and one that's in bud shows none" {
   tab = first_flight()
 
   // The wide view is two thirds of life size. These are 40 units into a trumpet and a fuchsia.
-  trumpet = tab.color_at(garden(), 886.0, 465.0)
-  fuchsia = tab.color_at(garden(), 920.0, 203.0)
-  expect (trumpet.r, trumpet.g, trumpet.b) == (0xff, 0xc9, 0x33)
-  expect fuchsia.b > 100
+  trumpet = screen_color(tab, point(886, 465))
+  fuchsia = screen_color(tab, point(920, 203))
+  expect trumpet == 0xffc933
+  expect blue(fuchsia) > 100
 }
 
 test "the mother starts above her nest" {
   set_time_limit(3m)
   tab = first_flight()
-  head = tab.color_at(garden(), 599.0, 257.0)
-  rim = tab.color_at(garden(), 640.0, 381.0)
-  expect head.r < 40 and head.g > 120
-  expect rim.r > rim.g > rim.b > 150
+  head = screen_color(tab, point(599, 257))
+  rim = screen_color(tab, point(640, 381))
+  expect red(head) < 40 and green(head) > 120
+  expect red(rim) > green(rim) > blue(rim) > 150
 }
 
 test "a narrow screen points to the flowers that are off its sides" {
@@ -38,8 +39,8 @@ test "a narrow screen points to the flowers that are off its sides" {
   wait(1s)
 
   // This is level with the sage that's furthest to the left.
-  arrow = tab.color_at(garden(), 18.0, 647.0)
-  expect (arrow.r, arrow.g, arrow.b) == (0x55, 0x50, 0xd4)
+  arrow = screen_color(tab, point(18, 647))
+  expect arrow == 0x5550d4
 }
 
 test "the ground reaches both sides of a screen of any shape" {
@@ -49,8 +50,8 @@ test "the ground reaches both sides of a screen of any shape" {
     tab.resize(width, 300)
     wait(300ms)
     for x in [2, width - 3] {
-      ground = tab.color_at(garden(), F64(x), 298.0)
-      expect ground.g > ground.b > ground.r
+      ground = screen_color(tab, point(F64(x), 298.0))
+      expect green(ground) > blue(ground) > red(ground)
     }
   }
 }
@@ -63,8 +64,8 @@ test "the land is browner in each year, as soon as it's chosen" {
   browns = [1, 2, 3, 4].map(year => {
     tab.click(year_button(year))
     wait(300ms)
-    land = tab.color_at(garden(), 640.0, 780.0)
-    land.r - land.g
+    land = screen_color(tab, point(640, 780))
+    red(land) - green(land)
   })
 
   expect browns[0] < 0 < browns[3]

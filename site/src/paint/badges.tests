@@ -1,5 +1,6 @@
 import test_tabs { BrowserTab, css }
-import ../player { garden, open_saved, sip_from, take_wing, text_of }
+import ../pixels { wide_view_color }
+import ../player { open_saved, sip_from, take_wing, text_of }
 import ../rules/pilot { sage_a, sage_b, trumpet }
 import ../rules/season { Season }
 
@@ -8,17 +9,13 @@ with test_tabs
 const yellow = 0xfff04d
 const green = 0x146b46
 
-fn color_at(tab: BrowserTab, at: Point) -> Int {
-  color = tab.color_at(garden(), at.x * 2.0 / 3.0, at.y * 2.0 / 3.0)
-  color.r * 0x10000 + color.g * 0x100 + color.b
-}
-
 // The marks under day 1's three trumpets and three sages, wherever the wind has them.
 fn marks(tab: BrowserTab, year: Int) -> Text {
   Season(year: year)
     .next_morning().world.flowers
     .map(flower => {
-      colors = List.filled_by(7, i => color_at(tab, flower.home + point(F64(i - 3) * 5.0, 62.0)))
+      colors =
+        List.filled_by(7, i => wide_view_color(tab, flower.home + point(F64(i - 3) * 5.0, 62.0)))
       if colors.has(green) { "✓" } else if colors.has(yellow) { "◆" } else { "." }
     })
     .join("")
@@ -27,7 +24,7 @@ fn marks(tab: BrowserTab, year: Int) -> Text {
 // Looks along her crown, given where the tip of her bill is. She may be facing either way.
 fn is_dusted(tab: BrowserTab, tip: Point) -> Bool {
   for behind in 88..108 by 2 {
-    if [-1, 1].any(side => color_at(tab, tip + point(F64(side * behind), -13)) == yellow) {
+    if [-1, 1].any(side => wide_view_color(tab, tip + point(F64(side * behind), -13)) == yellow) {
       return true
     }
   }

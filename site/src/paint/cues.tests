@@ -1,6 +1,7 @@
 import math { tau }
 import test_tabs { BoundingBox, BrowserTab, becomes_true, css, wait }
-import ../player { garden, hold_key, open_saved, sip_from, take_wing, text_of }
+import ../pixels { garden, screen_color }
+import ../player { hold_key, open_saved, sip_from, take_wing, text_of }
 import ../rules/camera { Shot }
 import ../rules/pilot { sage_a, sage_b }
 import ../rules/plane { Point }
@@ -16,32 +17,33 @@ const nest_brown = 0x8a6c48
 // An arrow as it's found among the canvas's pixels. `color` is its emblem's.
 data Sighting { color: Int, center: Point, reach: F64, way: Point }
 
-fn color_at(tab: BrowserTab, at: Point) -> Int {
-  color = tab.color_at(garden(), at.x, at.y)
-  color.r * 0x10000 + color.g * 0x100 + color.b
-}
-
 fn middle_of_run(tab: BrowserTab, start: Point, stride: Point) -> Point {
-  color = color_at(tab, start)
+  color = screen_color(tab, start)
   var first = start, last = start
-  while color_at(tab, first - stride) == color and distance(first, start) < 24.0 { first -= stride }
-  while color_at(tab, last + stride) == color and distance(last, start) < 24.0 { last += stride }
+  while screen_color(tab, first - stride) == color and distance(first, start) < 24.0 {
+    first -= stride
+  }
+
+  while screen_color(tab, last + stride) == color and distance(last, start) < 24.0 {
+    last += stride
+  }
+
   first.mix(last, 0.5)
 }
 
 // An arrow is an emblem on a disc of paper, from which a point sticks out.
 fn arrow_at(tab: BrowserTab, at: Point) -> Sighting? {
-  color = color_at(tab, at)
+  color = screen_color(tab, at)
   if color != nest_brown and not Species.all.any(kind => livery(kind).wall == color) { return none }
   (size, lift) = if color == nest_brown { (1.0, 5.0) } else { (0.6, 0.0) }
   center = middle_of_run(tab, middle_of_run(tab, at, point(1, 0)), point(0, 1)) - point(0.0, lift)
   rim = [point(14, 0), point(-14, 0), point(0, 14), point(0, -14)]
-  if rim.any(out => color_at(tab, center + out * size) != paper) { return none }
+  if rim.any(out => screen_color(tab, center + out * size) != paper) { return none }
 
   var way = origin
   for spoke in 0..48 {
     out = direction(tau * F64(spoke) / 48.0)
-    if color_at(tab, center + out * (20.0 * size)) == paper { way += out }
+    if screen_color(tab, center + out * (20.0 * size)) == paper { way += out }
   }
 
   Sighting { color, center, reach: 27.0 * size, way: try way.normalize() }
@@ -205,13 +207,14 @@ fn rect_round(box: BoundingBox) -> arrows.Rect {
 fn read_dial(tab: BrowserTab, arrow: arrows.Arrow, kind: Species) -> Text {
   center = arrow.square.center()
   way = (arrow.target - center).normalize_or_zero()
-  expect color_at(tab, center + point(8.5, 0.5)) == livery(kind).wall
-  expect color_at(tab, center + way * 17.0) == paper
+  expect screen_color(tab, center + point(8.5, 0.5)) == livery(kind).wall
+  expect screen_color(tab, center + way * 17.0) == paper
 
   quarters = [point(3, -3), point(3, 3), point(-3, 3), point(-3, -3)]
-  tail = [-3.0, 0.0, 3.0].map(across => color_at(tab, center - way * 17.0 + point(across, -3.0)))
+  tail =
+    [-3.0, 0.0, 3.0].map(across => screen_color(tab, center - way * 17.0 + point(across, -3.0)))
   mark = if tail.has(0x146b46) { "✓" } else if tail.has(0xfff04d) { "◆" } else { "" }
-  "{quarters.count(out => color_at(tab, center + out) == 0xffcf3d)}{mark}"
+  "{quarters.count(out => screen_color(tab, center + out) == 0xffcf3d)}{mark}"
 }
 
 // What each flower's arrow shows, or "-" if the flower is on the screen, with the camera on her.
