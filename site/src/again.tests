@@ -2,11 +2,12 @@
 import test_tabs { BrowserTab, css, open_blank_tab, role, wait }
 import ./pixels { blue, map_color, map_ink }
 import ./player {
-  drain_trumpet, fly_again, hover_over_chicks, nectar_shown, open_saved, point_for, saved_season,
-  sip_from, start_over, take_wing, text_of, wait_for_dusk, year_button,
+  feed_a_trumpet, fly_again, hover_over_chicks, idle_until_dusk, nectar_shown, sip_from, start_over,
+  take_wing, text_of, wait_for_dusk, year_button,
 }
-import ./rules/pilot { sage_a, sage_c }
+import ./rules/pilot { sage_a, sage_b, sage_c }
 import ./rules/plane { point }
+import ./stored { SavedDay, day_feeding, open_saved, open_with, saved_season, season_of }
 
 with test_tabs
 
@@ -14,19 +15,6 @@ with test_tabs
 fn morning(tab: BrowserTab) -> Text {
   tab.click("Take wing")
   text_of(tab, "#carried, #pollen, #chick-pip, #chick-fig")
-}
-
-fn hover_all_day(tab: BrowserTab) {
-  take_wing(tab)
-  wait_for_dusk(tab)
-}
-
-// From the wide view of year 1, this fetches a trumpet's nectar and feeds it to Fig.
-fn feed_a_trumpet(tab: BrowserTab) {
-  drain_trumpet(tab)
-  point_for(tab, 640.0, 20.0, 3s)
-  point_for(tab, 666.0, 345.0, 4s)
-  tab.press("up")
 }
 
 // Whether the map has her line to that trumpet, and a number over it.
@@ -72,9 +60,7 @@ test "a day that's flown again begins as it did, and only the new flight counts,
 
 test "day 1 can be flown again and again, and its card keeps the year and offers the others" {
   set_time_limit(8m)
-  tab = open_blank_tab()
-  tab.store(:local, "records", `{"last_open":3,"standings":[{},{},{},{}]}`)
-  tab.visit("/")
+  tab = open_with("records", `{"last_open":3,"standings":[{},{},{},{}]}`)
   tab.click(year_button(3))
   tab.click("Take wing")
   for time in 1..=3 {
@@ -115,10 +101,8 @@ test "declining leaves dusk's page, its focus and the saved day as they were" {
 
 test "going back restores what yesterday pollinated, and forgets what the flight did" {
   set_time_limit(8m)
-  tab = open_blank_tab()
-  only_sage_b = saved_season([(40, 30)], year: 2).replace(`"fig"`, `"pollinated":[4],"fig"`)
-  tab.store(:local, "season", only_sage_b)
-  tab.visit("/")
+  yesterday = SavedDay { ..day_feeding(40, 30), pollinated: [sage_b] }
+  tab = open_with("season", season_of([yesterday], year: 2))
   take_wing(tab)
   for index in [sage_a, sage_c] { sip_from(tab, 2, index) }
   wait_for_dusk(tab)
@@ -148,7 +132,7 @@ fn feed_both(tab: BrowserTab) {
 test "a better flight of day 5 fledges both chicks, and opens the next year" {
   set_time_limit(8m)
   tab = open_saved([(50, 50), (50, 50), (50, 50), (50, 45)])
-  hover_all_day(tab)
+  idle_until_dusk(tab)
   fly_again(tab)
   expect text_of(tab, "h1") == "Day 5 of 5"
   feed_both(tab)
@@ -171,7 +155,7 @@ test "giving up day 5 loses no best, star or open year, even with no room to sav
   if not is_full { tab.reload() }
   expect text_of(tab, "h1") == "Day 5 of 5"
 
-  hover_all_day(tab)
+  idle_until_dusk(tab)
   tab.click("Sleep until dawn")
   expect text_of(tab, "#score") == "She fed them 798 sips. Your best is 811."
   expect tab.has_text(css("#fates"), "Pip, at 4.99 g, wobbles into the air.")
@@ -184,7 +168,7 @@ test "a year that only a given-up flight opened stays open, but isn't chosen for
   tab = open_saved([(50, 50), (50, 50), (50, 50), (50, 45)])
   feed_both(tab)
   fly_again(tab)
-  hover_all_day(tab)
+  idle_until_dusk(tab)
   tab.click("Sleep until dawn")
   expect text_of(tab, "h1") == "One takes wing"
   tab.click("Raise another brood")
@@ -236,7 +220,7 @@ test "on the smallest phones, dusk fits, and the day can be flown again by touch
 test "dusk's buttons leave its heading in view on larger screens too" {
   set_time_limit(5m)
   tab = open_saved([], year: 4)
-  hover_all_day(tab)
+  idle_until_dusk(tab)
   for (long, short) in [(568, 300), (568, 567), (701, 300), (701, 561), (702, 701), (1024, 768)] {
     for (width, height) in [(long, short), (short, long)] {
       tab.resize(width, height)
@@ -249,7 +233,7 @@ test "records that there was no room for at dusk are saved on going back, if the
   set_time_limit(5m)
   tab = open_saved(List.filled(4, (50, 50)))
   tab.set_storage_full(true)
-  hover_all_day(tab)
+  idle_until_dusk(tab)
   tab.set_storage_full(false)
   fly_again(tab)
   tab.reload()

@@ -1,5 +1,6 @@
 import test_tabs { css, open_blank_tab, open_tab, role, wait }
-import ./player { drain_trumpet, first_flight, hover_over_chicks, open_saved, take_wing, text_of }
+import ./player { drain_trumpet, first_flight, hover_over_chicks, start_over, take_wing, text_of }
+import ./stored { open_saved, open_with }
 
 with test_tabs
 
@@ -47,9 +48,7 @@ test "between the chicks, she shares out all that she carries" {
 
 test "a saved season that can't be read starts afresh" {
   set_time_limit(3m)
-  tab = open_blank_tab()
-  tab.store(:local, "season", `{"entries":[{"sipped":-1}]}`)
-  tab.visit("/")
+  tab = open_with("season", `{"entries":[{"sipped":-1}]}`)
   take_wing(tab)
   expect tab.texts(role(:timer)) == ["Day 1 · dusk in 1:18"]
 }
@@ -80,10 +79,7 @@ test "a tab that's waiting at dawn takes up the new season when another starts o
   set_time_limit(3m)
   tab = open_saved([(40, 30)])
   other = open_tab("/")
-  other.click("Take wing")
-  other.click("Pause")
-  other.click("Start the season over")
-  other.click("Start over")
+  start_over(other)
   other.close()
   take_wing(tab)
   expect tab.texts(role(:timer)) == ["Day 1 · dusk in 1:18"]

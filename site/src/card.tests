@@ -1,6 +1,7 @@
 import test_tabs { BoundingBox, BrowserTab, css, open_blank_tab, open_tab, wait }
 import ./pixels { garden }
-import ./player { open_ending, open_saved, text_of, year_button }
+import ./player { text_of, year_button }
+import ./stored { open_ending, open_saved }
 
 with test_tabs
 
@@ -79,8 +80,8 @@ test "on the smallest phones, any of the four years can be chosen by touch or by
   tab = open_blank_tab()
   tab.add_touch_screen()
   tab.resize(width, height)
-  marked = `{"best":888,"has_mark":true}`
-  tab.store(:local, "records", `{"last_open":4,"standings":[?,?,?,?]}`.replace("?", marked))
+  standings = List.filled(4, `{"best":888,"has_mark":true}`).join(",")
+  tab.store(:local, "records", "\{\"last_open\":4,\"standings\":[{standings}]}")
   tab.visit("/")
   expect_card_to_fit(tab)
   middle = tab.bounding_box(css(".story-text"))

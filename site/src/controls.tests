@@ -1,9 +1,8 @@
 import test_tabs { becomes_true, css, wait }
 import ./pixels { garden, screen_color }
-import ./player {
-  first_flight, hold_key, hover_over_chicks, open_saved, point_for, take_wing, tally, text_of,
-}
+import ./player { first_flight, hold_key, hover_over_chicks, point_for, take_wing, tally, text_of }
 import ./rules/plane { point }
+import ./stored { open_saved }
 
 with test_tabs
 

@@ -1,5 +1,6 @@
 import test_tabs { css }
-import ./player { open_saved, text_of, year_button }
+import ./player { text_of, year_button }
+import ./stored { open_saved }
 
 with test_tabs
 

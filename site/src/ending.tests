@@ -1,13 +1,13 @@
 import test_tabs { css, open_blank_tab, open_tab }
-import ./player { open_ending, open_saved, start_over, take_wing, text_of, wait_for_dusk }
+import ./player { idle_until_dusk, start_over, text_of }
+import ./stored { open_ending, open_saved }
 
 with test_tabs
 
 test "the fifth day ends the season, and its score is kept for the next" {
   set_time_limit(5m)
   tab = open_saved([(40, 30), (50, 45), (60, 55), (50, 69)])
-  take_wing(tab)
-  wait_for_dusk(tab)
+  idle_until_dusk(tab)
   expect text_of(tab, "#summary") == "0 dockings and 0 meals"
   tab.click("Sleep until dawn")
 
@@ -32,8 +32,7 @@ test "a better score from an earlier season stands" {
   set_time_limit(5m)
   tab = open_saved([(100, 90), (100, 90), (100, 90), (100, 90)])
   tab.store(:local, "best", "900")
-  take_wing(tab)
-  wait_for_dusk(tab)
+  idle_until_dusk(tab)
   tab.reload()
   expect text_of(tab, "h1") == "An empty nest"
   expect tab.has_text(css("#fates"), "Pip, at 5.00 g, is off like an arrow.")

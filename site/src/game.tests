@@ -1,9 +1,10 @@
 import test_tabs { BrowserTab, css, open_tab, role, wait }
 import ./player {
-  first_flight, hover_over_chicks, nectar_shown, open_saved, saved_season, sip_from, take_wing,
+  first_flight, hover_over_chicks, idle_until_dusk, make_cheap, nectar_shown, sip_from, take_wing,
   text_of, wait_for_dusk, year_button,
 }
 import ./rules/pilot { sage_a, sage_b }
+import ./stored { day_feeding, idle_day, open_saved, saved_season, season_of }
 
 with test_tabs
 
@@ -55,8 +56,7 @@ test "with no room to save, she can still start over and play on" {
   tab.click("Start the season over")
   tab.click("Start over")
   expect text_of(tab, "h1") == "Hovering for Two Chicks"
-  take_wing(tab)
-  wait_for_dusk(tab)
+  idle_until_dusk(tab)
   tab.click("Sleep until dawn")
   expect text_of(tab, "h1") == "Day 2 of 5"
 }
@@ -66,8 +66,7 @@ test "when two tabs fly the same day at once, both go on from the first to reach
   first = first_flight()
   hover_over_chicks(first)
   second = first_flight()
-  second.resize(320, 200)
-  second.set_frame_rate(4)
+  make_cheap(second)
   wait_for_dusk(first)
   expect [first, second].map(tab => tab.has_text(css("footer"), "Another tab")) == [false, true]
   for tab in [first, second] {
@@ -85,8 +84,7 @@ test "when two tabs fly day 1 in different years, both go on in the year that re
   second = open_tab("/")
   second.click(year_button(1))
   take_wing(second)
-  second.resize(320, 200)
-  second.set_frame_rate(4)
+  make_cheap(second)
   wait_for_dusk(first)
   second.resize(1280, 800)
   expect [first, second].map(tab => tab.has_text(css("footer"), "Another tab")) == [false, true]
@@ -112,16 +110,10 @@ test "a day doesn't join another year's season, though the days before it were j
   expect text_of(tab, "#year, h1") == "Year 2 | Day 2 of 5"
 }
 
-fn idle_until_dusk(tab: BrowserTab) {
-  tab.click("Take wing")
-  wait_for_dusk(tab)
-}
-
 // Opens another tab, which is small and slow so that it costs little to leave running.
 fn open_another() -> BrowserTab {
   tab = open_tab("/")
-  tab.resize(320, 200)
-  tab.set_frame_rate(4)
+  make_cheap(tab)
   tab
 }
 
@@ -129,9 +121,7 @@ test "going back doesn't erase the next day, if another tab has saved it" {
   set_time_limit(5m)
   tab = open_saved([(40, 30)])
   idle_until_dusk(tab)
-  idle = `{"dockings":0,"sipped":0,"burned":?,"pip":0,"fig":0,"carried":0}`
-  theirs =
-    saved_season([(40, 30)]).replace("]}", ",{idle.replace("?", "15")},{idle.replace("?", "0")}]}")
+  theirs = season_of([day_feeding(40, 30), idle_day(15), idle_day(0)])
   tab.click("Fly this day again")
   tab.store(:local, "season", theirs, is_heard: each(true, false))
   tab.click("Fly it again")

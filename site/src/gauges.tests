@@ -1,9 +1,10 @@
 import test_tabs { BoundingBox, css, wait }
-import ./player { first_flight, open_saved, take_wing, text_of }
+import ./player { first_flight, make_cheap, take_wing, text_of }
 import ./rules/camera { Camera, Shot }
 import ./rules/plane { Point, point }
 import ./rules/season { Season }
 import ./rules/world { World }
+import ./stored { open_saved }
 
 with test_tabs
 
@@ -46,8 +47,7 @@ test "the timer turns red for the last ten seconds" {
   set_time_limit(5m)
   tab = open_saved([(40, 30), (50, 45)])
   take_wing(tab)
-  tab.resize(320, 200)
-  tab.set_frame_rate(4)
+  make_cheap(tab)
   wait(67500ms)
   expect text_of(tab, "[role=timer]:not(.late)") == "Day 3 · dusk in 0:11"
   wait(1s)

@@ -1,23 +1,19 @@
 import test_tabs { BrowserTab, css, wait }
 import ./pixels { blue, map_color, map_ink, red }
 import ./player {
-  approach, drain_trumpet, first_flight, nectar_shown, open_saved, point_for, point_into, sip_from,
-  take_wing, tally, text_of, wait_for_dusk,
+  approach, drain_trumpet, feed_a_trumpet, first_flight, idle_until_dusk, nectar_shown, point_for,
+  point_into, sip_from, take_wing, tally, text_of, wait_for_dusk,
 }
 import ./rules/pilot { sage_a, sage_b, sage_c, trumpet }
 import ./rules/plane { point }
+import ./stored { open_saved }
 
 with test_tabs
 
 test "a day of one docking and one meal is drawn and added up" {
   set_time_limit(5m)
   tab = first_flight()
-  drain_trumpet(tab)
-
-  // She goes up into the open for the wide view, and then down to Fig's side of the nest.
-  point_for(tab, 640.0, 20.0, 3s)
-  point_for(tab, 666.0, 345.0, 4s)
-  tab.press("up")
+  feed_a_trumpet(tab)
   wait_for_dusk(tab)
   wait(1s)
 
@@ -194,8 +190,7 @@ test "three quick drinks from one trumpet are three dockings, and a dry dip is n
 test "the picture is named for its day, and is full size even in a tiny window" {
   set_time_limit(5m)
   tab = open_saved([(40, 30), (50, 45)])
-  take_wing(tab)
-  wait_for_dusk(tab)
+  idle_until_dusk(tab)
   tab.resize(320, 200)
   tab.click("Save the picture")
   wait(1s)

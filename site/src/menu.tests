@@ -1,5 +1,6 @@
 import test_tabs { BrowserTab, css, role, wait }
-import ./player { first_flight, open_saved, take_wing, tally, text_of }
+import ./player { first_flight, take_wing, tally, text_of }
+import ./stored { open_saved }
 
 with test_tabs
 

@@ -1,5 +1,5 @@
 // Things that a player does and reads, for the page tests.
-import test_tabs { BrowserTab, css, open_blank_tab, open_tab, wait }
+import test_tabs { BrowserTab, css, open_tab, wait }
 import ./pixels { close_up_scale, garden, wide_scale, wide_view_color }
 import ./rules/plane { point }
 import ./rules/season { Season }
@@ -37,6 +37,16 @@ pub fn drain_trumpet(tab: BrowserTab) {
   }
 
   wait(600ms)
+}
+
+// From the wide view of year 1, this fetches a trumpet's nectar and feeds it to Fig.
+pub fn feed_a_trumpet(tab: BrowserTab) {
+  drain_trumpet(tab)
+
+  // She goes up into the open for the wide view, and then down to Fig's side of the nest.
+  point_for(tab, 640.0, 20.0, 3s)
+  point_for(tab, 666.0, 345.0, 4s)
+  tab.press("up")
 }
 
 // On day 1, points this deep in a flower. The view has to have closed in from the wide one, with
@@ -102,43 +112,19 @@ pub fn tally(tab: BrowserTab, word: Str) -> Int {
   words[at - 1].to_int() else panic("the tally has no number there")
 }
 
-// Lets the rest of the day pass in a tiny window with few frames, which is much quicker.
-pub fn wait_for_dusk(tab: BrowserTab) {
+// Time passes much more quickly in a tiny window with few frames.
+pub fn make_cheap(tab: BrowserTab) {
   tab.resize(320, 200)
   tab.set_frame_rate(4)
+}
+
+pub fn wait_for_dusk(tab: BrowserTab) {
+  make_cheap(tab)
   wait(85s)
   tab.resize(1280, 800)
 }
 
-// Opens a saved season, given what Pip and Fig ate on each day. Each day burned 50 sips.
-pub fn open_saved(meals: [(Int, Int)], year: Int = 1) -> BrowserTab {
-  open_season(saved_season(meals, year: year))
-}
-
-pub fn saved_season(meals: [(Int, Int)], year: Int = 1) -> Text {
-  season_of(meals.map(((pip, fig)) => entry(pip + fig + 50, pip, fig, 15)), year)
-}
-
-fn entry(sipped: Int, pip: Int, fig: Int, carried: Int) -> Text {
-  common = `"dockings":9,"burned":50`
-  "\{{common},\"carried\":{carried},\"sipped\":{sipped},\"pip\":{pip},\"fig\":{fig}}"
-}
-
-// Year 1's is written as it was before there were years.
-fn season_of(entries: [Text], year: Int) -> Text {
-  `{"entries":[` + entries.join(",") + (if year == 1 { `]}` } else { "],\"year\":{year}}" })
-}
-
-fn open_season(saved: Str) -> BrowserTab {
-  tab = open_blank_tab()
-  tab.store(:local, "season", saved)
-  tab.visit("/")
-  tab
-}
-
-// Opens the ending of a season that left her carrying 55 sips.
-pub fn open_ending() -> BrowserTab {
-  days = [(230, 90, 15), (230, 90, 15), (170, 60, 15), (150, 50, 15), (120, 15, 55)]
-  entries = days.map(((sipped, meal, carried)) => entry(sipped, meal, meal, carried))
-  open_season(season_of(entries, 1))
+pub fn idle_until_dusk(tab: BrowserTab) {
+  tab.click("Take wing")
+  wait_for_dusk(tab)
 }

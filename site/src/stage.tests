@@ -1,6 +1,7 @@
 import test_tabs { wait }
 import ./pixels { blue, green, red, screen_color }
-import ./player { first_flight, open_saved, year_button }
+import ./player { first_flight, year_button }
+import ./stored { open_saved }
 
 with test_tabs
 

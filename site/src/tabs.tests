@@ -1,6 +1,7 @@
 // The game in several tabs at once.
 import test_tabs { open_tab }
-import ./player { open_saved, start_over, take_wing, text_of, wait_for_dusk, year_button }
+import ./player { make_cheap, start_over, take_wing, text_of, wait_for_dusk, year_button }
+import ./stored { open_saved }
 
 with test_tabs
 
@@ -21,8 +22,7 @@ test "a fifth day earns its records in both tabs, though the other has started o
   (tab, stale) = (open_saved(List.filled(4, (50, 50))), open_tab("/"))
   take_wing(stale)
   start_over(tab)
-  tab.resize(320, 200)
-  tab.set_frame_rate(4)
+  make_cheap(tab)
   wait_for_dusk(stale)
   expect text_of(stale, "[role=alert]")
     == "Another tab has started a new season, so this day can’t be kept. She’ll wake in that one."

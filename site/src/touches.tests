@@ -1,5 +1,5 @@
 import test_tabs { BoundingBox, BrowserTab, becomes_true, css, open_blank_tab, role, wait }
-import ./player { fly_again, text_of }
+import ./player { fly_again, make_cheap, text_of }
 
 with test_tabs
 
@@ -12,8 +12,7 @@ fn open_phone() -> BrowserTab {
 
 // Flies until 0.2 seconds before dusk, and leaves the screen at 390 by 800.
 fn fly_nearly_to_dusk(tab: BrowserTab) {
-  tab.resize(320, 200)
-  tab.set_frame_rate(4)
+  make_cheap(tab)
   tab.press("enter")
   wait(78s)
   tab.resize(390, 800)

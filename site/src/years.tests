@@ -1,7 +1,6 @@
 import test_tabs { BrowserTab, css, open_tab }
-import ./player {
-  open_saved, saved_season, start_over, take_wing, text_of, wait_for_dusk, year_button,
-}
+import ./player { idle_until_dusk, start_over, text_of, year_button }
+import ./stored { open_saved, saved_season }
 
 with test_tabs
 
@@ -14,8 +13,7 @@ fn marked(tab: BrowserTab) -> Text { text_of(tab, "#years label:has(.star) b") }
 // Takes up a season whose first four days fed the chicks this much, and idles through its last.
 fn finish_year(tab: BrowserTab, year: Int, pip: Int, fig: Int) {
   tab.store(:local, "season", saved_season([(pip, fig), (0, 0), (0, 0), (0, 0)], year: year))
-  take_wing(tab)
-  wait_for_dusk(tab)
+  idle_until_dusk(tab)
   tab.click("Sleep until dawn")
   tab.click("Raise another brood")
 }
@@ -93,8 +91,7 @@ test "with no room to save, a year that she has opened stays open in that tab" {
   set_time_limit(5m)
   tab = open_saved(List.filled(4, (50, 50)))
   tab.set_storage_full(true)
-  take_wing(tab)
-  wait_for_dusk(tab)
+  idle_until_dusk(tab)
   for target in ["Sleep until dawn", "Raise another brood", year_button(1)] { tab.click(target) }
   start_over(tab)
   expect years(tab) == "Year 1 Best 400 | Year 2 Best 0 | Year 3 Locked | Year 4 Locked"
@@ -126,7 +123,6 @@ test "a tab on day 1's card keeps its choice when another starts over, and its d
   start_over(other)
   other.close()
   expect chosen(tab) == "Year 2"
-  take_wing(tab)
-  wait_for_dusk(tab)
+  idle_until_dusk(tab)
   expect text_of(open_tab("/"), "#year, h1") == "Year 2 | Day 2 of 5"
 }

@@ -1,8 +1,9 @@
 import test_tabs { BrowserTab, css }
 import ../pixels { wide_view_color }
-import ../player { open_saved, sip_from, take_wing, text_of }
+import ../player { sip_from, take_wing, text_of }
 import ../rules/pilot { sage_a, sage_b, trumpet }
 import ../rules/season { Season }
+import ../stored { open_saved }
 
 with test_tabs
 

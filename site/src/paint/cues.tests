@@ -1,13 +1,14 @@
 import math { tau }
 import test_tabs { BoundingBox, BrowserTab, becomes_true, css, wait }
 import ../pixels { garden, screen_color }
-import ../player { hold_key, open_saved, sip_from, take_wing, text_of }
+import ../player { hold_key, sip_from, take_wing, text_of }
 import ../rules/camera { Shot }
 import ../rules/pilot { sage_a, sage_b }
 import ../rules/plane { Point }
 import ../rules/season { Season }
 import ../rules/species { Species }
 import ../rules/world { World }
+import ../stored { open_saved }
 
 with test_tabs
 

@@ -77,20 +77,19 @@ test "a sixth day isn't recorded" {
   expect season.entries.size == 5
 }
 
+fn is_loadable(entries: List<Entry>) -> Bool {
+  loaded("\{\"entries\":{json.encode(entries)}}") is not none
+}
+
 test "a saved season whose totals don't agree is refused" {
-  saved = `{"entries":[{"dockings":1,"sipped":20,"burned":9,"pip":8,"fig":7,"carried":11}]}`
-  expect loaded(saved) is not none
-  expect loaded(saved.replace("11", "12")) is none
+  entry = Entry { dockings: 1, sipped: 20, burned: 9, pip: 8, fig: 7, carried: 11 }
+  expect is_loadable([entry]) and not is_loadable([Entry { ..entry, carried: 12 }])
 }
 
 test "a saved season is refused if one day feeds sips that only a later day gathers" {
   first = `{"dockings":0,"sipped":0,"burned":0,"pip":400,"fig":0,"carried":15}`
   second = `{"dockings":9,"sipped":400,"burned":0,"pip":0,"fig":0,"carried":15}`
   expect loaded("\{\"entries\":[{first},{second}]}") is none
-}
-
-fn is_loadable(entries: List<Entry>) -> Bool {
-  loaded("\{\"entries\":{json.encode(entries)}}") is not none
 }
 
 test "a saved season loads just when each of its days adds up" (loads: [Load; 5], moved: u8) {
