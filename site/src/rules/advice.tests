@@ -1,9 +1,7 @@
 import ./bird { Steering }
-import ./brood { Brood, Chick }
+import ./brood { hatchlings, hungry }
 import ./pilot
 import ./plane { point }
-
-const hatchlings = Brood { pip: Chick {}, fig: Chick {} }
 
 expect advise(Day(1, 0, hatchlings)) == :tired
 expect advise(Day(1, 39, hatchlings)) == :forage
@@ -73,7 +71,7 @@ test "the advice at the nest says when she has nothing to give, or both chicks a
     (15, 0, 30, Advice.come_closer),
     (15, 30, 0, Advice.come_closer),
   )
-  var day = Day(1, load, Brood { pip: Chick { hunger: pip }, fig: Chick { hunger: fig } })
+  var day = Day(1, load, hungry(pip, fig))
   day.advance(1000, :toward(day.world.nest.feeding_spot(day.brood) - point(0, 80)))
   expect advise(day) == advice
 }

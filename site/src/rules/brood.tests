@@ -1,8 +1,14 @@
-const both = Reach { pip: true, fig: true }
+pub const hatchlings = Brood { pip: Chick {}, fig: Chick {} }
 
-fn hungry(pip: Hunger, fig: Hunger) -> Brood {
+pub fn grown(pip: Sips, fig: Sips) -> Brood {
+  Brood { pip: Chick { fed_before: pip }, fig: Chick { fed_before: fig } }
+}
+
+pub fn hungry(pip: Hunger, fig: Hunger) -> Brood {
   Brood { pip: Chick { hunger: pip }, fig: Chick { hunger: fig } }
 }
+
+const both = Reach { pip: true, fig: true }
 
 expect hungry(9, 8).next_to_feed(both) == :pip
 expect hungry(8, 9).next_to_feed(both) == :fig

@@ -1,13 +1,27 @@
 import ./advice { Advice, advise }
 import ./bird { Bird }
-import ./brood { Chick }
+import ./brood { hatchlings, hungry }
 import ./docking
 import ./flower { Stem }
 import ./pilot { sage_a, sage_b, sage_c, trumpet }
 import ./plane { direction, origin, point }
 import ./route { Site }
 
-const hatchlings = Brood { pip: Chick {}, fig: Chick {} }
+// This is the one on the right, from day 4.
+const heliconia = 10
+
+// Both rates of sipping have a beat in this step.
+const sipping_step = Step { start_ms: 1429, end_ms: 1430 }
+
+// Puts her in a flower, with her tip this deep and `offset` from the middle. Her bill is tilted
+// down by `tilt` from where it would settle, which for a centered tip is the tube's own line.
+fn dock(edit day: Day, index: Int, depth: F64, offset: F64 = 0.0, tilt: F64 = 0.0) {
+  flower = day.world.flowers[index]
+  tip = flower.tube().point_at(depth, offset: offset)
+  pitch = docking.focus_on(flower, tip, true).pitch + tilt
+  day.world.bird = Bird { tip, facing: flower.entry, turn: flower.entry.sign, pitch }
+  day.world.docked = index
+}
 
 test "hovering burns a sip in 1.2 seconds, until there are none" {
   var day = Day(1, 15, hatchlings)
@@ -48,11 +62,7 @@ test "she slows down as soon as her last sip is burned, and nectar revives her" 
 // for its shaft to stay inside.
 fn sipping_times(index: Int, crookedness: F64) -> List<Int> {
   var day = Day(4, 15, hatchlings)
-  tube = day.world.flowers[index].tube()
-  depth = 30.0
-  pitch = tube.line_to(depth) + crookedness * tube.tolerance
-  day.world.bird = Bird { tip: tube.point_at(depth), pitch }
-  day.world.docked = index
+  dock(edit day, index, 30, tilt: crookedness * day.world.flowers[index].species.tolerance)
 
   var times = List<Int>()
   for end_ms in 1..=300 {
@@ -72,23 +82,11 @@ test "a truer line drinks faster, and a crooked one doesn't drink" {
   expect sipping_times(index, side * 1.01).is_empty()
 }
 
-// She's docked 70 deep in a still heliconia, with her tip on its middle. Her bill runs from the
-// mouth to there, and is then tilted upward about its tip.
-fn deep_in_heliconia(tilt: F64) -> Day {
-  var day = Day(4, 15, hatchlings)
-  tube = day.world.flowers[10].tube()
-  day.world.bird = Bird { tip: tube.point_at(70), pitch: tube.line_to(70) - tilt }
-  day.world.docked = 10
-  day
-}
-
-// Both rates of sipping have a beat in this step.
-const sipping_step = Step { start_ms: 1429, end_ms: 1430 }
-
 test "a shaft that's through a heliconia's wall gets no nectar, though it's lined up" {
-  (tilt, gap, sips) = each((0.0, "10.15", 1), (0.05, "11.86", 1), (0.2, "17.66", 0))
-  var day = deep_in_heliconia(tilt)
-  (tube, bill) = (day.world.flowers[10].tube(), day.world.bird.bill())
+  (tilt, gap, sips) = each((0.0, "10.15", 1), (-0.05, "11.86", 1), (-0.2, "17.66", 0))
+  var day = Day(4, 15, hatchlings)
+  dock(edit day, heliconia, 70, tilt: tilt)
+  (tube, bill) = (day.world.flowers[heliconia].tube(), day.world.bird.bill())
   expect tube.is_lined_up(bill) and tube.widest_gap(bill).to_fixed(2) == gap
   day.sip(sipping_step)
   expect day.ledger.sipped == sips
@@ -96,21 +94,11 @@ test "a shaft that's through a heliconia's wall gets no nectar, though it's line
 }
 
 test "her straight bill reaches a heliconia's last sip" {
-  var day = deep_in_heliconia(0.0)
-  day.world.flowers[10].nectar = 1
+  var day = Day(4, 15, hatchlings)
+  dock(edit day, heliconia, 70)
+  day.world.flowers[heliconia].nectar = 1
   day.sip(sipping_step)
-  expect (day.ledger.sipped, day.world.flowers[10].nectar) == (1, 0)
-}
-
-// She's docked with her tip at this place, and her bill is `lag` away from where it would settle.
-fn docked_at(index: Int, depth: F64, offset: F64, lag: F64) -> Day {
-  var day = Day(5, 15, hatchlings)
-  flower = day.world.flowers[index]
-  tip = flower.tube().point_at(depth, offset: offset)
-  pitch = docking.focus_on(flower, tip, true).pitch + lag
-  day.world.bird = Bird { tip, facing: flower.entry, turn: flower.entry.sign, pitch }
-  day.world.docked = index
-  day
+  expect (day.ledger.sipped, day.world.flowers[heliconia].nectar) == (1, 0)
 }
 
 // Taps the key that the advice names, three times a second, until she drinks. The blossom is held
@@ -132,12 +120,13 @@ fn nudge_as_advised(edit day: Day, index: Int) {
 }
 
 test "wherever her shaft is out, she stays docked, and the advised nudges have her drinking again" {
-  (index, lag) = (each(0..12), each(-0.15, 0.0, 0.15))
+  (index, tilt) = (each(0..12), each(-0.15, 0.0, 0.15))
   tube = Day(5, 15, hatchlings).world.flowers[index].tube()
   for along in 4..=12 {
     for across in -6..=6 {
       depth = (tube.length - 2.0) * F64(along) / 12.0
-      var day = docked_at(index, depth, (tube.radius - 1.5) * F64(across) / 6.0, lag)
+      var day = Day(5, 15, hatchlings)
+      dock(edit day, index, depth, offset: (tube.radius - 1.5) * F64(across) / 6.0, tilt: tilt)
       if tube.holds(day.world.bird.bill()) { continue }
       expect advise(day) is :raise | :lower
       nudge_as_advised(edit day, index)
@@ -148,9 +137,10 @@ test "wherever her shaft is out, she stays docked, and the advised nudges have h
 
 test "a bill that's tilted out about a centered tip is nudged the way that levers it back" {
   index = each(0..12)
-  (lag, advice) = each((-0.32, Advice.lower), (0.32, Advice.raise))
-  length = Day(5, 15, hatchlings).world.flowers[index].species.length
-  expect advise(docked_at(index, length - 12.0, 0.0, lag)) == advice
+  (tilt, advice) = each((-0.32, Advice.lower), (0.32, Advice.raise))
+  var day = Day(5, 15, hatchlings)
+  dock(edit day, index, day.world.flowers[index].species.length - 12.0, tilt: tilt)
+  expect advise(day) == advice
 }
 
 test "every flower can be drained in a few seconds, even on the windy day" {
@@ -200,15 +190,15 @@ test "her downdraft pushes a blossom away before she touches it" {
 test "a full crop leaves the rest in the flower" {
   var day = Day(4, 60, hatchlings)
   day.advance(1200, :hover)
-  pilot.drain(edit day, 10)
+  pilot.drain(edit day, heliconia)
   day.advance(300, :hover)
   expect day.ledger.carried == 60 and day.ledger.sipped == day.ledger.burned
-  expect day.world.flowers[10].nectar > 30
+  expect day.world.flowers[heliconia].nectar > 30
 }
 
 test "between the two, she feeds the hungrier chick" {
   (pip, fig) = each((0, 35), (35, 0))
-  var day = Day(1, 15, Brood { pip: Chick { hunger: pip }, fig: Chick { hunger: fig } })
+  var day = Day(1, 15, hungry(pip, fig))
   spot = day.world.nest.feeding_spot(day.brood)
   day.advance(3000, :toward(spot - point(0, 80)))
   day.advance(3000, :toward(spot))
@@ -217,7 +207,7 @@ test "between the two, she feeds the hungrier chick" {
 }
 
 test "she feeds a sip every 70 ms, to whichever is the hungrier by then" {
-  var day = Day(1, 15, Brood { pip: Chick { hunger: 1 }, fig: Chick { hunger: 3 } })
+  var day = Day(1, 15, hungry(1, 3))
   day.world.bird.tip = day.world.nest.feeding_spot(day.brood)
   for _ in 0..1000 { day.advance(1, :hover) }
   expect day.mouthfuls.map(mouthful => (mouthful.chick, mouthful.time_ms))
@@ -352,31 +342,27 @@ test "year 1 has no pollen" {
   expect day.world.pollinated() == [] and day.world.pollen is none
 }
 
-// Puts her 30 deep in a flower, with her bill tilted this far from its line, as a sip falls due.
-fn dip(edit day: Day, index: Int, tilt: F64 = 0.0) {
-  flower = day.world.flowers[index]
-  tip = flower.tube().point_at(30)
-  pitch = docking.focus_on(flower, tip, true).pitch + tilt
-  day.world.bird = Bird { tip, facing: flower.entry, turn: flower.entry.sign, pitch }
-  day.world.docked = index
+// A sip falls due in this step.
+fn take_a_step_in(edit day: Day, index: Int, tilt: F64 = 0.0) {
+  dock(edit day, index, 30, tilt: tilt)
   day.take_step(sipping_step, :hover)
 }
 
 test "a flower's own pollen does nothing for it, and a docking with no sip moves none" {
   var day = Day(1, 58, hatchlings, year: each(2..=4))
-  dip(edit day, sage_a)
-  dip(edit day, trumpet, tilt: 0.4)
+  take_a_step_in(edit day, sage_a)
+  take_a_step_in(edit day, trumpet, tilt: 0.4)
   expect day.world.docked == trumpet and day.world.pollen == sage_a
-  dip(edit day, sage_a)
+  take_a_step_in(edit day, sage_a)
   expect day.ledger.sipped == 2 and day.world.pollinated() == []
 
-  dip(edit day, trumpet, tilt: 0.4)
-  dip(edit day, sage_b)
+  take_a_step_in(edit day, trumpet, tilt: 0.4)
+  take_a_step_in(edit day, sage_b)
   expect day.ledger.is_full() and day.world.docked == sage_b
   expect day.world.pollinated() == [] and day.world.pollen == sage_a
 
   day.burn(Step { start_ms: 2399, end_ms: 2400 })
-  dip(edit day, sage_b)
+  take_a_step_in(edit day, sage_b)
   expect day.world.pollinated() == [sage_b] and day.world.pollen == sage_b
 }
 
@@ -394,7 +380,7 @@ test "any run of sips pollinates, and marks, what a plain list says" (visits: [u
     last = index
 
     day.world.flowers[index].nectar = supply_of(day.world.flowers[index].species).capacity
-    dip(edit day, index)
+    take_a_step_in(edit day, index)
     for i, flower in day.world.flowers {
       expect flower.is_pollinated == pollinated.has(i)
       expect day.world.can_pollinate(i)

@@ -1,11 +1,6 @@
-import ./brood { Chick }
-import ./ledger { Sips }
+import ./brood { grown, hatchlings }
 import ./plane { direction }
 import ./step { steps }
-
-fn grown(pip: Sips, fig: Sips) -> Brood {
-  Brood { pip: Chick { fed_before: pip }, fig: Chick { fed_before: fig } }
-}
 
 // The highest and the lowest that the rim goes in twenty seconds.
 fn swing(brood: Brood) -> (F64, F64) {
@@ -20,11 +15,11 @@ fn swing(brood: Brood) -> (F64, F64) {
 }
 
 test "heavier chicks make the nest wider, lower and bouncier" {
-  (light_top, light_bottom) = swing(grown(0, 0))
+  (light_top, light_bottom) = swing(hatchlings)
   (heavy_top, heavy_bottom) = swing(grown(400, 400))
   expect heavy_top > light_bottom
   expect heavy_bottom - heavy_top > 4.0 * (light_bottom - light_top)
-  expect half_width(grown(400, 400)) > 1.5 * half_width(grown(0, 0))
+  expect half_width(grown(400, 400)) > 1.5 * half_width(hatchlings)
 }
 
 test "the heavier chick sits lower" {
@@ -39,7 +34,7 @@ test "both chicks can be reached at once, however they've grown" (pip: u16, fig:
 }
 
 test "from one side she reaches one chick, and darting past she reaches neither" {
-  brood = grown(0, 0)
+  brood = hatchlings
   nest = Nest(brood)
   bird = Bird { tip: nest.gape(brood, :pip) - point(20, 0) }
   expect nest.reach(brood, bird) == Reach { pip: true, fig: false }
@@ -50,7 +45,7 @@ test "from one side she reaches one chick, and darting past she reaches neither"
 // These gapes were worked out by hand. An empty nest's rim would be at (960, 560).
 test "a chick is in reach up to 42 units from its gape, from every side and at every size" {
   (brood, pip_gape, fig_gape) = each(
-    (grown(0, 0), point(939.76, 532), point(980.24, 532)),
+    (hatchlings, point(939.76, 532), point(980.24, 532)),
     (grown(400, 0), point(933.6, 527.92), point(986.4, 542.08)),
     (grown(0, 400), point(933.6, 542.08), point(986.4, 527.92)),
     (grown(400, 900), point(927.44, 538), point(992.56, 538)),
@@ -67,19 +62,19 @@ test "a chick is in reach up to 42 units from its gape, from every side and at e
 
 test "a dip of the nest takes a chick out of reach" {
   bird = Bird { tip: point(940, 492) }
-  expect Nest { sag: 4.0 }.reach(grown(0, 0), bird).pip
-  expect not Nest { sag: 7.0 }.reach(grown(0, 0), bird).pip
+  expect Nest { sag: 4.0 }.reach(hatchlings, bird).pip
+  expect not Nest { sag: 7.0 }.reach(hatchlings, bird).pip
 }
 
 test "she can feed at speeds up to 260" {
-  brood = grown(0, 0)
+  brood = hatchlings
   bird = Bird { tip: point(960, 532), velocity: point(0, 260) }
   expect Nest(brood).reach(brood, bird).pip
   expect not Nest(brood).reach(brood, Bird { ..bird, velocity: point(0, 261) }).pip
 }
 
 test "she turns to the nest from beside it, and keeps her heading over it" {
-  (brood, facing) = (grown(0, 0), each(Side.left, Side.right))
+  (brood, facing) = (hatchlings, each(Side.left, Side.right))
   turned = [900.0, 940.0, 980.0, 1020.0].map(
     x => Nest(brood).focus(brood, Bird { tip: point(x, 500), facing }).facing
   )

@@ -1,4 +1,4 @@
-import ./brood { Brood, Chick }
+import ./brood { hatchlings }
 import ./pilot
 import ./year { Year }
 
@@ -29,7 +29,7 @@ fn hovering(day: Day, at: Point, size: Point, is_calm: Bool = false) -> Flight {
 }
 
 fn morning(year: Year, number: Int, is_tired: Bool) -> Day {
-  Day(number, if is_tired { 0 } else { 60 }, Brood { pip: Chick {}, fig: Chick {} }, year: year)
+  Day(number, if is_tired { 0 } else { 60 }, hatchlings, year: year)
 }
 
 // `share` says how far along that edge it is.
