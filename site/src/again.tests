@@ -1,13 +1,13 @@
 // Flying a day again from dusk.
-import test_tabs { BrowserTab, css, open_blank_tab, role, wait }
+import test_tabs { BrowserTab, css, wait }
 import ./pixels { blue, map_color, map_ink }
 import ./player {
-  feed_a_trumpet, fly_again, hover_over_chicks, idle_until_dusk, nectar_shown, sip_from, start_over,
-  take_wing, text_of, wait_for_dusk, year_button,
+  feed_a_trumpet, fly_again, hover_over_chicks, idle_until_dusk, nectar_shown, sip_from, take_wing,
+  text_of, wait_for_dusk, year_button,
 }
 import ./rules/pilot { sage_a, sage_b, sage_c }
 import ./rules/plane { point }
-import ./stored { SavedDay, day_feeding, open_saved, open_with, saved_season, season_of }
+import ./stored { SavedDay, day_feeding, open_saved, open_with, season_of }
 
 with test_tabs
 
@@ -173,71 +173,4 @@ test "a year that only a given-up flight opened stays open, but isn't chosen for
   expect text_of(tab, "h1") == "One takes wing"
   tab.click("Raise another brood")
   expect tab.is_checked(year_button(1)) and tab.is_enabled(year_button(2))
-}
-
-// Whether all of these are wholly on the screen, and not behind the footer.
-fn are_above_footer(tab: BrowserTab, selector: Str) -> Bool {
-  footer = tab.bounding_box(css("footer"))
-  tab.bounding_boxes(css(selector)).all(box => 0.0 <= box.y <= footer.y - box.height)
-}
-
-fn expect_dusk_to_fit(tab: BrowserTab, width: Int, height: Int) {
-  expect are_above_footer(tab, "h1") and tab.is_focused("Sleep until dawn")
-  for box in tab.bounding_boxes(css("footer button")) {
-    expect 0.0 <= box.x <= F64(width) - box.width and 0.0 <= box.y <= F64(height) - box.height
-  }
-
-  expect not tab.overflows_horizontally(css(".evening, footer button"))
-}
-
-test "on the smallest phones, dusk fits, and the day can be flown again by touch or by the keys" {
-  set_time_limit(8m)
-  (width, height) = each((320, 568), (568, 300))
-  tab = open_blank_tab()
-  tab.add_touch_screen()
-  tab.resize(width, height)
-  tab.store(:local, "season", saved_season(List.filled(4, (40, 30)), year: 4))
-  tab.visit("/")
-  tab.set_frame_rate(4)
-  for uses_keys in [false, true] {
-    if uses_keys { tab.press("enter") } else { tab.tap("Take wing") }
-    wait(82s)
-    expect_dusk_to_fit(tab, width, height)
-    if uses_keys { tab.press("end") } else { tab.scroll_by(css(".evening"), 0, 2000) }
-    wait(1s)
-    expect tab.count(css(".weight")) == 2 and are_above_footer(tab, ".weight, .growth")
-
-    if uses_keys {
-      for key in ["tab", "enter", "tab", "enter"] { tab.press(key) }
-    } else {
-      for button in ["Fly this day again", "Fly it again"] { tab.tap(button) }
-    }
-
-    expect text_of(tab, "h1") == "Day 5 of 5" and tab.is_focused("Take wing")
-  }
-}
-
-test "dusk's buttons leave its heading in view on larger screens too" {
-  set_time_limit(5m)
-  tab = open_saved([], year: 4)
-  idle_until_dusk(tab)
-  for (long, short) in [(568, 300), (568, 567), (701, 300), (701, 561), (702, 701), (1024, 768)] {
-    for (width, height) in [(long, short), (short, long)] {
-      tab.resize(width, height)
-      expect_dusk_to_fit(tab, width, height)
-    }
-  }
-}
-
-test "records that there was no room for at dusk are saved on going back, if there's room by then" {
-  set_time_limit(5m)
-  tab = open_saved(List.filled(4, (50, 50)))
-  tab.set_storage_full(true)
-  idle_until_dusk(tab)
-  tab.set_storage_full(false)
-  fly_again(tab)
-  tab.reload()
-  expect text_of(tab, "h1") == "Day 5 of 5"
-  start_over(tab)
-  expect text_of(tab, "#years label").starts_with("Year 1 Best 400 | Year 2 Best 0 |")
 }

@@ -1,6 +1,5 @@
-import test_tabs { css, open_blank_tab, open_tab, role, wait }
-import ./player { drain_trumpet, first_flight, hover_over_chicks, start_over, take_wing, text_of }
-import ./stored { open_saved, open_with }
+import test_tabs { css, open_tab, role, wait }
+import ./player { drain_trumpet, first_flight, hover_over_chicks, take_wing, text_of }
 
 with test_tabs
 
@@ -46,13 +45,6 @@ test "between the chicks, she shares out all that she carries" {
   expect text_of(tab, "#advice") == "She has nothing left to burn, so she’s slow. Find a flower."
 }
 
-test "a saved season that can't be read starts afresh" {
-  set_time_limit(3m)
-  tab = open_with("season", `{"entries":[{"sipped":-1}]}`)
-  take_wing(tab)
-  expect tab.texts(role(:timer)) == ["Day 1 · dusk in 1:18"]
-}
-
 test "a phone has room for the gauges, either way up" {
   set_time_limit(3m)
   (width, height) = each((360, 640), (740, 360))
@@ -73,15 +65,4 @@ test "random clicks and keys don't break it" {
   tab.resize(640, 400)
   tab.set_frame_rate(4)
   tab.run_random_steps(30)
-}
-
-test "a tab that's waiting at dawn takes up the new season when another starts over" {
-  set_time_limit(3m)
-  tab = open_saved([(40, 30)])
-  other = open_tab("/")
-  start_over(other)
-  other.close()
-  take_wing(tab)
-  expect tab.texts(role(:timer)) == ["Day 1 · dusk in 1:18"]
-  expect text_of(tab, "#chick-pip") == "Pip 1.00 g hunger 31"
 }

@@ -1,4 +1,4 @@
-import test_tabs { BrowserTab, css, wait }
+import test_tabs { BrowserTab, css, open_blank_tab, wait }
 import ./pixels { blue, map_color, map_ink, red }
 import ./player {
   approach, drain_trumpet, feed_a_trumpet, first_flight, idle_until_dusk, nectar_shown, point_for,
@@ -6,7 +6,7 @@ import ./player {
 }
 import ./rules/pilot { sage_a, sage_b, sage_c, trumpet }
 import ./rules/plane { point }
-import ./stored { open_saved }
+import ./stored { open_saved, saved_season }
 
 with test_tabs
 
@@ -41,21 +41,6 @@ test "a day of one docking and one meal is drawn and added up" {
 
   tab.reload()
   expect text_of(tab, "h1") == "Day 2 of 5"
-}
-
-test "dusk opens with its heading and its button in view on the smallest screens" {
-  set_time_limit(5m)
-  (width, height) = each((568, 300), (300, 568))
-  tab = open_saved([], year: each(1, 4))
-  take_wing(tab)
-  tab.resize(width, height)
-  tab.set_frame_rate(4)
-  wait(80s)
-  for box in [css("h1"), "Sleep until dawn", "Enlarge the map"].map(
-    target => tab.bounding_box(target)
-  ) {
-    expect 0.0 <= box.y <= F64(height) - box.height
-  }
 }
 
 test "dusk marks and counts what she pollinated, and just those flowers are full at dawn" {
@@ -198,4 +183,75 @@ test "the picture is named for its day, and is full size even in a tiny window" 
   // A PNG's header has its width at byte 16, and its height at byte 20.
   expect tab.downloads().map(file => (file.name, file.body.be32(16), file.body.be32(20)))
     == [("route-day-3.png", 1920, 1200)]
+}
+
+// The page's layout.
+
+// Whether all of these are wholly on the screen, and not behind the footer.
+fn are_above_footer(tab: BrowserTab, selector: Str) -> Bool {
+  footer = tab.bounding_box(css("footer"))
+  tab.bounding_boxes(css(selector)).all(box => 0.0 <= box.y <= footer.y - box.height)
+}
+
+fn expect_dusk_to_fit(tab: BrowserTab, width: Int, height: Int) {
+  expect are_above_footer(tab, "h1") and tab.is_focused("Sleep until dawn")
+  for box in tab.bounding_boxes(css("footer button")) {
+    expect 0.0 <= box.x <= F64(width) - box.width and 0.0 <= box.y <= F64(height) - box.height
+  }
+
+  expect not tab.overflows_horizontally(css(".evening, footer button"))
+}
+
+test "dusk opens with its heading and its button in view on the smallest screens" {
+  set_time_limit(5m)
+  (width, height) = each((568, 300), (300, 568))
+  tab = open_saved([], year: each(1, 4))
+  take_wing(tab)
+  tab.resize(width, height)
+  tab.set_frame_rate(4)
+  wait(80s)
+  for box in [css("h1"), "Sleep until dawn", "Enlarge the map"].map(
+    target => tab.bounding_box(target)
+  ) {
+    expect 0.0 <= box.y <= F64(height) - box.height
+  }
+}
+
+test "on the smallest phones, dusk fits, and the day can be flown again by touch or by the keys" {
+  set_time_limit(8m)
+  (width, height) = each((320, 568), (568, 300))
+  tab = open_blank_tab()
+  tab.add_touch_screen()
+  tab.resize(width, height)
+  tab.store(:local, "season", saved_season(List.filled(4, (40, 30)), year: 4))
+  tab.visit("/")
+  tab.set_frame_rate(4)
+  for uses_keys in [false, true] {
+    if uses_keys { tab.press("enter") } else { tab.tap("Take wing") }
+    wait(82s)
+    expect_dusk_to_fit(tab, width, height)
+    if uses_keys { tab.press("end") } else { tab.scroll_by(css(".evening"), 0, 2000) }
+    wait(1s)
+    expect tab.count(css(".weight")) == 2 and are_above_footer(tab, ".weight, .growth")
+
+    if uses_keys {
+      for key in ["tab", "enter", "tab", "enter"] { tab.press(key) }
+    } else {
+      for button in ["Fly this day again", "Fly it again"] { tab.tap(button) }
+    }
+
+    expect text_of(tab, "h1") == "Day 5 of 5" and tab.is_focused("Take wing")
+  }
+}
+
+test "dusk's buttons leave its heading in view on larger screens too" {
+  set_time_limit(5m)
+  tab = open_saved([], year: 4)
+  idle_until_dusk(tab)
+  for (long, short) in [(568, 300), (568, 567), (701, 300), (701, 561), (702, 701), (1024, 768)] {
+    for (width, height) in [(long, short), (short, long)] {
+      tab.resize(width, height)
+      expect_dusk_to_fit(tab, width, height)
+    }
+  }
 }

@@ -94,6 +94,12 @@ pub fn hover_over_chicks(tab: BrowserTab) { point_for(tab, 640.0, 350.0, 3s) }
 
 pub fn year_button(year: Int) -> Text { css("#year-{year}") }
 
+pub fn years_shown(tab: BrowserTab) -> Text { text_of(tab, "#years label") }
+
+pub fn chosen_year(tab: BrowserTab) -> Text { text_of(tab, "#years label:has(:checked) b") }
+
+pub fn starred_years(tab: BrowserTab) -> Text { text_of(tab, "#years label:has(.star) b") }
+
 pub fn start_over(tab: BrowserTab) {
   for button in ["Take wing", "Pause", "Start the season over", "Start over"] { tab.click(button) }
 }
