@@ -89,8 +89,13 @@ pub fn Day.advance(edit self, ms: Int, steering: Steering) {
   }
 }
 
+// The game's rules are claimed here, for a whole step. Its parts claim only what that leaves out,
+// or what its proof needs.
 fn Day.take_step(edit self, step: Step, steering: Steering) {
-  // A flower loses nectar, and she gains it, only with her bill in its tube and lined up.
+  // Two of SPEC.md's rules come first, in its own terms, though the exact claims below imply them.
+  // The third, that the totals agree, is claimed by Ledger and by Day itself.
+
+  // Nectar flows only while the bill is inside the flower's tube and lined up with it.
   claim every i in 0..@world.flowers.size {
     @world.flowers[i].nectar >= (old @world.flowers)[i].nectar or is_in_line(@world, i)
   }
@@ -99,22 +104,23 @@ fn Day.take_step(edit self, step: Step, steering: Steering) {
     @world.docked is some(i) and is_in_line(@world, i)
   }
 
+  // When both chicks are within reach, the hungrier one is fed.
+  claim feeds_the_hungrier(old self, self, step)
+
   // These say just when a sip changes hands, so a step that never moved one wouldn't pass.
   claim @world.flowers.size == old @world.flowers.size
   claim every i in 0..@world.flowers.size { gives_when_due(old self, self, i, step) }
   claim burns_when_due(old self, self, step)
-  claim feeds_the_hungrier(old self, self, step)
   claim feeds_the_chosen(old self, self, step)
   claim hunger_follows_meals(old @brood.pip, @brood.pip, step)
   claim hunger_follows_meals(old @brood.fig, @brood.fig, step)
+  claim counts_dockings(old self, self)
 
   // Pollen goes with each sip of a dry year, and nothing else moves it.
   claim every i in 0..@world.flowers.size { pollen_follows_sip(old @world, @world, i) }
   claim if @world.year == 1 or @ledger.sipped == old @ledger.sipped {
     moves_no_pollen(old @world, @world)
   }
-
-  claim counts_dockings(old self, self)
 
   @elapsed_ms = step.end_ms
   @world.move(steering, @ledger.is_empty(), @brood, step)
@@ -127,18 +133,9 @@ fn Day.take_step(edit self, step: Step, steering: Steering) {
   @mark_route(step)
 }
 
-spec fn is_in_line(world: World, index: Int) -> Bool {
-  flower = world.flowers.get(index) else return false
-  flower.tube().holds(world.bird.bill()) and flower.tube().is_lined_up(world.bird.bill())
-}
-
-spec fn loses_no_nectar(before: [Flower], after: [Flower]) -> Bool {
-  after.size == before.size and every i, flower in before { after[i].nectar >= flower.nectar }
-}
-
 fn Day.refill(edit self, step: Step) {
+  // take_step's proof needs this part of its claims.
   claim @world.flowers.size == old @world.flowers.size and @ledger == old @ledger
-  claim every i, flower in old @world.flowers { @world.flowers[i].nectar >= flower.nectar }
   claim every i, flower in old @world.flowers {
     identical(@world.flowers[i], refilled(flower, @world.year, step))
   }
@@ -147,16 +144,11 @@ fn Day.refill(edit self, step: Step) {
 }
 
 fn Day.sip(edit self, step: Step) {
-  claim every i, flower in old @world.flowers {
-    @world.flowers[i].nectar == flower.nectar or is_in_line(@world, i)
-  }
-
-  claim @ledger == old @ledger or (@world.docked is some(i) and is_in_line(@world, i))
-
   // What she gains is just what the flowers lose.
   claim @ledger.carried + @world.flowers.sum(flower => flower.nectar)
     == old (@ledger.carried + @world.flowers.sum(flower => flower.nectar))
 
+  // take_step's proof needs these three parts of its claims.
   claim every i, flower in old @world.flowers {
     is_ready = @world.docked == i and old @ledger.carried < crop_size
     has_given(
@@ -186,15 +178,6 @@ fn Day.sip(edit self, step: Step) {
 }
 
 fn Day.feed(edit self, step: Step) {
-  // A chick never has to watch from within reach while a fuller one is fed.
-  claim if old (@reach().pip and @brood.pip.hunger > @brood.fig.hunger) {
-    @brood.fig == old @brood.fig
-  }
-
-  claim if old (@reach().fig and @brood.fig.hunger > @brood.pip.hunger) {
-    @brood.pip == old @brood.pip
-  }
-
   if @ledger.is_empty() or not step.has_beat(feeding_ms) { return }
   name = @brood.next_to_feed(@reach()) else return
   @ledger.feed()
@@ -221,7 +204,7 @@ fn Day.mark_route(edit self, step: Step) {
   @route.marks.push(Mark { at: @world.bird.tip, carried: @ledger.carried, time_ms: step.end_ms })
 }
 
-// The rest of this file says what a whole step may do, given the day before it and after it.
+// The rest of this file is for the claims. Most of it compares the day before a step and after it.
 
 spec fn after_steps(day: Day, taken: [Step], steering: Steering) -> Day? {
   last = taken.last() else return day
@@ -236,6 +219,15 @@ fn after_step(take day: Day, step: Step, steering: Steering) -> Day? {
 
 spec fn one_if(condition: Bool) -> Int {
   if condition { 1 } else { 0 }
+}
+
+spec fn is_in_line(world: World, index: Int) -> Bool {
+  flower = world.flowers.get(index) else return false
+  flower.tube().holds(world.bird.bill()) and flower.tube().is_lined_up(world.bird.bill())
+}
+
+spec fn loses_no_nectar(before: [Flower], after: [Flower]) -> Bool {
+  after.size == before.size and every i, flower in before { after[i].nectar >= flower.nectar }
 }
 
 // A flower refills first. It then gives one sip if she has earned it, and otherwise none.

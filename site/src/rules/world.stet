@@ -100,10 +100,14 @@ pub fn World.pollinated(self) -> List<Int> {
 }
 
 pub fn World.move(edit self, steering: Steering, is_tired: Bool, brood: Brood, step: Step) {
-  claim holds_same_nectar(@flowers, old @flowers)
+  // A flower changes only in its stem, so moving spills no nectar.
+  claim @flowers.size == old @flowers.size
   claim every i, flower in old @flowers {
     identical(@flowers[i], Flower { ..flower, stem: @flowers[i].stem })
   }
+
+  // This follows from the above, but Day.advance's proof needs it spelled out.
+  claim @flowers.sum(flower => flower.given) == old @flowers.sum(flower => flower.given)
 
   // She has to come out of one flower before she's in another.
   claim old @docked is none or @docked is none or @docked == old @docked
@@ -122,10 +126,4 @@ pub fn World.move(edit self, steering: Steering, is_tired: Bool, brood: Brood, s
   if @docked is some(index) and not docking.hold(edit @bird, edit @flowers[index]) {
     @docked = none
   }
-}
-
-spec fn holds_same_nectar(flowers: [Flower], others: [Flower]) -> Bool {
-  flowers.size == others.size
-    and flowers.sum(flower => flower.given) == others.sum(flower => flower.given)
-    and every i in 0..flowers.size { flowers[i].nectar == others[i].nectar }
 }
