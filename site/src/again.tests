@@ -99,7 +99,7 @@ test "declining leaves dusk's page, its focus and the saved day as they were" {
   expect text_of(tab, "h1") == "Day 3 of 5"
 }
 
-test "going back restores what yesterday pollinated, and forgets what the flight did" {
+test "flying again restores what yesterday pollinated, and forgets what the flight did" {
   set_time_limit(8m)
   yesterday = SavedDay { ..day_feeding(40, 30), pollinated: [sage_b] }
   tab = open_with("season", season_of([yesterday], year: 2))
@@ -143,7 +143,7 @@ test "a better flight of day 5 fledges both chicks, and opens the next year" {
   expect tab.is_checked(year_button(2))
 }
 
-test "giving up day 5 loses no best, star or open year, even with no room to save" {
+test "flying day 5 again loses no best, star or open year, even with no room to save" {
   set_time_limit(8m)
   is_full = each(false, true)
   tab = open_saved([(100, 100), (100, 100), (100, 100), (99, 99)])
@@ -163,7 +163,7 @@ test "giving up day 5 loses no best, star or open year, even with no room to sav
   expect text_of(tab, "#years label:has(.star)") == "Year 1 Best 811"
 }
 
-test "a year that only a given-up flight opened stays open, but isn't chosen for the next brood" {
+test "a year that only day 5's first flight opened stays open, but isn't chosen for the next brood" {
   set_time_limit(8m)
   tab = open_saved([(50, 50), (50, 50), (50, 50), (50, 45)])
   feed_both(tab)

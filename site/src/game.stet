@@ -5,14 +5,14 @@ import ./rules/bird { Steering }
 import ./rules/year { Year }
 import ./this_tab
 
-// The hint changes no more often than this, so that it can be read.
-const hint_ms = 200
+// The advice changes no more often than this, so that it can be read.
+const advice_ms = 200
 
 pub type Phase = dawn | flying | paused | dusk
 
 pub var phase = Phase.dawn
 pub var today = this_tab.season.next_morning()
-pub var hint = Advice.forage
+pub var advice = Advice.forage
 
 pub live is_still = @phase is :paused | :dusk
 
@@ -36,14 +36,14 @@ pub fn choose_year(year: Year) {
 
 pub fn take_off() {
   controls.release_all()
-  @hint = advise(@today)
+  @advice = advise(@today)
   @phase = :flying
 }
 
 pub fn fly(ms: Int, steering: Steering) {
   began_ms = @today.elapsed_ms
   @today.advance(ms, steering)
-  if @today.elapsed_ms / hint_ms > began_ms / hint_ms { @hint = advise(@today) }
+  if @today.elapsed_ms / advice_ms > began_ms / advice_ms { @advice = advise(@today) }
   if @today.is_over() { end_day() }
 }
 

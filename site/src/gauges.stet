@@ -13,7 +13,9 @@ pub view Gauges() {
       for name in Name.all { <Appetite name={name}/> }
     </section>
   </div>
-  <p class="panel advice advice-{game.hint.name}" id="advice" role="status">{game.hint.words}</p>
+  <p class="panel advice advice-{game.advice.name}" id="advice" role="status">
+    {game.advice.words}
+  </p>
 }
 
 view Nectar() {

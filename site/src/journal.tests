@@ -43,7 +43,7 @@ test "a day of one docking and one meal is drawn and added up" {
   expect text_of(tab, "h1") == "Day 2 of 5"
 }
 
-test "dusk marks and counts what she pollinated, and just those flowers are full at dawn" {
+test "dusk shows and counts what she pollinated, and just those flowers are full at dawn" {
   set_time_limit(8m)
   tab = open_saved([], year: 2)
   take_wing(tab)

@@ -21,7 +21,7 @@ pub live season_copy = @season_slot.value
 pub live records = @records_slot.value
 pub live old_best = @best_slot.value
 
-// Where a tab opens, or goes back to when it's reloaded.
+// What a tab has when it's opened or reloaded.
 pub fn last_dawn() -> SeasonCopy {
   @season_copy.preferring(@year_slot.found else @season_copy.season().year)
 }

@@ -86,7 +86,7 @@ test "with no room to save, a year that she has opened stays open in that tab" {
   expect years_shown(tab) == "Year 1 Best 400 | Year 2 Best 0 | Year 3 Locked | Year 4 Locked"
 }
 
-test "if storage fills up after she has gone back, she still plays on, and saves it all later" {
+test "if storage fills up after choosing to fly again, she still plays on, and saves it all later" {
   set_time_limit(8m)
   tab = open_saved([(40, 30)])
   idle_until_dusk(tab)
@@ -103,7 +103,7 @@ test "if storage fills up after she has gone back, she still plays on, and saves
   expect text_of(tab, "h1") == "Day 4 of 5"
 }
 
-test "records that there was no room for at dusk are saved on going back, if there's room by then" {
+test "records that there was no room for at dusk are saved on flying again, if there's room by then" {
   set_time_limit(5m)
   tab = open_saved(List.filled(4, (50, 50)))
   tab.set_storage_full(true)

@@ -15,7 +15,7 @@ const longest_frame_ms = 250
 // Finer pixels than this would cost more than they'd show.
 const highest_pixel_ratio = 2.0
 
-var lens = Camera { size: point(1280, 800) }
+var camera = Camera { size: point(1280, 800) }
 var is_calm = Window.matches_media("(prefers-reduced-motion: reduce)")
 
 fn animate(canvas: HTMLCanvasElement) {
@@ -39,21 +39,21 @@ fn animate(canvas: HTMLCanvasElement) {
     await next_draw()
     if backdrop.year != game.today.world.year { backdrop = scenery.Scenery(game.today.world.year) }
     pen.set_transform(ratio, 0, 0, ratio, 0, 0)
-    scene.paint(pen, backdrop, game.today, @lens, measure(canvas), now / 1000.0)
+    scene.paint(pen, backdrop, game.today, @camera, measure(canvas), now / 1000.0)
   }
 }
 
 fn run_frame(ms: Int, screen: Point) {
-  @lens.size = screen
-  if game.phase == :flying { game.fly(ms, controls.steering(@lens)) }
+  @camera.size = screen
+  if game.phase == :flying { game.fly(ms, controls.steering(@camera)) }
 
   shot = if game.phase == :dawn {
     portrait(screen)
   } else {
-    action_shot(game.today, @lens, controls.pointer)
+    action_shot(game.today, @camera, controls.pointer)
   }
 
-  @lens.follow(shot, if game.is_still { 0.0 } else { F64(ms) / 1000.0 }, is_calm: @is_calm)
+  @camera.follow(shot, if game.is_still { 0.0 } else { F64(ms) / 1000.0 }, is_calm: @is_calm)
 }
 
 fn measure(canvas: HTMLCanvasElement) -> Screen {

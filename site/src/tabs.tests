@@ -10,11 +10,12 @@ import ./stored { day_feeding, idle_day, open_saved, saved_season, season_of }
 
 with test_tabs
 
-const gone_back = "Another tab has given up a flight. The season will go on from that dawn."
+const missed_flying_again =
+  "Another tab has given up a flight. The season will go on from that dawn."
 
-const saved_a_day = "Another tab has saved a day. The season will go on from that one."
+const missed_a_day = "Another tab has saved a day. The season will go on from that one."
 
-const replaced =
+const missed_starting_over =
   "Another tab has started a new season, so this day can’t be kept. She’ll wake in that one."
 
 // Opens another tab, which is small and slow so that it costs little to leave running.
@@ -24,7 +25,7 @@ fn open_another() -> BrowserTab {
   tab
 }
 
-fn expect_no_way_back(tab: BrowserTab, why: Str) {
+fn expect_left_behind(tab: BrowserTab, why: Str) {
   expect tab.is_disabled("Fly this day again") and text_of(tab, "[role=alert]") == why
 }
 
@@ -172,7 +173,7 @@ test "a tab that's reloaded on day 1 keeps its year, though another has started 
 
 // Flying a day again.
 
-test "going back doesn't erase the next day, if another tab has saved it" {
+test "flying again doesn't erase the next day, if another tab has saved it" {
   set_time_limit(5m)
   tab = open_saved([(40, 30)])
   idle_until_dusk(tab)
@@ -188,7 +189,7 @@ test "going back doesn't erase the next day, if another tab has saved it" {
   expect text_of(tab, "h1") == "Day 4 of 5"
 }
 
-test "a tab that's waiting at the next dawn, or at the ending, goes back too" {
+test "a tab that's waiting at the next dawn, or at the ending, returns to the day that another flies again" {
   set_time_limit(5m)
   (days, next, again) =
     each((0, "Day 2 of 5", "Hovering for Two Chicks"), (4, "Not quite ready", "Day 5 of 5"))
@@ -200,7 +201,7 @@ test "a tab that's waiting at the next dawn, or at the ending, goes back too" {
   expect text_of(other, "#year, h1") == "Year 2 | {again}"
 }
 
-test "a tab that's flying the next day doesn't bring back the flight that was given up" {
+test "a tab that's flying the next day doesn't bring back the old flight of a day that's flown again" {
   set_time_limit(8m)
   (days, heading) = each((0, "Hovering for Two Chicks"), (2, "Day 3 of 5"))
   tab = open_saved(List.filled(days, (40, 30)), year: 2)
@@ -212,14 +213,14 @@ test "a tab that's flying the next day doesn't bring back the flight that was gi
   tab.resize(320, 200)
   wait_for_dusk(other)
   expect text_of(tab, "h1") == heading
-  expect text_of(other, "[role=alert]") == gone_back
+  expect text_of(other, "[role=alert]") == missed_flying_again
   other.click("Sleep until dawn")
   expect text_of(other, "h1") == heading
   other.reload()
   expect text_of(other, "h1") == heading
 }
 
-test "a tab that's flying the same day can be the first to save it, once the other has gone back" {
+test "a tab that's flying the same day can be the first to save it, once the other flies it again" {
   set_time_limit(8m)
   slow = first_flight()
   hover_over_chicks(slow)
@@ -236,7 +237,7 @@ test "a tab that's flying the same day can be the first to save it, once the oth
   expect text_of(tab, "#chick-pip") == "Pip 1.07 g hunger 30"
 }
 
-test "a tab at dusk still can't go back once another has flown the next day and given it up" {
+test "a tab at dusk still can't fly again once another has chosen to fly the next day again" {
   set_time_limit(8m)
   stale = open_saved([(40, 30)])
   idle_until_dusk(stale)
@@ -244,11 +245,11 @@ test "a tab at dusk still can't go back once another has flown the next day and 
   idle_until_dusk(other)
   fly_again(other)
   other.click("Take wing")
-  expect_no_way_back(stale, gone_back)
+  expect_left_behind(stale, missed_flying_again)
 
   wait_for_dusk(other)
   expect other.count(role(:alert)) == 0
-  expect_no_way_back(stale, saved_a_day)
+  expect_left_behind(stale, missed_a_day)
   expect_to_wake([other, stale], "Year 1 | Day 4 of 5")
 }
 
@@ -290,24 +291,24 @@ test "a tab that's flying when another starts over doesn't bring the old season 
   tab.click("Take wing")
   wait(72s)
   expect text_of(stale, "h1") == "Dusk, day 3" and tab.is_visible("Pause")
-  expect_no_way_back(stale, replaced)
+  expect_left_behind(stale, missed_starting_over)
 
   wait(10s)
   expect tab.count(role(:alert)) == 0
-  expect_no_way_back(stale, replaced)
+  expect_left_behind(stale, missed_starting_over)
   expect_to_wake([stale, tab], "Year 1 | Day 2 of 5")
   stale.reload()
   stale.click("Take wing")
   expect text_of(stale, "#chick-pip") == "Pip 1.00 g hunger 30"
 }
 
-test "a tab at day 5's dusk can't go back once another has raised another brood" {
+test "a tab at day 5's dusk can't fly again once another has raised another brood" {
   set_time_limit(8m)
   stale = open_saved(List.filled(4, (50, 50)))
   idle_until_dusk(stale)
   other = open_another()
   for button in ["Raise another brood", "Take wing"] { other.click(button) }
-  expect_no_way_back(stale, replaced)
+  expect_left_behind(stale, missed_starting_over)
 
   wait_for_dusk(other)
   expect other.count(role(:alert)) == 0
@@ -316,7 +317,7 @@ test "a tab at day 5's dusk can't go back once another has raised another brood"
   expect text_of(stale, "#years label").starts_with("Year 1 Best 400 | Year 2 Best 0 |")
 }
 
-test "day 1 of a season that was replaced isn't kept, even in a tab that never heard of that" {
+test "day 1 of a season that was started over isn't kept, even in a tab that never heard of that" {
   set_time_limit(5m)
   tab = open_saved([], year: 2)
   take_wing(tab)
@@ -324,7 +325,7 @@ test "day 1 of a season that was replaced isn't kept, even in a tab that never h
   tab.store(:local, "season", theirs, is_heard: false)
   wait_for_dusk(tab)
   expect tab.stored(:local, "season") == theirs
-  expect_no_way_back(tab, replaced)
+  expect_left_behind(tab, missed_starting_over)
   expect_to_wake([tab], "Year 3 | Hovering for Two Chicks")
 }
 
@@ -335,7 +336,7 @@ test "a fifth day earns its records in both tabs, though the other has started o
   start_over(tab)
   make_cheap(tab)
   wait_for_dusk(stale)
-  expect_no_way_back(stale, replaced)
+  expect_left_behind(stale, missed_starting_over)
   stale.click("Sleep until dawn")
   for either in [stale, tab] {
     expect text_of(either, "#year, h1") == "Year 1 | Hovering for Two Chicks"

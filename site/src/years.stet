@@ -27,7 +27,7 @@ view Choice(year: Year) {
     <span>
       if @is_open { "Best {@standing.best}" } else { "Locked" }
     </span>
-    if @standing.has_mark {
+    if @standing.has_star {
       <span class="star" role="img" aria-label="Both flew strongly" title="Both flew strongly">
         <Icon name={icons.star}/>
       </span>

@@ -1,5 +1,5 @@
-// The two marks that a flower can have: a diamond, and a check on a disc. They look the same in the
-// garden, on an arrow, on the map and on a card.
+// The two badges that a flower can have: a diamond, and a check on a disc. They look the same in
+// the garden, on an arrow, on the map and on a card.
 import browser
 import ../rules/plane { Point, point }
 import ../rules/world { Badge }
@@ -25,7 +25,7 @@ pub fn paint(pen: Pen, badge: Badge, at: Point, radius: F64) {
   }
 }
 
-// A mark hangs close under the petals, so that it isn't taken for the next flower's.
+// A badge hangs close under the petals, so that it isn't taken for the next flower's.
 pub fn spot_under(mouth: Point) -> Point { mouth + point(0, 62) }
 
 pub view BadgeIcon(badge: Badge) {

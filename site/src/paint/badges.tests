@@ -10,8 +10,8 @@ with test_tabs
 const yellow = 0xfff04d
 const green = 0x146b46
 
-// The marks under day 1's three trumpets and three sages, wherever the wind has them.
-fn marks(tab: BrowserTab, year: Int) -> Text {
+// The badges under day 1's three trumpets and three sages, wherever the wind has them.
+fn badges_shown(tab: BrowserTab, year: Int) -> Text {
   Season(year: year)
     .next_morning().world.flowers
     .map(flower => {
@@ -33,13 +33,13 @@ fn is_dusted(tab: BrowserTab, tip: Point) -> Bool {
   false
 }
 
-test "the marks, her head and the gauge follow each sip, except in year 1" {
+test "the badges, her head and the gauge follow each sip, except in year 1" {
   set_time_limit(8m)
   year = each(1, 2)
   tab = open_saved([], year: year)
   take_wing(tab)
   expect text_of(tab, "#pollen") == if year == 1 { "" } else { "Pollen none" }
-  expect marks(tab, year) == "......" and not is_dusted(tab, point(1006, 390))
+  expect badges_shown(tab, year) == "......" and not is_dusted(tab, point(1006, 390))
 
   for (index, kind, expected) in [
     (sage_a, "Blue sage", "....◆◆"),
@@ -47,7 +47,7 @@ test "the marks, her head and the gauge follow each sip, except in year 1" {
     (trumpet, "Trumpet vine", ".◆◆.✓."),
   ] {
     sip_from(tab, year, index)
-    expect (text_of(tab, "#pollen"), marks(tab, year), is_dusted(tab, point(960, 60)))
+    expect (text_of(tab, "#pollen"), badges_shown(tab, year), is_dusted(tab, point(960, 60)))
       == if year == 1 { ("", "......", false) } else { ("Pollen {kind}", expected, true) }
   }
 

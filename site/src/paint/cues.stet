@@ -1,4 +1,4 @@
-// Marks that show what the rules are doing: the air, the flow of nectar, and who's in reach.
+// Cues that show what the rules are doing: the air, the flow of nectar, and who's in reach.
 import browser
 import math { tau }
 import ../rules/arrows { Screen }
@@ -59,7 +59,7 @@ pub fn paint_reach(pen: Pen, day: Day) {
   }
 }
 
-// However far off the camera is, a mark keeps a radius of 7 pixels.
+// However far off the camera is, a badge keeps a radius of 7 pixels.
 pub fn paint_badges(pen: Pen, day: Day, camera: Camera) {
   for index, flower in day.world.flowers {
     badge = day.world.badge(index) else continue
@@ -83,7 +83,7 @@ pub fn paint_meal(pen: Pen, day: Day) {
 }
 
 // Arrows at the screen's edges point to the nest and to each flower that's worth a visit.
-pub fn paint_signposts(pen: Pen, day: Day, camera: Camera, screen: Screen) {
+pub fn paint_arrows(pen: Pen, day: Day, camera: Camera, screen: Screen) {
   if camera.closeness > 0.5 or day.is_over() { return }
 
   for arrow in arrows.lay_out(day.world, camera, screen) {
@@ -94,7 +94,7 @@ pub fn paint_signposts(pen: Pen, day: Day, camera: Camera, screen: Screen) {
     placed(pen, at, () => shape(pen, outline, "#fbf5e4"), angle: way.y.atan2(way.x), size: size)
     placed(pen, at, () => paint_emblem(pen, day, arrow.site), size: size)
 
-    // A mark rides on the tail, where it hides neither the point nor the emblem.
+    // A badge rides on the tail, where it hides neither the point nor the emblem.
     if arrow.site is :flower(index) and day.world.badge(index) is some(badge) {
       badges.paint(pen, badge, at - way.normalize_or_zero() * (21.0 * size), 9.0 * size)
     }

@@ -204,7 +204,7 @@ fn rect_round(box: BoundingBox) -> arrows.Rect {
   }
 }
 
-// Reads a dry year's arrow from the canvas: how many quarters of it are gold, and then its mark.
+// Reads a dry year's arrow from the canvas: how many quarters of it are gold, and then its badge.
 fn read_dial(tab: BrowserTab, arrow: arrows.Arrow, kind: Species) -> Text {
   center = arrow.square.center()
   way = (arrow.target - center).normalize_or_zero()
@@ -214,8 +214,8 @@ fn read_dial(tab: BrowserTab, arrow: arrows.Arrow, kind: Species) -> Text {
   quarters = [point(3, -3), point(3, 3), point(-3, 3), point(-3, -3)]
   tail =
     [-3.0, 0.0, 3.0].map(across => screen_color(tab, center - way * 17.0 + point(across, -3.0)))
-  mark = if tail.has(0x146b46) { "✓" } else if tail.has(0xfff04d) { "◆" } else { "" }
-  "{quarters.count(out => screen_color(tab, center + out) == 0xffcf3d)}{mark}"
+  badge = if tail.has(0x146b46) { "✓" } else if tail.has(0xfff04d) { "◆" } else { "" }
+  "{quarters.count(out => screen_color(tab, center + out) == 0xffcf3d)}{badge}"
 }
 
 // What each flower's arrow shows, or "-" if the flower is on the screen, with the camera on her.
@@ -243,7 +243,7 @@ test "on day 5 of year 4, each flower that's off a small screen has an arrow, a 
   expect shown.size >= 4 and shown == List.filled(shown.size, "1")
 }
 
-test "an arrow carries its flower's mark" {
+test "an arrow carries its flower's badge" {
   set_time_limit(5m)
   tab = open_day(1, 1280, 800, false, year: 2)
   take_wing(tab)

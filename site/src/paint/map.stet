@@ -49,12 +49,12 @@ fn wash(pen: Pen, color: Str) {
 
 // Adds the part of the route between two times. It's thicker and more golden the more she carried.
 pub fn ink_route(pen: Pen, day: Day, from_ms: Int, to_ms: Int) {
-  marks = day.route.marks
-  for i in 1..marks.size {
-    if marks[i].time_ms <= from_ms or marks[i].time_ms > to_ms { continue }
-    load = F64(marks[i].carried) / F64(crop_size)
+  waypoints = day.route.waypoints
+  for i in 1..waypoints.size {
+    if waypoints[i].time_ms <= from_ms or waypoints[i].time_ms > to_ms { continue }
+    load = F64(waypoints[i].carried) / F64(crop_size)
     color = hex(0x56301f).mix(hex(0xf29d12), load.sqrt())
-    line(pen, [marks[i - 1].at, marks[i].at], mix(3.5, 11.0, load), color.css())
+    line(pen, [waypoints[i - 1].at, waypoints[i].at], mix(3.5, 11.0, load), color.css())
   }
 
   for index in day.world.pollinated() {
@@ -72,7 +72,7 @@ fn number_dockings(pen: Pen, day: Day, until_ms: Int) {
   }
 }
 
-// Where each docking's number goes, so that it covers no other number, blossom or mark.
+// Where each docking's number goes, so that it covers no other number, blossom or badge.
 fn number_spots(flowers: [Flower], dockings: [Stop]) -> List<Point> {
   var taken = List<Point>(), spots = List<Point>()
   for flower in flowers {

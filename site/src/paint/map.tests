@@ -3,7 +3,7 @@ fn expect_readable(flowers: [Flower], visits: [Int]) {
   spots = number_spots(flowers, stops)
   expect spots.size == visits.size
 
-  // A number's disc has a radius of 23, and a mark's 28. The title begins at 1130.
+  // A number's disc has a radius of 23, and a badge's 28. The title begins at 1130.
   for i, at in spots {
     expect 23.0 <= at.x <= 1897.0 and 23.0 <= at.y <= 1107.0
     expect spots[..i].all(other => distance(other, at) >= 46.0)

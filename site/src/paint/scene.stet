@@ -26,7 +26,7 @@ pub fn paint(pen: Pen, backdrop: Scenery, day: Day, camera: Camera, screen: Scre
   backdrop.canopy.paint(pen, camera)
   in_garden(pen, camera, () => paint_actors(pen, day, camera, clock))
   sky.cast_light(pen, camera.size, day.progress())
-  cues.paint_signposts(pen, day, camera, screen)
+  cues.paint_arrows(pen, day, camera, screen)
 }
 
 fn in_garden(pen: Pen, camera: Camera, paint_part: fn()) {

@@ -33,17 +33,17 @@ test "a season with no days gives way to any year's" {
 }
 
 test "each day begins again just as it did, and the season is as if that flight had never been" {
-  var retried = idled(each(1..=4), 0), straight = copy retried
+  var again = idled(each(1..=4), 0), straight = copy again
   for days in 1..=5 {
-    retried = flown(retried, 0)
-    expect retried.fly_again(copy retried)
-    expect retried.morning() == straight.morning()
-    expect retried.season().ledger() == straight.season().ledger()
-    (retried, straight) = (flown(retried, 3000), flown(straight, 3000))
-    expect retried == SeasonCopy { ..straight, times_flown_again: days }
+    again = flown(again, 0)
+    expect again.fly_again(copy again)
+    expect again.morning() == straight.morning()
+    expect again.season().ledger() == straight.season().ledger()
+    (again, straight) = (flown(again, 3000), flown(straight, 3000))
+    expect again == SeasonCopy { ..straight, times_flown_again: days }
   }
 
-  expect retried.season().is_over()
+  expect again.season().is_over()
 }
 
 test "flying again drops only the day that was flown, and never one that another tab has saved" {

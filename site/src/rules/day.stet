@@ -3,7 +3,7 @@ import ./bird { Steering }
 import ./brood { Brood, Chick, Name, Reach, max_hunger }
 import ./flower { Flower }
 import ./ledger { Ledger, Load, crop_size }
-import ./route { Mark, Route }
+import ./route { Route, Waypoint }
 import ./species { supply_of }
 import ./step { Step, steps }
 import ./tube { Bill }
@@ -20,7 +20,7 @@ const hover_burn_ms = 1200
 const dart_burn_ms = 2400
 const digestion_ms = 1200
 
-const mark_ms = 60
+const waypoint_ms = 60
 
 pub data Mouthful { chick: Name, time_ms: Int }
 
@@ -130,7 +130,7 @@ fn Day.take_step(edit self, step: Step, steering: Steering) {
   @feed(step)
   @burn(step)
   @digest(step)
-  @mark_route(step)
+  @trace_route(step)
 }
 
 fn Day.refill(edit self, step: Step) {
@@ -199,9 +199,13 @@ fn Day.digest(edit self, step: Step) {
   @brood.fig.digest()
 }
 
-fn Day.mark_route(edit self, step: Step) {
-  if not step.has_beat(mark_ms) { return }
-  @route.marks.push(Mark { at: @world.bird.tip, carried: @ledger.carried, time_ms: step.end_ms })
+fn Day.trace_route(edit self, step: Step) {
+  if not step.has_beat(waypoint_ms) { return }
+  @route.waypoints.push(Waypoint {
+    at: @world.bird.tip,
+    carried: @ledger.carried,
+    time_ms: step.end_ms,
+  })
 }
 
 // The rest of this file is for the claims. Most of it compares the day before a step and after it.

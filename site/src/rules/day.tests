@@ -245,7 +245,7 @@ test "the route accounts for every sip, however she flies" (moves: List<Move>) {
 
   expect day.route.dockings().sum(stop => stop.sips) == day.ledger.sipped
   expect day.route.stops.sum(stop => stop.sips) == day.ledger.sipped + day.ledger.fed
-  expect day.route.marks.size == day.elapsed_ms / 60
+  expect day.route.waypoints.size == day.elapsed_ms / 60
   expect day.world.flowers.all(flower => flower.stem.shift.length() < 120.0)
 }
 
@@ -366,7 +366,7 @@ test "a flower's own pollen does nothing for it, and a docking with no sip moves
   expect day.world.pollinated() == [sage_b] and day.world.pollen == sage_b
 }
 
-test "any run of sips pollinates, and marks, what a plain list says" (visits: [u8; 40]) {
+test "any run of sips pollinates, and gives badges to, what a plain list says" (visits: [u8; 40]) {
   kinds = "TTTSSSFFCCHH"
   var day = Day(5, 0, hatchlings, year: each(2..=4))
   var pollinated = List<Int>()

@@ -4,13 +4,13 @@ import ./fate { has_fed_both, outcome_of, year_after }
 import ./season { Season }
 import ./year { Year, last_year }
 
-// `best` is the most sips fed in one season. A year `has_mark` once both chicks of one brood have
+// `best` is the most sips fed in one season. A year `has_star` once both chicks of one brood have
 // flown strongly in it.
-pub data Standing { best: Int = 0, has_mark: Bool = false }
-Standing is Json
+pub data Standing { best: Int = 0, has_star: Bool = false }
+Standing is Json { has_star as "has_mark" }
 
 pub type Records { last_open: Year, standings: [Standing; last_year] }
-  // An open year never closes, and no year's best or mark is lost.
+  // An open year never closes, and no year's best or star is lost.
   claim every method { keeps_all(old self, self) }
 
 pub Records is Json
@@ -40,12 +40,12 @@ pub fn Records.note(edit self, season: Season) {
     was = (old self).standing(year)
     counts = year == season.year and season.entries.size == 5
     @standing(year).best == (if counts { max(was.best, season.fed()) } else { was.best })
-      and @standing(year).has_mark == (was.has_mark or (counts and has_fed_both(season, 400)))
+      and @standing(year).has_star == (was.has_star or (counts and has_fed_both(season, 400)))
   }
 
   @last_open = max(@last_open, year_after(season))
   if not season.is_over() { return }
-  earned = Standing { best: season.fed(), has_mark: outcome_of(season) == :thrives }
+  earned = Standing { best: season.fed(), has_star: outcome_of(season) == :thrives }
   @standings[season.year - 1].raise_to(earned)
 }
 
@@ -58,13 +58,13 @@ pub fn Records.merge(edit self, other: Records) {
 
 fn Standing.raise_to(edit self, other: Standing) {
   @best = max(@best, other.best)
-  @has_mark = @has_mark or other.has_mark
+  @has_star = @has_star or other.has_star
 }
 
 spec fn keeps_all(before: Records, after: Records) -> Bool {
   every year: Year {
     (not before.is_open(year) or after.is_open(year))
       and after.standing(year).best >= before.standing(year).best
-      and (not before.standing(year).has_mark or after.standing(year).has_mark)
+      and (not before.standing(year).has_star or after.standing(year).has_star)
   }
 }

@@ -11,7 +11,7 @@ fn season_of(year: Year, pip: u16, fig: u16, days: Int = 5) -> Season {
 
 fn open_years(records: Records) -> List<Int> { [1, 2, 3, 4].filter(year => records.is_open(year)) }
 
-test "a year opens once both have fledged, and each keeps its own best and mark" {
+test "a year opens once both have fledged, and each keeps its own best and star" {
   var records = Records()
   records.note(season_of(1, 200, 199))
   expect open_years(records) == [1] and records.standing(1) == Standing { best: 399 }
@@ -21,7 +21,7 @@ test "a year opens once both have fledged, and each keeps its own best and mark"
   records.note(Season())
   expect open_years(records) == [1, 2, 3]
   expect records.standing(1) == Standing { best: 400 }
-  expect records.standing(2) == Standing { best: 800, has_mark: true }
+  expect records.standing(2) == Standing { best: 800, has_star: true }
 }
 
 test "the next brood is offered the next year only if both fledged, and there is one" {
@@ -48,7 +48,7 @@ test "two tabs' records merge into what a list of all their seasons says" (all: 
     own = finished.filter(played => played.year == year)
     expect ours.standing(year).best
       == (own.map(played => Int(sips(played.pip) + sips(played.fig))).max() else 0)
-    expect ours.standing(year).has_mark
+    expect ours.standing(year).has_star
       == own.any(played => sips(played.pip) == 400 and sips(played.fig) == 400)
     is_earned = finished.any(
       played => played.year == year - 1 and sips(played.pip) >= 200 and sips(played.fig) >= 200

@@ -7,10 +7,10 @@ pub type Site = flower(Int) | nest
 // A docking, which is a stay in a flower in which she sips, or a meal at the nest.
 pub data Stop { site: Site, sips: Int, began_ms: Int, ended_ms: Int }
 
-pub data Mark { at: Point, carried: Int, time_ms: Int }
+pub data Waypoint { at: Point, carried: Int, time_ms: Int }
 
 pub data Route {
-  marks: List<Mark> = [],
+  waypoints: List<Waypoint> = [],
   stops: List<Stop> = [],
   // The position of the docking that she's still in, from its first sip until she comes out.
   open_docking: Int? = none,

@@ -8,21 +8,21 @@ type Pixels = Int where 200 <= it <= 3840
 type Inset = Int where 0 <= it <= 10
 
 // A day that's flown by the mouse, a frame at a time, as the page does it.
-data Flight { day: Day, lens: Camera, is_calm: Bool }
+data Flight { day: Day, camera: Camera, is_calm: Bool }
 
 fn Flight.point_for(edit self, pixel: Point, ms: Int) {
   for _ in 0..ms by 20 {
-    @day.advance(20, :toward(@lens.goal_for(pixel)))
-    @lens.follow(action_shot(@day, @lens, pixel), 0.02, is_calm: @is_calm)
+    @day.advance(20, :toward(@camera.goal_for(pixel)))
+    @camera.follow(action_shot(@day, @camera, pixel), 0.02, is_calm: @is_calm)
   }
 }
 
 // She has flown here, and hovered for long enough for the view to settle.
 fn hovering(day: Day, at: Point, size: Point, is_calm: Bool = false) -> Flight {
-  var flight = Flight { day, lens: Camera { size }, is_calm }
+  var flight = Flight { day, camera: Camera { size }, is_calm }
   flight.day.advance(4000, :toward(at))
   for _ in 0..30 {
-    flight.lens.follow(action_shot(flight.day, flight.lens, none), 0.1, is_calm: is_calm)
+    flight.camera.follow(action_shot(flight.day, flight.camera, none), 0.1, is_calm: is_calm)
   }
 
   flight
@@ -53,7 +53,7 @@ fn is_against(edge: Edge, tip: Point) -> Bool {
 
 fn gets_there(take flight: Flight, edge: Edge, share: F64, inset: F64, seconds: Int) -> Bool {
   for _ in 0..seconds {
-    flight.point_for(pixel_by(edge, flight.lens.size, share, inset), 1000)
+    flight.point_for(pixel_by(edge, flight.camera.size, share, inset), 1000)
     if is_against(edge, flight.day.world.bird.tip) { return true }
   }
 
@@ -99,10 +99,10 @@ test "a close-up holds still for a mouse that's any further from the edge" {
   day = morning(1, 1, true)
   spot = day.world.nest.feeding_spot(day.brood)
   var flight = hovering(day, spot, point(1280, 800))
-  pixel = pixel_by(edge, flight.lens.size, 0.5, 11.0)
-  flight.lens.center += spot - flight.lens.to_garden(pixel)
+  pixel = pixel_by(edge, flight.camera.size, 0.5, 11.0)
+  flight.camera.center += spot - flight.camera.to_garden(pixel)
   flight.point_for(pixel, 5000)
-  expect flight.lens.closeness > 0.99 and (flight.day.world.bird.tip - spot).length() < 0.01
+  expect flight.camera.closeness > 0.99 and (flight.day.world.bird.tip - spot).length() < 0.01
 }
 
 test "once she has docked, she keeps her close-up, though the mouse is at the edge" {
@@ -110,7 +110,7 @@ test "once she has docked, she keeps her close-up, though the mouse is at the ed
   pilot.drain(edit day, pilot.trumpet)
   var flight = hovering(day, day.world.bird.tip, point(1280, 800))
   pixel = point(1275, 400)
-  flight.lens.center += day.world.bird.tip - flight.lens.to_garden(pixel)
+  flight.camera.center += day.world.bird.tip - flight.camera.to_garden(pixel)
   flight.point_for(pixel, 5000)
-  expect flight.day.world.docked == pilot.trumpet and flight.lens.closeness > 0.99
+  expect flight.day.world.docked == pilot.trumpet and flight.camera.closeness > 0.99
 }

@@ -10,87 +10,89 @@ type TabNumber = Int where 0 <= it < 3
 type Deed =
   | go_on(is_short: Bool)
   | fly_day(is_short: Bool)
-  | go_back
+  | fly_again
   | start_over(Year)
   | choose(Year)
 
-// The last two fields are the test's own: whether another tab has replaced this one's season, or
-// gone back, since this one last woke or saved.
+// The last two fields are the test's own: whether another tab has started over, or chosen to fly
+// again, since this one last woke or saved.
 data Tab {
-  so_far: SeasonCopy = SeasonCopy(),
+  own: SeasonCopy = SeasonCopy(),
   phase: Phase = :dawn,
-  is_replaced: Bool = false,
-  has_missed_going_back: Bool = false,
+  has_missed_starting_over: Bool = false,
+  has_missed_flying_again: Bool = false,
 }
 
-// `is_waiting` lasts from going back until the next flight is saved.
+// `is_waiting` lasts from choosing to fly again until the next flight is saved.
 data Browser { saved: SeasonCopy = SeasonCopy(), tabs: List<Tab>, is_waiting: Bool = false }
 
-fn Browser.is_overtaken(self, at: Int) -> Bool { @tabs[at].so_far.missed(@saved) is not none }
+fn Browser.is_behind(self, at: Int) -> Bool { @tabs[at].own.missed(@saved) is not none }
 
 fn Browser.has_saved_days(self, at: Int) -> Bool {
-  (own, saved) = (@tabs[at].so_far.season(), @saved.season())
+  (own, saved) = (@tabs[at].own.season(), @saved.season())
   own.entries == saved.entries and (own.entries.is_empty() or own.year == saved.year)
 }
 
 fn Browser.wake(edit self, at: Int) {
-  @tabs[at] = Tab { so_far: @tabs[at].so_far.on_waking(@saved) }
+  @tabs[at] = Tab { own: @tabs[at].own.on_waking(@saved) }
   expect @has_saved_days(at)
 }
 
 fn Browser.end_day(edit self, at: Int, is_short: Bool) {
   tab = copy @tabs[at]
-  var day = tab.so_far.season().next_morning(), flown = copy tab.so_far
+  var day = tab.own.season().next_morning(), flown = copy tab.own
   day.advance(if is_short { 0 } else { 1200 }, :hover)
   flown.record(day)
 
-  // If the day that was given up has been flown again, it was one of this tab's.
-  is_orphan = tab.has_missed_going_back and not @is_waiting
-  is_first = @has_saved_days(at) and not tab.is_replaced and not is_orphan
+  // If that day has already been saved afresh, its old flight was one of this tab's.
+  is_orphan = tab.has_missed_flying_again and not @is_waiting
+  is_first = @has_saved_days(at) and not tab.has_missed_starting_over and not is_orphan
   expected = if is_first { copy flown } else { copy @saved }
-  expect @saved.add_flight(tab.so_far, day) == is_first
-  @tabs[at].so_far = if is_first { @saved } else { flown }
+  expect @saved.add_flight(tab.own, day) == is_first
+  @tabs[at].own = if is_first { @saved } else { flown }
   expect @saved.season() == expected.season()
 
   @tabs[at].phase = :dusk
   if is_first {
-    (@is_waiting, @tabs[at].has_missed_going_back) = (false, false)
+    (@is_waiting, @tabs[at].has_missed_flying_again) = (false, false)
   }
 }
 
-fn Browser.may_go_back(self, at: Int) -> Bool {
-  @has_saved_days(at) and not @tabs[at].is_replaced and not @tabs[at].has_missed_going_back
+fn Browser.may_fly_again(self, at: Int) -> Bool {
+  @has_saved_days(at)
+    and not @tabs[at].has_missed_starting_over
+    and not @tabs[at].has_missed_flying_again
 }
 
-fn Browser.go_back(edit self, at: Int) {
-  (before, is_allowed) = (copy @saved.season(), @may_go_back(at))
-  expect @saved.fly_again(@tabs[at].so_far) == is_allowed
+fn Browser.fly_again(edit self, at: Int) {
+  (before, is_allowed) = (copy @saved.season(), @may_fly_again(at))
+  expect @saved.fly_again(@tabs[at].own) == is_allowed
   expect @saved.season().entries
     == before.entries[..before.entries.size - (if is_allowed { 1 } else { 0 })]
   if not is_allowed { return }
   @is_waiting = true
-  for edit tab in @tabs { tab.has_missed_going_back = true }
-  @tabs[at].so_far = @saved
+  for edit tab in @tabs { tab.has_missed_flying_again = true }
+  @tabs[at].own = @saved
   @wake(at)
 }
 
 fn Browser.start_over(edit self, at: Int, year: Year) {
-  @saved = @tabs[at].so_far.started_over(@saved, year)
+  @saved = @tabs[at].own.started_over(@saved, year)
   expect @saved.season().entries.is_empty() and @saved.season().year == year
-  for edit tab in @tabs { tab.is_replaced = true }
-  @tabs[at].so_far = @saved
+  for edit tab in @tabs { tab.has_missed_starting_over = true }
+  @tabs[at].own = @saved
   @wake(at)
 }
 
 fn Browser.choose(edit self, at: Int, year: Year) {
-  @tabs[at].so_far = @tabs[at].so_far.preferring(year)
-  @saved.adopt(@tabs[at].so_far)
+  @tabs[at].own = @tabs[at].own.preferring(year)
+  @saved.adopt(@tabs[at].own)
   @wake(at)
-  expect @saved.season().year == @tabs[at].so_far.season().year == year
+  expect @saved.season().year == @tabs[at].own.season().year == year
 }
 
 fn Browser.go_on(edit self, at: Int, is_short: Bool) {
-  own = copy @tabs[at].so_far.season()
+  own = copy @tabs[at].own.season()
   match @tabs[at].phase {
     :dawn if own.is_over() => @start_over(at, year_after(own))
     :dawn => @tabs[at].phase = :flying
@@ -107,20 +109,20 @@ fn Browser.act(edit self, at: Int, deed: Deed) {
       @go_on(at, is_short)
       while @tabs[at].phase != :dusk { @go_on(at, is_short) }
     }
-    :go_back => if tab.phase == :dusk { @go_back(at) }
+    :fly_again => if tab.phase == :dusk { @fly_again(at) }
     :start_over(year) => if tab.phase == :flying { @start_over(at, year) }
-    :choose(year) => if tab.phase == :dawn and tab.so_far.season().entries.is_empty() {
+    :choose(year) => if tab.phase == :dawn and tab.own.season().entries.is_empty() {
       @choose(at, year)
     }
   }
 
   for other in 0..3 {
     if @tabs[other].phase == :dawn { @wake(other) }
-    if @tabs[other].phase == :dusk { expect @is_overtaken(other) == not @may_go_back(other) }
+    if @tabs[other].phase == :dusk { expect @is_behind(other) == not @may_fly_again(other) }
   }
 }
 
-test "no tab brings back what was given up or replaced, and none that's up to date is refused" (
+test "no tab undoes flying again or starting over, and none that's up to date is refused" (
   deeds: [(TabNumber, Deed); 60],
 ) {
   var browser = Browser { tabs: List.filled(3, Tab {}) }

@@ -14,7 +14,7 @@ import ./year { Year, is_dry }
 // She turns to face a flower or the nest from this far away.
 const notice_distance = 130.0
 
-// What a flower's mark says: she could pollinate it now, or already has.
+// What a flower's badge says: she could pollinate it now, or already has.
 pub type Badge = ready | pollinated
 
 pub data World {
