@@ -1,12 +1,13 @@
 // Puts one frame together, from the back to the front.
 import browser
-import ../rules/arrows { Screen }
+import ../rules/arrows as layout { Screen }
 import ../rules/camera { Camera }
 import ../rules/day { Day }
 import ../rules/garden
 import ../rules/ledger { crop_size }
 import ../rules/plane { origin }
 import ../rules/season { day_count }
+import ./arrows
 import ./blossom
 import ./brush { Pen, placed }
 import ./cues
@@ -26,7 +27,7 @@ pub fn paint(pen: Pen, backdrop: Scenery, day: Day, camera: Camera, screen: Scre
   backdrop.canopy.paint(pen, camera)
   in_garden(pen, camera, () => paint_actors(pen, day, camera, clock))
   sky.cast_light(pen, camera.size, day.progress())
-  cues.paint_arrows(pen, day, camera, screen)
+  arrows.paint(pen, day, camera, screen)
 }
 
 fn in_garden(pen: Pen, camera: Camera, paint_part: fn()) {

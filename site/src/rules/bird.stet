@@ -17,7 +17,9 @@ const turning_speed = 170.0
 
 const tip_to_head = 98.0
 const downdraft_strength = 19.0
-const edge_margin = 50.0
+
+// Her tip stays this far inside the garden.
+const border_width = 50.0
 
 // A pointer gives her a place to go. Keys or a thumb give her a push, whose length is up to 1.
 pub type Steering = hover | toward(Point) | along(Point)
@@ -53,7 +55,7 @@ pub fn Bird.fly(edit self, steering: Steering, focus: Focus?, is_tired: Bool, se
     limited(@wanted_velocity(steering, focus), if is_tired { tired_speed } else { dart_speed })
   @velocity = @velocity.mix(wanted, catch_up(16.0, seconds))
 
-  // The garden's edge takes away the speed that it stops, so pushing against it isn't darting.
+  // The garden's border takes away the speed that it stops, so pushing against it isn't darting.
   unhindered = @tip + @velocity * seconds
   reached = kept_in_garden(unhindered)
   if reached != unhindered { @velocity = (reached - @tip) / seconds }
@@ -96,8 +98,8 @@ fn Bird.face(edit self, focus: Focus?, seconds: F64) {
 
 fn kept_in_garden(at: Point) -> Point {
   point(
-    at.x.clamp(edge_margin, garden.width - edge_margin),
-    at.y.clamp(edge_margin, garden.ground - edge_margin),
+    at.x.clamp(border_width, garden.width - border_width),
+    at.y.clamp(border_width, garden.ground - border_width),
   )
 }
 

@@ -8,7 +8,12 @@ const closest_zoom = 2.9
 const narrowest_view = 330.0
 
 // A pointer that's within this many pixels of an edge of the screen sends her on that way.
-const edge_width = 10.0
+const screen_edge_width = 10.0
+
+// While a pointer steers, the camera pans only to keep something within the middle of the screen.
+// That's this share of it for her in the wide view, and this for a close-up's landmark.
+const subject_share = 0.44
+const landmark_share = 0.94
 
 // `size` is the screen's, in pixels. `closeness` goes from 0 for the wide view to 1 for a close-up.
 pub data Camera { size: Point, center: Point = garden.nest_site, closeness: F64 = 0.0 }
@@ -33,20 +38,21 @@ pub fn Camera.shows(self, at: Point) -> Bool {
   0.0 <= pixel.x <= @size.x and 0.0 <= pixel.y <= @size.y
 }
 
-pub fn Camera.is_at_edge(self, pixel: Point) -> Bool {
-  min(min(pixel.x, @size.x - pixel.x), min(pixel.y, @size.y - pixel.y)) <= edge_width
+pub fn Camera.is_at_screen_edge(self, pixel: Point) -> Bool {
+  min(min(pixel.x, @size.x - pixel.x), min(pixel.y, @size.y - pixel.y)) <= screen_edge_width
 }
 
-// Where a pointer sends her. From the edge, that's the very edge, as ten pixels are a long way on a
-// small screen. It's kept in the garden, or on a wide screen she'd only creep along its side.
+// Where a pointer sends her. One that's at the screen's edge counts as right on it, as ten pixels
+// are a long way on a small screen. That goal is kept in the garden, or on a wide screen she'd only
+// creep along the garden's border.
 pub fn Camera.goal_for(self, pixel: Point) -> Point {
-  if not @is_at_edge(pixel) { return @to_garden(pixel) }
+  if not @is_at_screen_edge(pixel) { return @to_garden(pixel) }
   goal = @to_garden(point(snapped(pixel.x, @size.x), snapped(pixel.y, @size.y)))
   goal.max(origin).min(point(garden.width, garden.height))
 }
 
 fn snapped(at: F64, length: F64) -> F64 {
-  if at <= edge_width { 0.0 } else if length - at <= edge_width { length } else { at }
+  if at <= screen_edge_width { 0.0 } else if length - at <= screen_edge_width { length } else { at }
 }
 
 // A camera that `is_calm` stays at one middling distance, for people whom zooming makes ill.
@@ -59,9 +65,9 @@ pub fn Camera.follow(edit self, shot: Shot, seconds: F64, is_calm: Bool = false)
   if shot.pointer is none {
     @center = @center.mix(shot.subject, catch_up(4.0, seconds))
   } else if not shot.is_close {
-    @center += @overhang(shot.subject, 0.44) * catch_up(4.0, seconds)
+    @center += @overhang(shot.subject, subject_share) * catch_up(4.0, seconds)
   } else if shot.landmark is some(landmark) {
-    @center += @overhang(landmark, 0.94) * catch_up(4.0, seconds)
+    @center += @overhang(landmark, landmark_share) * catch_up(4.0, seconds)
   }
 
   @stay_in_garden()

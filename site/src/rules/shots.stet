@@ -11,13 +11,14 @@ pub fn portrait(screen: Point) -> Shot {
 }
 
 pub fn action_shot(day: Day, camera: Camera, pointer: Point?) -> Shot {
-  // A close-up lasts further out than it begins, so that the view doesn't dither at the edge.
+  // A close-up lasts further out than it begins, so that the view doesn't dither between the two.
   range = mix(85.0, 125.0, camera.closeness)
   bird = day.world.bird
   is_near = day.world.focus(day.brood) is some(focus) and focus.gap < range
 
   // A close-up doesn't pan, so it would hold her at the edge of the screen for good.
-  is_passing = pointer is some(pixel) and camera.is_at_edge(pixel) and day.world.docked is none
+  is_passing =
+    pointer is some(pixel) and camera.is_at_screen_edge(pixel) and day.world.docked is none
   Shot {
     subject: bird.tip,
     pointer,

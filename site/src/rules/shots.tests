@@ -42,6 +42,7 @@ fn pixel_by(edge: Edge, size: Point, share: F64, inset: F64) -> Point {
   }
 }
 
+// Whether she's at the garden's border that lies beyond that edge of the screen.
 fn is_against(edge: Edge, tip: Point) -> Bool {
   match edge {
     :left => tip.x == 50.0
@@ -60,14 +61,14 @@ fn gets_there(take flight: Flight, edge: Edge, share: F64, inset: F64, seconds: 
   flight.day.world.docked is not none
 }
 
-test "from the nest, the mouse anywhere along an edge has her docked or at that edge in ten seconds" {
+test "from the nest, the mouse anywhere along an edge has her docked or at the border in ten seconds" {
   (year, edge) = (each(1..=4), each(Edge.left, Edge.right, Edge.top, Edge.bottom))
   day = morning(year, 4, true)
   flight = hovering(day, day.world.nest.feeding_spot(day.brood), point(1280, 800))
   for along in 0..=40 { expect gets_there(flight, edge, F64(along) / 40.0, 2.0, 10) }
 }
 
-test "nothing but a docking stops her on the way to an edge, from any close-up on any screen" (
+test "nothing but a docking stops her on the way to the border, from any close-up on any screen" (
   year: Year,
   number: DayNumber,
   screen: (Pixels, Pixels),
@@ -87,7 +88,7 @@ test "nothing but a docking stops her on the way to an edge, from any close-up o
   }
 }
 
-test "she gets right to the edge on a tiny screen, and doesn't creep there on a very wide one" {
+test "she gets right to the border on a tiny screen, and doesn't creep there on a very wide one" {
   (size, share, inset) = each((point(320, 200), 0.5, 10.0), (point(2791, 200), 0.0, 0.0))
   edge = each(Edge.left, Edge.right, Edge.top, Edge.bottom)
   flight = hovering(morning(1, 1, false), point(1290, 400), size)

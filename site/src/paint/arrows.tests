@@ -4,7 +4,7 @@ import ../pixels { garden, screen_color }
 import ../player { hold_key, sip_from, take_wing, text_of }
 import ../rules/camera { Shot }
 import ../rules/pilot { sage_a, sage_b }
-import ../rules/plane { Point }
+import ../rules/plane { Point, distance, point }
 import ../rules/season { Season }
 import ../rules/species { Species }
 import ../rules/world { World }
